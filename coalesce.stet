@@ -7,6 +7,7 @@ pub module
 must not panic
 
 import ./src/packet
+import ./src/payload
 
 // The bytes in a header, and the most that a packet or a chain can carry after it.
 pub const header_size = packet.header_size
@@ -16,3 +17,6 @@ pub type Header = packet.Header
 pub type Packet = packet.Packet
 pub type PayloadSize = packet.PayloadSize
 pub type Priority = packet.Priority
+
+pub type Batch = payload.Batch
+pub type Payload = payload.Payload
