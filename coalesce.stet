@@ -6,6 +6,7 @@ pub module
 // Batches come from the network, so every index and sum has to be proved safe.
 must not panic
 
+import ./src/chain
 import ./src/packet
 import ./src/payload
 
@@ -19,4 +20,5 @@ pub type PayloadSize = packet.PayloadSize
 pub type Priority = packet.Priority
 
 pub type Batch = payload.Batch
+pub type Chain = chain.Chain
 pub type Payload = payload.Payload

@@ -1,0 +1,64 @@
+const first = Header { flow: 1, position: 100, route: 7, hop_limit: 9, priority: 3 }
+const second = Header { ..first, position: 103 }
+
+fn fragment_of(bytes: [u8]) -> Fragment {
+  Fragment { batch: Frozen.of(copy bytes), start: 0, size: bytes.size }
+}
+
+fn chain_of(header: Header, bytes: [u8]) -> Chain {
+  var chain = Chain.empty()
+  chain.append(header, fragment_of(bytes))
+  chain
+}
+
+test "a chain has its first packet's header and its last one's end of message" {
+  var chain = chain_of(first, "abc")
+  last = Header { ..second, ends_message: true }
+  expect chain.accepts(last, 2) and not chain.is_complete()
+  chain.append(last, fragment_of("de"))
+  expect chain.header == Header { ..first, ends_message: true }
+  expect chain.size == 5 and chain.packet_count() == 2 and chain.is_complete()
+  expect chain.payload().map(slice => slice.utf8_lossy()) == ["abc", "de"]
+}
+
+test "a packet that differs in any field is refused" {
+  next = each(
+    Header { ..second, position: 102 },
+    Header { ..second, position: 104 },
+    Header { ..second, flow: 2 },
+    Header { ..second, route: 8 },
+    Header { ..second, hop_limit: 8 },
+    Header { ..second, priority: 4 },
+    Header { ..second, is_urgent: true },
+  )
+
+  expect chain_of(first, "abc").accepts(second, 1)
+  expect not chain_of(first, "abc").accepts(next, 1)
+}
+
+test "nothing is joined after the end of a message, or to an urgent or empty packet" {
+  expect not chain_of(Header { ..first, ends_message: true }, "abc").accepts(second, 1)
+  expect not chain_of(Header { ..first, is_urgent: true }, "abc").accepts(second, 1)
+  expect not chain_of(first, "").accepts(first, 1)
+  expect not chain_of(first, "abc").accepts(second, 0)
+}
+
+test "positions wrap around" {
+  chain = chain_of(Header { ..first, position: 0xffff_fffe }, "abc")
+  expect chain.accepts(Header { ..first, position: 1 }, 1)
+}
+
+test "a chain holds no more than a packet can" {
+  var chain = chain_of(first, List.filled(65_534, u8(0)))
+  next = Header { ..first, position: 65_634 }
+  expect chain.accepts(next, 1) and not chain.accepts(next, 2)
+  chain.append(next, fragment_of("z"))
+  expect chain.is_complete()
+}
+
+test "a chain that's cleared starts afresh" {
+  var chain = chain_of(first, "abc")
+  chain.clear()
+  chain.append(second, fragment_of("z"))
+  expect chain == chain_of(second, "z")
+}
