@@ -9,6 +9,7 @@ must not panic
 import ./src/chain
 import ./src/packet
 import ./src/payload
+import ./src/splitter
 
 // The bytes in a header, and the most that a packet or a chain can carry after it.
 pub const header_size = packet.header_size
@@ -22,3 +23,8 @@ pub type Priority = packet.Priority
 pub type Batch = payload.Batch
 pub type Chain = chain.Chain
 pub type Payload = payload.Payload
+pub type Slices = payload.Slices
+
+pub type LinkSize = splitter.LinkSize
+pub type Piece = splitter.Piece
+pub type Pieces = splitter.Pieces

@@ -2,6 +2,7 @@
 
 import ./packet { Header, PayloadSize, max_payload_size }
 import ./payload { Fragment, Payload }
+import ./splitter { LinkSize, Pieces }
 
 // One or more consecutive packets of a flow, under one header.
 pub type Chain {
@@ -17,6 +18,13 @@ pub type Chain {
 pub fn Chain.packet_count(self) -> Size { @fragments.size }
 
 pub fn Chain.payload(self) -> Payload { Payload.of(@fragments, @size) }
+
+// Cuts the chain into packets of at most `link_size` bytes, counting their headers.
+pub fn Chain.split(self, link_size: LinkSize) -> Pieces {
+  claim never allocates
+
+  Pieces.new(@header, @payload(), link_size)
+}
 
 // Returns a chain that's waiting for its first packet. A caller never sees one.
 internal fn Chain.empty() -> Chain {

@@ -18,7 +18,7 @@ test "a chain has its first packet's header and its last one's end of message" {
   chain.append(last, fragment_of("de"))
   expect chain.header == Header { ..first, ends_message: true }
   expect chain.size == 5 and chain.packet_count() == 2 and chain.is_complete()
-  expect chain.payload().map(slice => slice.utf8_lossy()) == ["abc", "de"]
+  expect chain.payload().slices().map(slice => slice.utf8_lossy()) == ["abc", "de"]
 }
 
 test "a packet that differs in any field is refused" {
@@ -61,4 +61,39 @@ test "a chain that's cleared starts afresh" {
   chain.clear()
   chain.append(second, fragment_of("z"))
   expect chain == chain_of(second, "z")
+}
+
+// Shows each piece as its position and its slices, with a full stop if it ends a message.
+fn Chain.shown_pieces(self, link_size: LinkSize) -> List<Text> {
+  @split(link_size).map(piece => {
+    slices = piece.payload.slices().map(slice => slice.utf8_lossy()).join("|")
+    "{piece.header.position} {slices}{if piece.header.ends_message { "." } else { "" }}"
+  })
+}
+
+test "a chain is cut to the link's size, and only its last piece ends the message" {
+  var chain = chain_of(first, "abc")
+  chain.append(Header { ..second, ends_message: true }, fragment_of("def"))
+  expect chain.shown_pieces(16 + 2) == ["100 ab", "102 c|d", "104 ef."]
+  expect chain.shown_pieces(16 + 3) == ["100 abc", "103 def."]
+  expect chain.shown_pieces(16 + 5) == ["100 abc|de", "105 f."]
+  expect chain.shown_pieces(each(16 + 6, 16 + 7, Int.max_value())) == ["100 abc|def."]
+}
+
+test "the pieces' positions wrap around" {
+  chain = chain_of(Header { ..first, position: 0xffff_ffff }, "abc")
+  expect chain.shown_pieces(17) == ["4294967295 a", "0 b", "1 c"]
+}
+
+test "an empty packet makes one piece" {
+  expect chain_of(Header { ..first, ends_message: true }, "").shown_pieces(17) == ["100 ."]
+}
+
+test "every piece gets the chain's urgent flag, and an edit to its header" {
+  var chain = chain_of(Header { ..first, is_urgent: true }, "abc")
+  chain.header.hop_limit -= 1
+  var sent = List<u8>()
+  for piece in chain.split(18) { piece.write(edit sent) }
+  expect sent[..18] == [0, 0, 0, 1, 0, 0, 0, 100, 0, 0, 0, 7, 8, 0b1110, 0, 2, 'a', 'b']
+  expect sent[18..] == [0, 0, 0, 1, 0, 0, 0, 102, 0, 0, 0, 7, 8, 0b1110, 0, 1, 'c']
 }

@@ -8,8 +8,7 @@ internal data Fragment { batch: Batch, start: Size, size: Size } where start + s
 
 fn Fragment.bytes(self) -> [u8] { @batch[@start..@start + @size] }
 
-// A run of bytes that may span several packets. A loop over it gives slices of the original
-// batches, in order.
+// A run of bytes that may span several packets.
 pub type Payload {
   fragments: [Fragment],
   // How many bytes of the first fragment come before this payload.
@@ -25,13 +24,19 @@ internal fn Payload.of(fragments: [Fragment], size: Size) -> Payload {
   Payload { fragments, skipped: 0, size }
 }
 
-pub Payload is Iterator {
+// The bytes in order, as slices of the original batches. None of the slices is empty.
+pub fn Payload.slices(self) -> Slices { Slices { rest: self } }
+
+pub type Slices { rest: Payload }
+
+pub Slices is Iterator {
   fn next(edit self) -> [u8]? {
-    if @size == 0 { return none }
-    slice = @fragments[0].bytes()[@skipped..].first_items(@size)
-    @fragments = @fragments[1..]
-    @skipped = 0
-    @size -= slice.size
+    claim never allocates
+
+    Payload { fragments, skipped, size } = @rest
+    if size == 0 { return none }
+    slice = fragments[0].bytes()[skipped..].first_items(size)
+    @rest = Payload { fragments: fragments[1..], skipped: 0, size: size - slice.size }
     slice
   }
 }

@@ -9,11 +9,11 @@ fn sample_fragments() -> List<Fragment> {
   ]
 }
 
-fn Payload.shown(self) -> Text { @map(slice => slice.utf8_lossy()).join("|") }
+fn Payload.shown(self) -> Text { @slices().map(slice => slice.utf8_lossy()).join("|") }
 
 test "a payload has a slice for each fragment" {
   expect Payload.of(sample_fragments(), 9).shown() == "abc|de|fghi"
-  expect Payload.of([], 0).count() == 0
+  expect Payload.of([], 0).slices().count() == 0
 }
 
 test "a cut may fall inside a fragment or between two" {
@@ -39,6 +39,6 @@ test "no two cuts lose a byte or leave an empty slice" {
     (rest, all[second..]),
   ] {
     expect part.shown().replace("|", "") == expected and part.size == expected.size
-    expect part.all(slice => not slice.is_empty())
+    expect part.slices().all(slice => not slice.is_empty())
   }
 }

@@ -1,0 +1,69 @@
+// Cuts one large packet into pieces that fit a link.
+
+import ./packet { Header, PayloadSize, header_size, max_payload_size }
+import ./payload { Payload }
+
+// The largest packet that a link carries, with its header. There has to be room for some payload.
+pub type LinkSize = Int where it > header_size
+
+// An outgoing packet: a fresh header, and slices of the bytes that came in.
+pub data Piece { header: Header, payload: Payload } where payload.size <= max_payload_size
+
+// The bytes to send before the payload's slices.
+pub fn Piece.header_bytes(self) -> [u8; header_size] { @header.encode(@payload.size) }
+
+// Appends the piece to a batch. That copies the payload, for a link that needs a single buffer.
+pub fn Piece.write(self, edit batch: List<u8>) {
+  batch.extend(@header_bytes())
+  for slice in @payload.slices() { batch.extend(slice) }
+}
+
+// The pieces of a chain, in order. Each but the last fills the link.
+pub type Pieces {
+  // The header and the payload of all that hasn't been cut off yet.
+  header: Header,
+  rest: Payload,
+  link_size: LinkSize,
+  // An empty `rest` can't say this, since an empty packet still makes one piece.
+  is_finished: Bool,
+} where rest.size <= max_payload_size
+
+internal fn Pieces.new(header: Header, payload: Payload, link_size: LinkSize) -> Pieces {
+  require payload.size <= max_payload_size
+
+  Pieces { header, rest: payload, link_size, is_finished: false }
+}
+
+pub Pieces is Iterator {
+  fn next(edit self) -> Piece? {
+    claim (result is none) == old @is_finished
+    claim never allocates
+
+    // A piece fits the link, and is only short if it's the last.
+    claim if result is some(piece) {
+      16 + piece.payload.size <= @link_size
+        and (@is_finished or 16 + piece.payload.size == @link_size)
+    }
+
+    // The pieces go on until every byte is in one, and only the last can end a message.
+    claim if result is some(piece) {
+      piece.payload.size + @rest.size == old @rest.size
+        and @is_finished == (@rest.size == 0)
+        and piece.header.ends_message == (old @header.ends_message and @is_finished)
+    }
+
+    // Each piece starts where the one before it ended, and its other fields are the chain's.
+    claim if result is some(piece) {
+      piece.header == Header { ..old @header, ends_message: piece.header.ends_message }
+        and @header == Header { ..old @header, position: @header.position }
+        and @header.position == (Int(piece.header.position) + piece.payload.size) % (1 << 32)
+    }
+
+    if @is_finished { return none }
+    payload = @rest.cut_front(min(@rest.size, @link_size - header_size))
+    @is_finished = @rest.size == 0
+    header = Header { ..@header, ends_message: @header.ends_message and @is_finished }
+    @header.position = @header.position +% u32(payload.size)
+    Piece { header, payload }
+  }
+}
