@@ -7,6 +7,7 @@ pub module
 must not panic
 
 import ./src/chain
+import ./src/joiner
 import ./src/packet
 import ./src/payload
 import ./src/splitter
@@ -24,6 +25,10 @@ pub type Batch = payload.Batch
 pub type Chain = chain.Chain
 pub type Payload = payload.Payload
 pub type Slices = payload.Slices
+
+pub type FlowLimit = joiner.FlowLimit
+pub type Joiner = joiner.Joiner
+pub type Truncated = joiner.Truncated
 
 pub type LinkSize = splitter.LinkSize
 pub type Piece = splitter.Piece

@@ -1,0 +1,100 @@
+// Sorts the packets of each batch into chains, and decides when a chain ends.
+
+import ./chain { Chain }
+import ./packet { Header, Packet, header_size, max_payload_size }
+import ./payload { Batch, Fragment }
+
+// The open flows are searched one by one, which is fastest when there are only a few.
+pub type FlowLimit = Int where it >= 1
+
+// A batch ended partway through the packet that starts at this offset.
+pub data Truncated { offset: Size }
+
+pub Truncated is Shown {
+  fn text(self) -> Text { "the packet at byte {@offset} of the batch is cut short" }
+}
+
+// The flow is repeated here, and the chain is boxed, so that the list is quick to search and shift.
+type OpenChain { flow: u32, chain: Box<Chain> }
+
+// Each method that ends chains lends them to `deliver`, which may edit a chain's header, split it,
+// or keep a copy. `deliver` can't fail, so that one bad chain can't cost the rest of a batch.
+pub type Joiner {
+  max_flows: FlowLimit,
+  // Oldest first.
+  open: List<OpenChain> = [],
+  // Chains that were delivered and emptied. Reusing them keeps steady traffic from allocating.
+  spare: List<Box<Chain>> = [],
+}
+  claim @open.size <= @max_flows
+  claim every chain in @spare { chain.packet_count() == 0 }
+
+pub fn Joiner.new(max_flows: FlowLimit = 8) -> Joiner {
+  claim result.max_flows == max_flows
+
+  Joiner { max_flows }
+}
+
+pub fn Joiner.open_flow_count(self) -> Size { @open.size }
+
+// Takes in a batch, and delivers the chains that it ends. If the batch is cut short, the whole
+// packets before the damage are still taken in, and then the call fails.
+pub fn Joiner.push(edit self, batch: Batch, deliver: fn(edit Chain)) fails Truncated {
+  bytes = batch[..]
+  var offset: Size = 0
+  while Packet.read(bytes[offset..]) is some(packet) {
+    decreases bytes.size - offset
+
+    fragment = Fragment { batch, start: offset + header_size, size: packet.payload.size }
+    @add(packet.header, fragment, deliver)
+    offset += packet.wire_size()
+  }
+
+  if offset < bytes.size { fail Truncated { offset } }
+}
+
+// Delivers every open chain, oldest first. Call it before dropping a joiner, or they're lost.
+pub fn Joiner.flush(edit self, deliver: fn(edit Chain)) {
+  claim @open.is_empty()
+
+  while not @open.is_empty() { @close(0, deliver) }
+}
+
+fn Joiner.add(edit self, header: Header, take fragment: Fragment, deliver: fn(edit Chain)) {
+  require fragment.size <= max_payload_size
+
+  if @open.find_where(open => open.flow == header.flow) is some(at) {
+    edit chain = @open[at].chain
+    if chain.accepts(header, fragment.size) {
+      chain.append(header, fragment)
+      if chain.is_complete() { @close(at, deliver) }
+      return
+    }
+
+    // The flow's earlier bytes go first, even if this packet is urgent.
+    @close(at, deliver)
+  }
+
+  var chain = @spare.pop() else Box.of(Chain.empty())
+  chain.append(header, fragment)
+  if chain.is_complete() {
+    @hand_over(chain, deliver)
+    return
+  }
+
+  if @open.size == @max_flows { @close(0, deliver) }
+  @open.push(OpenChain { flow: header.flow, chain })
+}
+
+fn Joiner.close(edit self, at: Size, deliver: fn(edit Chain)) {
+  require at < @open.size
+
+  OpenChain { chain, .. } = @open.remove(at)
+  @hand_over(take chain, deliver)
+}
+
+fn Joiner.hand_over(edit self, take chain: Box<Chain>, deliver: fn(edit Chain)) {
+  deliver(edit chain.value)
+  chain.clear()
+  @spare.push(take chain)
+}

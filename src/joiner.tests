@@ -1,0 +1,104 @@
+fn packet(flow: u32, position: u32, payload: [u8]) -> Packet {
+  Packet { header: Header { flow, position }, payload }
+}
+
+fn urgent(plain: Packet) -> Packet {
+  Packet { ..plain, header: Header { ..plain.header, is_urgent: true } }
+}
+
+fn ending(plain: Packet) -> Packet {
+  Packet { ..plain, header: Header { ..plain.header, ends_message: true } }
+}
+
+fn batch_of(packets: [Packet]) -> Batch {
+  var bytes = List<u8>()
+  for next in packets { next.write(edit bytes) }
+  Frozen.of(bytes)
+}
+
+// Shows a chain's slices, and then ! if it's urgent, and a full stop if it ends a message.
+fn shown(chain: Chain) -> Text {
+  var text = chain.payload().slices().map(slice => slice.utf8_lossy()).join("|")
+  if chain.header.is_urgent { text.add("!") }
+  if chain.header.ends_message { text.add(".") }
+  text
+}
+
+fn Joiner.pushed(edit self, packets: [Packet]) -> List<Text> {
+  var delivered = List<Text>()
+  @push(batch_of(packets), (edit chain) => delivered.push(shown(chain)))
+  delivered
+}
+
+fn Joiner.flushed(edit self) -> List<Text> {
+  var delivered = List<Text>()
+  @flush((edit chain) => delivered.push(shown(chain)))
+  delivered
+}
+
+test "flows that are mixed together are joined across batches" {
+  var joiner = Joiner.new()
+  expect joiner.pushed([packet(1, 0, "ab"), packet(2, 2, "X"), packet(1, 2, "c")]) == []
+  expect joiner.pushed([]) == []
+  expect joiner.pushed([packet(2, 3, "Y"), packet(1, 3, "d")]) == []
+  expect joiner.open_flow_count() == 2
+  expect joiner.flushed() == ["ab|c|d", "X|Y"]
+  expect joiner.flushed() == []
+}
+
+test "a gap, a late packet and a repeat each end a chain, and nothing is reordered" {
+  var joiner = Joiner.new()
+  expect joiner.pushed([packet(1, 0, "a"), packet(1, 2, "c")]) == ["a"]
+  expect joiner.pushed([packet(1, 1, "b"), packet(1, 1, "b")]) == ["c", "b"]
+  expect joiner.flushed() == ["b"]
+}
+
+test "the end of a message is joined, and ends its chain" {
+  var joiner = Joiner.new()
+  expect joiner.pushed([packet(1, 0, "a"), ending(packet(1, 1, "b")), packet(1, 2, "c")])
+    == ["a|b."]
+  expect joiner.flushed() == ["c"]
+}
+
+test "an urgent or empty packet comes out at once, after its flow's earlier bytes" {
+  var joiner = Joiner.new()
+  expect joiner.pushed([packet(2, 0, "X"), packet(1, 0, "a")]) == []
+  expect joiner.pushed([urgent(packet(1, 1, "b"))]) == ["a", "b!"]
+  expect joiner.pushed([packet(1, 2, "c"), ending(packet(1, 3, ""))]) == ["c", "."]
+  expect joiner.flushed() == ["X"]
+}
+
+test "one flow too many ends the oldest chain" {
+  var joiner = Joiner.new(max_flows: 2)
+  expect joiner.pushed([packet(1, 0, "a"), packet(2, 0, "X"), packet(1, 1, "b")]) == []
+  expect joiner.pushed([packet(3, 0, "7")]) == ["a|b"]
+  expect joiner.flushed() == ["X", "7"]
+}
+
+test "a packet that isn't held takes no other flow's place" {
+  var joiner = Joiner.new(max_flows: 1)
+  expect joiner.pushed([packet(1, 0, "a"), ending(packet(2, 0, "X"))]) == ["X."]
+  expect joiner.flushed() == ["a"]
+}
+
+test "a batch that's cut short gives up its whole packets, and says where the damage starts" {
+  var joiner = Joiner.new()
+  whole = batch_of([packet(1, 0, "ab"), packet(1, 2, "cd")])
+  cut = Frozen.of(copy whole[..each(19..36)])
+  expect joiner.push(cut, (edit _) => {}) fails Truncated { offset: 18 }
+  expect joiner.pushed([ending(packet(1, 2, "e"))]) == ["ab|e."]
+}
+
+expect "{Truncated { offset: 18 }}" == "the packet at byte 18 of the batch is cut short"
+
+test "a chain that's kept outlives its batch, and an edit to it doesn't reach the next" {
+  var joiner = Joiner.new(), kept = List<Chain>()
+  for text in ["one", "two"] {
+    joiner.push(batch_of([ending(packet(1, 0, text))]), (edit chain) => {
+      chain.header.hop_limit -= 1
+      kept.push(chain)
+    })
+  }
+
+  expect kept.map(chain => (shown(chain), chain.header.hop_limit)) == [("one.", 63), ("two.", 63)]
+}
