@@ -27,6 +27,7 @@ pub type Payload = payload.Payload
 pub type Slices = payload.Slices
 
 pub type FlowLimit = joiner.FlowLimit
+pub type HoldTime = joiner.HoldTime
 pub type Joiner = joiner.Joiner
 pub type Truncated = joiner.Truncated
 

@@ -37,11 +37,20 @@ internal fn Chain.clear(edit self) {
   @size = 0
 }
 
-// Adds a packet, which must be the first or one that the chain accepts.
+// Makes this a chain of one packet.
+internal fn Chain.start(edit self, header: Header, take fragment: Fragment) {
+  require fragment.size <= max_payload_size
+
+  @clear()
+  @header = header
+  @append(header, fragment)
+}
+
+// Adds a packet that the chain accepts.
 internal fn Chain.append(edit self, header: Header, take fragment: Fragment) {
   require @size + fragment.size <= max_payload_size
 
-  if @fragments.is_empty() { @header = header } else { @header.ends_message = header.ends_message }
+  @header.ends_message = header.ends_message
   @size += fragment.size
   @fragments.push(fragment)
 }

@@ -7,7 +7,7 @@ fn fragment_of(bytes: [u8]) -> Fragment {
 
 fn chain_of(header: Header, bytes: [u8]) -> Chain {
   var chain = Chain.empty()
-  chain.append(header, fragment_of(bytes))
+  chain.start(header, fragment_of(bytes))
   chain
 }
 
@@ -56,10 +56,9 @@ test "a chain holds no more than a packet can" {
   expect chain.is_complete()
 }
 
-test "a chain that's cleared starts afresh" {
+test "a chain that's reused starts afresh" {
   var chain = chain_of(first, "abc")
-  chain.clear()
-  chain.append(second, fragment_of("z"))
+  chain.start(second, fragment_of("z"))
   expect chain == chain_of(second, "z")
 }
 

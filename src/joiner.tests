@@ -24,9 +24,17 @@ fn shown(chain: Chain) -> Text {
   text
 }
 
-fn Joiner.pushed(edit self, packets: [Packet]) -> List<Text> {
+fn time_at(elapsed: Duration) -> MonotonicTime { MonotonicTime.distant_past() + elapsed }
+
+fn Joiner.pushed(edit self, packets: [Packet], elapsed: Duration = 0s) -> List<Text> {
   var delivered = List<Text>()
-  @push(batch_of(packets), (edit chain) => delivered.push(shown(chain)))
+  @push(batch_of(packets), time_at(elapsed), (edit chain) => delivered.push(shown(chain)))
+  delivered
+}
+
+fn Joiner.expired(edit self, elapsed: Duration) -> List<Text> {
+  var delivered = List<Text>()
+  @expire(time_at(elapsed), (edit chain) => delivered.push(shown(chain)))
   delivered
 }
 
@@ -85,7 +93,7 @@ test "a batch that's cut short gives up its whole packets, and says where the da
   var joiner = Joiner.new()
   whole = batch_of([packet(1, 0, "ab"), packet(1, 2, "cd")])
   cut = Frozen.of(copy whole[..each(19..36)])
-  expect joiner.push(cut, (edit _) => {}) fails Truncated { offset: 18 }
+  expect joiner.push(cut, time_at(0s), (edit _) => {}) fails Truncated { offset: 18 }
   expect joiner.pushed([ending(packet(1, 2, "e"))]) == ["ab|e."]
 }
 
@@ -94,11 +102,47 @@ expect "{Truncated { offset: 18 }}" == "the packet at byte 18 of the batch is cu
 test "a chain that's kept outlives its batch, and an edit to it doesn't reach the next" {
   var joiner = Joiner.new(), kept = List<Chain>()
   for text in ["one", "two"] {
-    joiner.push(batch_of([ending(packet(1, 0, text))]), (edit chain) => {
+    joiner.push(batch_of([ending(packet(1, 0, text))]), time_at(0s), (edit chain) => {
       chain.header.hop_limit -= 1
       kept.push(chain)
     })
   }
 
   expect kept.map(chain => (shown(chain), chain.header.hop_limit)) == [("one.", 63), ("two.", 63)]
+}
+
+test "a timer runs from a chain's first packet" {
+  var joiner = Joiner.new(max_hold: 100us)
+  expect joiner.next_deadline() is none
+  expect joiner.pushed([packet(1, 0, "a")], 0us) == []
+  expect joiner.pushed([packet(1, 1, "b"), packet(2, 0, "X")], 60us) == []
+  expect joiner.next_deadline() == time_at(100us)
+  expect joiner.expired(99us) == []
+  expect joiner.expired(100us) == ["a|b"]
+  expect joiner.next_deadline() == time_at(160us)
+}
+
+test "a chain that's due takes no more packets" {
+  var joiner = Joiner.new(max_hold: 100us)
+  expect joiner.pushed([packet(1, 0, "a")], 0us) == []
+  expect joiner.pushed([packet(1, 1, "b")], 100us) == ["a"]
+}
+
+test "with no hold, packets are only joined within a batch" {
+  var joiner = Joiner.new(max_hold: 0s)
+  expect joiner.pushed([packet(1, 0, "a"), packet(2, 0, "X"), packet(1, 1, "b")]) == ["a|b", "X"]
+}
+
+test "a chain that's due isn't stuck behind one that was given a later time" {
+  var joiner = Joiner.new(max_hold: 100us)
+  expect joiner.pushed([packet(1, 0, "a")], 1h) == []
+  expect joiner.pushed([packet(2, 0, "X")], 0us) == []
+  expect joiner.next_deadline() == time_at(100us)
+  expect joiner.expired(100us) == ["X"]
+}
+
+test "the longest hold doesn't overflow into the past" {
+  var joiner = Joiner.new(max_hold: Duration.from_seconds(Int.max_value()))
+  expect joiner.pushed([packet(1, 0, "a")], 1h) == []
+  expect joiner.expired(1_000_000h) == []
 }
