@@ -42,13 +42,12 @@ pub fn Header.encode(self, payload_size: PayloadSize) -> [u8; header_size] {
   if @is_urgent { marks |= urgent_bit }
   if @ends_message { marks |= end_of_message_bit }
 
+  // Whatever copies the header next would stall on a wide load of several narrow stores, so it's
+  // written as two words.
+  last_fields: u32 = (u32(@hop_limit) << 24) | (u32(marks) << 16) | u32(payload_size)
   var bytes = [u8(0); header_size]
-  bytes.store_be32(0, @flow)
-  bytes.store_be32(4, @position)
-  bytes.store_be32(8, @route)
-  bytes[12] = @hop_limit
-  bytes[13] = marks
-  bytes.store_be16(14, u16(payload_size))
+  bytes.store_be64(0, (u64(@flow) << 32) | u64(@position))
+  bytes.store_be64(8, (u64(@route) << 32) | u64(last_fields))
   bytes
 }
 
