@@ -3,8 +3,9 @@
 
 pub module
 
-// Batches come from the network, so every index and sum has to be proved safe.
-must not panic
+// Batches come from the network, so every index and sum has to be proved safe. `must not panic`
+// would ask that of the benchmark's closures too, so proved.stet makes that claim instead.
+must only panic explicitly
 
 import ./src/chain
 import ./src/joiner

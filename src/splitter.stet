@@ -34,6 +34,11 @@ internal fn Pieces.new(header: Header, payload: Payload, link_size: LinkSize) ->
   Pieces { header, rest: payload, link_size, is_finished: false }
 }
 
+// A bound on the number of pieces to come.
+pub spec fn Pieces.max_remaining(self) -> Int {
+  if @is_finished { 0 } else { @rest.size + 1 }
+}
+
 pub Pieces is Iterator {
   fn next(edit self) -> Piece? {
     claim (result is none) == old @is_finished

@@ -1,0 +1,32 @@
+// Claims about several calls together. This file is only here for its proofs.
+
+import ./coalesce { Batch, Chain, Joiner, LinkSize }
+
+pub type Event = received(Batch) | timer | shutdown
+
+// No batch, however it's damaged, can crash or hang a gateway, whatever came before it.
+pub fn handle(
+  edit joiner: Joiner,
+  event: Event,
+  now: MonotonicTime,
+  link_size: LinkSize,
+  edit sent: List<u8>,
+) {
+  claim never panics
+  claim terminates
+
+  match event {
+    :received(batch) => joiner.push(batch, now, (edit chain) => send(chain, link_size, edit sent))
+    :timer => joiner.expire(now, (edit chain) => send(chain, link_size, edit sent))
+    :shutdown => joiner.flush((edit chain) => send(chain, link_size, edit sent))
+  }
+}
+
+fn send(chain: Chain, link_size: LinkSize, edit sent: List<u8>) {
+  var pieces = chain.split(link_size)
+  while pieces.next() is some(piece) {
+    decreases pieces.max_remaining()
+
+    piece.write(edit sent)
+  }
+}
