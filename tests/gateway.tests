@@ -1,0 +1,147 @@
+// Runs random traffic through the whole package, as a user would, and looks at the bytes that
+// leave.
+
+import coalesce { Chain, Header, Joiner, LinkSize, Packet }
+import random
+import ./plain { PlainGateway, PlainPacket, encode }
+
+const flow_count = 4
+
+// Makes packets that mostly follow one another, and now and then differ in just one way.
+type Source { rng: random.Rng, sizes: List<Size>, positions: List<Int> }
+
+fn Source.new(seed: Int, sizes: [Size]) -> Source {
+  // The flows start just short of where positions wrap around.
+  Source { rng: random.new(seed), sizes, positions: List.filled(flow_count, (1 << 32) - 20) }
+}
+
+fn Source.packet(edit self) -> PlainPacket {
+  flow = @rng.below(flow_count)
+  jump = if @rng.chance(0.1) { @rng.between(-3, 3) } else { 0 }
+  size = @sizes[@rng.below(@sizes.size)]
+  packet = PlainPacket {
+    flow,
+    position: (@positions[flow] + jump).floor_mod(1 << 32),
+    route: Int(@rng.chance(0.03)),
+    hop_limit: 254 + Int(@rng.chance(0.03)),
+    priority: 62 + Int(@rng.chance(0.03)),
+    is_urgent: @rng.chance(0.05),
+    ends_message: @rng.chance(0.1),
+    payload: @rng.bytes(size),
+  }
+
+  @positions[flow] = packet.position_of(size)
+  packet
+}
+
+fn Source.batch(edit self) -> List<PlainPacket> { List.filled_by(@rng.below(12), _ => @packet()) }
+
+fn send(chain: Chain, link_size: LinkSize, edit sent: List<u8>) {
+  for piece in chain.split(link_size) { piece.write(edit sent) }
+}
+
+fn compare_with_plain(edit source: Source, link_size: LinkSize, steps: Size) {
+  max_flows = source.rng.between(1, flow_count)
+  max_hold = source.rng.below(8) * 1us
+  var joiner = Joiner.new(max_flows, max_hold), sent = List<u8>(), elapsed = 0s
+  var model = PlainGateway.new(max_flows, max_hold, link_size)
+  for _ in 0..steps {
+    elapsed += source.rng.between(-1, 3) * 1us
+    now = MonotonicTime.distant_past() + 1h + elapsed
+    already_sent = model.sent.size
+    match source.rng.below(10) {
+      0 => {
+        joiner.flush((edit chain) => send(chain, link_size, edit sent))
+        model.flush()
+      }
+      1..=2 => {
+        joiner.expire(now, (edit chain) => send(chain, link_size, edit sent))
+        model.expire(elapsed)
+      }
+      else => {
+        packets = source.batch()
+        batch = Frozen.of(encode(packets))
+        joiner.push(batch, now, (edit chain) => send(chain, link_size, edit sent))
+        model.receive(packets, elapsed)
+      }
+    }
+
+    expect sent.take() == encode(model.sent[already_sent..])
+    expect joiner.open_flow_count() <= max_flows
+  }
+}
+
+test "it sends what the plain gateway does, at the same times" (seed: Int, room: u8) {
+  var source = Source.new(seed, [0, 1, 1, 2, 2, 3, 3, 4, 5, 8, 30])
+  compare_with_plain(edit source, 17 + room % 40, steps: 30)
+}
+
+test "it agrees with the plain gateway when chains fill up" (seed: Int, is_link_huge: Bool) {
+  var source = Source.new(seed, [1, 1, 21_845, 32_767, 32_768, 65_534, 65_535])
+  compare_with_plain(edit source, if is_link_huge { 100_000 } else { 9000 }, steps: 3)
+}
+
+// What a receiver sees of a flow, however it was packed: each byte, under the header that it would
+// have if it were sent alone, and where each message ends.
+type Seen = byte(Header, u8) | end_of_message(u32)
+
+fn seen_in(packets: [Packet], flow: u32) -> List<Seen> {
+  var seen = List<Seen>()
+  for packet in packets.filter(packet => packet.header.flow == flow) {
+    var header = Header { ..packet.header, ends_message: false }
+    for byte in packet.payload {
+      seen.push(:byte(header, byte))
+      header.position = header.position +% 1
+    }
+
+    if packet.header.ends_message { seen.push(:end_of_message(header.position)) }
+  }
+
+  seen
+}
+
+fn packets_in(bytes: [u8]) -> List<Packet> {
+  var packets = List<Packet>(), rest = bytes
+  while not rest.is_empty() {
+    packet = Packet.read(rest) else panic("a packet is cut short")
+    rest = rest[packet.wire_size()..]
+    packets.push(packet)
+  }
+
+  packets
+}
+
+test "a receiver can't tell that the gateway was there" (seed: Int, room: u8) {
+  link_size = 17 + room % 40
+  var source = Source.new(seed, [0, 1, 2, 3, 5, 8, 30])
+  var joiner = Joiner.new(max_flows: 3), received = List<u8>(), sent = List<u8>()
+  for step in 0..10 {
+    batch = Frozen.of(encode(source.batch()))
+    received.extend(batch[..])
+    now = MonotonicTime.distant_past() + step * 30us
+    joiner.push(batch, now, (edit chain) => send(chain, link_size, edit sent))
+  }
+
+  joiner.flush((edit chain) => send(chain, link_size, edit sent))
+  (before, after) = (packets_in(received), packets_in(sent))
+  expect after.all(piece => piece.wire_size() <= link_size)
+  for flow in 0..flow_count {
+    expect seen_in(after, u32(flow)) == seen_in(before, u32(flow))
+  }
+}
+
+test "the longest chain can be cut into the most pieces" {
+  var received = List<u8>(), sent = List<u8>(), counts = List<Int>()
+  for position in 0..65_535 {
+    header = Header { flow: 1, position: u32(position) }
+    Packet { header, payload: [u8(position % 251)] }.write(edit received)
+  }
+
+  var joiner = Joiner.new()
+  joiner.push(Frozen.of(received), Clock.monotonic(), (edit chain) => {
+    counts.push(chain.packet_count())
+    send(chain, 17, edit sent)
+  })
+
+  expect counts == [65_535] and sent == received
+}

@@ -1,0 +1,94 @@
+// A slow, plain gateway, written from the specification. It copies every byte, and shares no code
+// with the package, not even the format.
+
+pub data PlainPacket {
+  flow: Int,
+  position: Int,
+  route: Int,
+  hop_limit: Int,
+  priority: Int,
+  is_urgent: Bool,
+  ends_message: Bool,
+  payload: List<u8>,
+}
+
+pub fn PlainPacket.position_of(self, index: Int) -> Int { (@position + index) % (1 << 32) }
+
+pub fn encode(packets: [PlainPacket]) -> List<u8> {
+  var bytes = List<u8>()
+  for packet in packets {
+    for number in [packet.flow, packet.position, packet.route] { bytes.put_be32(u32(number)) }
+    bytes.push(u8(packet.hop_limit))
+    bytes.push(u8(packet.priority * 4 + Int(packet.is_urgent) * 2 + Int(packet.ends_message)))
+    bytes.put_be16(u16(packet.payload.size))
+    bytes.extend(packet.payload)
+  }
+
+  bytes
+}
+
+type Held { packet: PlainPacket, since: Duration }
+
+pub type PlainGateway {
+  max_flows: Int,
+  max_hold: Duration,
+  link_size: Int,
+  held: List<Held> = [],
+  pub readonly sent: List<PlainPacket> = [],
+}
+
+pub fn PlainGateway.new(max_flows: Int, max_hold: Duration, link_size: Int) -> PlainGateway {
+  PlainGateway { max_flows, max_hold, link_size }
+}
+
+pub fn PlainGateway.receive(edit self, packets: [PlainPacket], now: Duration) {
+  @expire(now)
+  for packet in packets { @receive_one(packet, now) }
+  @expire(now)
+}
+
+pub fn PlainGateway.expire(edit self, now: Duration) {
+  while @held.find_where(held => now - held.since >= @max_hold) is some(at) { @release(at) }
+}
+
+pub fn PlainGateway.flush(edit self) {
+  while not @held.is_empty() { @release(0) }
+}
+
+fn PlainGateway.receive_one(edit self, packet: PlainPacket, now: Duration) {
+  if @find(packet.flow) is some(at) and not follows(@held[at].packet, packet) { @release(at) }
+
+  if @find(packet.flow) is some(at) {
+    @held[at].packet.payload.extend(packet.payload)
+    @held[at].packet.ends_message = packet.ends_message
+  } else {
+    @held.push(Held { packet, since: now })
+  }
+
+  if @held.find_where(held => not may_wait(held.packet)) is some(at) { @release(at) }
+  if @held.size > @max_flows { @release(0) }
+}
+
+fn PlainGateway.find(self, flow: Int) -> Int? { @held.find_where(held => held.packet.flow == flow) }
+
+fn follows(earlier: PlainPacket, later: PlainPacket) -> Bool {
+  later.position == earlier.position_of(earlier.payload.size)
+    and (later.route, later.hop_limit) == (earlier.route, earlier.hop_limit)
+    and (later.priority, later.is_urgent) == (earlier.priority, earlier.is_urgent)
+    and 0 < later.payload.size <= 65_535 - earlier.payload.size
+}
+
+fn may_wait(packet: PlainPacket) -> Bool {
+  not packet.is_urgent and not packet.ends_message and 0 < packet.payload.size < 65_535
+}
+
+fn PlainGateway.release(edit self, at: Int) {
+  var rest = @held.remove(at).packet
+  room = @link_size - 16
+  while rest.payload.size > room {
+    @sent.push(PlainPacket { ..rest, ends_message: false, payload: rest.payload[..room] })
+    rest = PlainPacket { ..rest, position: rest.position_of(room), payload: rest.payload[room..] }
+  }
+
+  @sent.push(rest)
+}
