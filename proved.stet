@@ -30,3 +30,17 @@ fn send(chain: Chain, link_size: LinkSize, edit sent: List<u8>) {
     piece.write(edit sent)
   }
 }
+
+// A receiver that puts the pieces' payloads end to end gets the chain's payload.
+pub fn reassemble(chain: Chain, link_size: LinkSize) -> List<u8> {
+  claim result == chain.payload().bytes()
+
+  var pieces = chain.split(link_size), received = List<u8>()
+  while pieces.next() is some(piece) {
+    invariant received + pieces.uncut_bytes() == chain.payload().bytes()
+
+    piece.payload.write(edit received)
+  }
+
+  received
+}

@@ -50,6 +50,8 @@ internal fn Chain.start(edit self, header: Header, take fragment: Fragment) {
 internal fn Chain.append(edit self, header: Header, take fragment: Fragment) {
   require @size + fragment.size <= max_payload_size
 
+  claim @payload().bytes() == (old self).payload().bytes() + (old fragment).bytes()
+
   @header.ends_message = header.ends_message
   @size += fragment.size
   @fragments.push(fragment)

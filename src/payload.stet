@@ -6,7 +6,14 @@ pub type Batch = Frozen<List<u8>>
 // Where one packet's payload is. It keeps its batch alive.
 internal data Fragment { batch: Batch, start: Size, size: Size } where start + size <= batch.size
 
-fn Fragment.bytes(self) -> [u8] { @batch[@start..@start + @size] }
+internal fn Fragment.bytes(self) -> [u8] { @batch[@start..@start + @size] }
+
+// The fragments' bytes, end to end.
+spec fn joined(fragments: [Fragment]) -> [u8] {
+  claim result.size == fragments.sum(fragment => fragment.size)
+
+  if fragments.is_empty() { [] } else { fragments[0].bytes() + joined(fragments[1..]) }
+}
 
 // A run of bytes that may span several packets.
 pub type Payload {
@@ -17,6 +24,9 @@ pub type Payload {
 }
   claim @skipped + @size <= @fragments.sum(fragment => fragment.size)
   claim @fragments.is_empty() or @skipped <= @fragments[0].size
+
+// The bytes that a payload stands for.
+pub spec fn Payload.bytes(self) -> [u8] { joined(@fragments)[@skipped..@skipped + @size] }
 
 internal fn Payload.of(fragments: [Fragment], size: Size) -> Payload {
   proved require size == fragments.sum(fragment => fragment.size)
@@ -32,6 +42,8 @@ pub type Slices { rest: Payload }
 pub Slices is Iterator {
   fn next(edit self) -> [u8]? {
     claim never allocates
+    claim (result is none) == (old @rest.size == 0)
+    claim if result is some(slice) { slice + @rest.bytes() == (old @rest).bytes() }
 
     Payload { fragments, skipped, size } = @rest
     if size == 0 { return none }
@@ -41,14 +53,30 @@ pub Slices is Iterator {
   }
 }
 
+// Copies the bytes to the end of a list.
+pub fn Payload.write(self, edit out: List<u8>) {
+  claim out == old out + @bytes()
+
+  var slices = @slices()
+  while slices.next() is some(slice) {
+    invariant out + slices.rest.bytes() == old out + @bytes()
+    decreases slices.rest.fragments.size
+
+    out.extend(slice)
+  }
+}
+
 // Removes the first bytes, and returns them as a payload of their own.
 internal fn Payload.cut_front(edit self, size: Size) -> Payload {
   require size <= @size
+
+  claim result.bytes() + @bytes() == (old self).bytes()
 
   front = Payload { ..self, size }
   var fragments = @fragments, skipped = @skipped + size
   while not fragments.is_empty() and skipped >= fragments[0].size {
     invariant skipped <= fragments.sum(fragment => fragment.size)
+    invariant joined(fragments)[skipped..] == joined(@fragments)[@skipped + size..]
 
     skipped -= fragments[0].size
     fragments = fragments[1..]

@@ -15,7 +15,7 @@ pub fn Piece.header_bytes(self) -> [u8; header_size] { @header.encode(@payload.s
 // Appends the piece to a batch. That copies the payload, for a link that needs a single buffer.
 pub fn Piece.write(self, edit batch: List<u8>) {
   batch.extend(@header_bytes())
-  for slice in @payload.slices() { batch.extend(slice) }
+  @payload.write(edit batch)
 }
 
 // The pieces of a chain, in order. Each but the last fills the link.
@@ -32,6 +32,11 @@ internal fn Pieces.new(header: Header, payload: Payload, link_size: LinkSize) ->
   require payload.size <= max_payload_size
 
   Pieces { header, rest: payload, link_size, is_finished: false }
+}
+
+// The bytes that aren't in a piece yet.
+pub spec fn Pieces.uncut_bytes(self) -> [u8] {
+  if @is_finished { [] } else { @rest.bytes() }
 }
 
 // A bound on the number of pieces to come.
@@ -56,6 +61,9 @@ pub Pieces is Iterator {
         and @is_finished == (@rest.size == 0)
         and piece.header.ends_message == (old @header.ends_message and @is_finished)
     }
+
+    // No byte is changed or moved.
+    claim if result is some(piece) { piece.payload.bytes() + @rest.bytes() == (old @rest).bytes() }
 
     // Each piece starts where the one before it ended, and its other fields are the chain's.
     claim if result is some(piece) {
