@@ -1,6 +1,6 @@
 // Claims about several calls together. This file is only here for its proofs.
 
-import ./coalesce { Batch, Chain, Joiner, LinkSize }
+import ./coalesce { Batch, Chain, Joiner, LinkSize, Piece }
 
 pub type Event = received(Batch) | timer | shutdown
 
@@ -43,4 +43,27 @@ pub fn reassemble(chain: Chain, link_size: LinkSize) -> List<u8> {
   }
 
   received
+}
+
+// Every piece fits the link that the caller named, and a message ends once, on its last piece.
+pub fn all_pieces(chain: Chain, link_size: LinkSize) -> List<Piece> {
+  claim not result.is_empty()
+  claim every piece in result { 16 + piece.payload.size <= link_size }
+  claim every i, piece in result {
+    piece.header.ends_message == (chain.header.ends_message and i == result.size - 1)
+  }
+
+  var pieces = chain.split(link_size), cut = List<Piece>()
+  while pieces.next() is some(next) {
+    invariant pieces.is_cutting(chain.header.ends_message, link_size)
+    invariant pieces.max_remaining() > 0 or not cut.is_empty()
+    invariant every i, piece in cut {
+      piece.header.ends_message
+        == (chain.header.ends_message and i == cut.size - 1 and pieces.max_remaining() == 0)
+    }
+
+    cut.push(next)
+  }
+
+  cut
 }
