@@ -55,8 +55,6 @@ pub fn all_pieces(chain: Chain, link_size: LinkSize) -> List<Piece> {
 
   var pieces = chain.split(link_size), cut = List<Piece>()
   while pieces.next() is some(next) {
-    invariant pieces.is_cutting(chain.header.ends_message, link_size)
-    invariant pieces.max_remaining() > 0 or not cut.is_empty()
     invariant every i, piece in cut {
       piece.header.ends_message
         == (chain.header.ends_message and i == cut.size - 1 and pieces.max_remaining() == 0)

@@ -75,7 +75,7 @@ internal fn Payload.cut_front(edit self, size: Size) -> Payload {
   front = Payload { ..self, size }
   var fragments = @fragments, skipped = @skipped + size
   while not fragments.is_empty() and skipped >= fragments[0].size {
-    invariant skipped <= fragments.sum(fragment => fragment.size)
+    // Passing over a whole fragment doesn't move the cut.
     invariant joined(fragments)[skipped..] == joined(@fragments)[@skipped + size..]
 
     skipped -= fragments[0].size

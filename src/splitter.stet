@@ -39,11 +39,6 @@ pub spec fn Pieces.uncut_bytes(self) -> [u8] {
   if @is_finished { [] } else { @rest.bytes() }
 }
 
-// What stays the same from the first piece to the last.
-pub spec fn Pieces.is_cutting(self, ends_message: Bool, link_size: LinkSize) -> Bool {
-  @header.ends_message == ends_message and @link_size == link_size
-}
-
 // A bound on the number of pieces to come.
 pub spec fn Pieces.max_remaining(self) -> Int {
   if @is_finished { 0 } else { @rest.size + 1 }
