@@ -46,7 +46,7 @@ pub fn Joiner.open_flow_count(self) -> Size { @open.size }
 pub fn Joiner.next_deadline(self) -> MonotonicTime? {
   claim (result is none) == @open.is_empty()
   claim if result is some(next) {
-    every open in @open { next <= open.deadline }
+    @open.any(open => next == open.deadline) and @open.all(open => next <= open.deadline)
   }
 
   @open.min_by(open => open.deadline)?.deadline
