@@ -11,4 +11,13 @@
 4. No piece is larger than the link that it was cut for.
 5. Nothing waits longer than it should: an urgent packet or the end of a message comes out at once, and anything else when its timer is due.
 6. No more flows are held open than the caller allowed.
-7. A payload is never copied.
+7. A payload is never copied, unless the caller asks for that with `write`.
+
+## Other rules
+- Every piece of an urgent packet is urgent.
+- An empty packet comes out as one empty piece. If it ends a message, it's that message's last piece.
+- Each piece but a chain's last fills the link, so the original packets' boundaries aren't kept.
+- Order is only kept within a flow. Chains that expire or are flushed together come out oldest first.
+- A chain is due at its deadline exactly, and a packet that comes then starts a new one.
+- A packet that comes out at once takes no other flow's place.
+- The package compares the route, the hop limit and the priority, but never changes them or drops a packet for them.
