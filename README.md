@@ -69,7 +69,7 @@ A batch is packets end to end. Each has a header of 16 bytes, whose numbers are 
 
 ## Speed
 
-`stet build bench/main.stet -o tmp/bench && tmp/bench` joins and cuts ten million packets for each of five kinds of traffic. On one core of a shared Xeon, with the batches in cache, a packet took 10 to 25 ns when most were joined. It took 20 to 50 ns when few could be joined, or when each was cut in three. Open flows are searched one by one, so keep `max_flows` small.
+`stet build bench/main.stet -o tmp/bench && tmp/bench` joins and cuts ten million packets for each of five kinds of traffic. On one core of a shared Xeon, with the batches in cache, a packet took 10 to 30 ns when most were joined. It took 20 to 50 ns when few could be joined, or when each was cut in three. Open flows are searched one by one, so keep `max_flows` small.
 
 ## What's proved
 
