@@ -1,8 +1,9 @@
 // Sorts the packets of each batch into chains, and decides when a chain ends.
 
 import ./chain { Chain }
-import ./packet { Header, Packet, header_size, max_payload_size }
+import ./packet { Header, Packet, PayloadSize, header_size, max_payload_size }
 import ./payload { Batch, Fragment }
+import ./prefetch { prefetch_headers }
 
 // The open flows are searched one by one, which is fastest when there are only a few.
 pub type FlowLimit = Int where it >= 1
@@ -28,6 +29,8 @@ pub type Joiner {
   open: List<OpenChain> = [],
   // Chains that were delivered and emptied. Reusing them keeps steady traffic from allocating.
   spare: List<Box<Chain>> = [],
+  // The largest payload in the last batch, which helps to find the next one's headers.
+  full_size: PayloadSize = 0,
 }
   claim @open.size <= @max_flows
   claim every chain in @spare { chain.packet_count() == 0 }
@@ -63,12 +66,15 @@ pub fn Joiner.push(edit self, batch: Batch, now: MonotonicTime, deliver: fn(edit
 
   deadline = now + @max_hold
   bytes = batch[..]
+  prefetch_headers(bytes, @full_size)
+  @full_size = 0
   var offset: Size = 0
   while Packet.read(bytes[offset..]) is some(packet) {
     decreases bytes.size - offset
 
     fragment = Fragment { batch, start: offset + header_size, size: packet.payload.size }
     @add(packet.header, fragment, deadline, deliver)
+    @full_size = max(@full_size, packet.payload.size)
     offset += packet.wire_size()
   }
 

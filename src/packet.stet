@@ -13,6 +13,7 @@
 
 pub const header_size = 16
 pub const max_payload_size = 65_535
+internal const size_offset = 14
 
 const end_of_message_bit: u8 = 0x01
 const urgent_bit: u8 = 0x02
@@ -65,7 +66,7 @@ fn decode_header(bytes: [u8]) -> (Header, PayloadSize) {
     ends_message: marks & end_of_message_bit != 0,
   }
 
-  (header, bytes.load_be16(14))
+  (header, bytes.load_be16(size_offset))
 }
 
 // One packet, which borrows its payload.
