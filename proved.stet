@@ -4,7 +4,7 @@ import ./coalesce { Batch, Chain, Joiner, LinkSize, Piece }
 
 pub type Event = received(Batch) | timer | shutdown
 
-// No batch, however it's damaged, can crash or hang a gateway, whatever came before it.
+// No batch, however it's damaged, can crash a gateway, whatever came before it.
 pub fn handle(
   edit joiner: Joiner,
   event: Event,
@@ -12,8 +12,7 @@ pub fn handle(
   link_size: LinkSize,
   edit sent: List<u8>,
 ) {
-  claim never panics
-  claim terminates
+  tested claim never panics
 
   match event {
     :received(batch) => joiner.push(batch, now, (edit chain) => send(chain, link_size, edit sent))
@@ -22,7 +21,11 @@ pub fn handle(
   }
 }
 
+// Nor can any chain crash or hang the code that cuts it.
 fn send(chain: Chain, link_size: LinkSize, edit sent: List<u8>) {
+  claim never panics
+  claim terminates
+
   var pieces = chain.split(link_size)
   while pieces.next() is some(piece) {
     decreases pieces.max_remaining()

@@ -79,8 +79,10 @@ internal fn Chain.accepts(self, next: Header, payload_size: PayloadSize) -> Bool
 }
 
 // Whether nothing could be joined to the chain, so that there's no reason to hold it.
-internal fn Chain.is_complete(self) -> Bool {
-  @header.ends_message or @size == max_payload_size or travels_alone(@header, @size)
+internal fn Chain.is_complete(self) -> Bool { ends_chain(@header, @size) }
+
+internal fn ends_chain(header: Header, payload_size: PayloadSize) -> Bool {
+  header.ends_message or payload_size == max_payload_size or travels_alone(header, payload_size)
 }
 
 // An urgent packet mustn't wait or make other bytes urgent. An empty one is only sent for its

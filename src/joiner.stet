@@ -1,11 +1,11 @@
 // Sorts the packets of each batch into chains, and decides when a chain ends.
 
-import ./chain { Chain }
+import ./chain { Chain, ends_chain }
+import ./open_chains { OpenChains }
 import ./packet { Header, Packet, PayloadSize, header_size, max_payload_size }
 import ./payload { Batch, Fragment }
 import ./prefetch { prefetch_headers }
 
-// The open flows are searched one by one, which is fastest when there are only a few.
 pub type FlowLimit = Int where it >= 1
 
 pub type HoldTime = Duration where it >= 0s
@@ -17,23 +17,19 @@ pub Truncated is Shown {
   fn text(self) -> Text { "the packet at byte {@offset} of the batch is cut short" }
 }
 
-// The flow is repeated here, and the chain is boxed, so that the list is quick to search and shift.
-type OpenChain { flow: u32, deadline: MonotonicTime, chain: Box<Chain> }
-
 // Each method that ends chains lends them to `deliver`, which may edit a chain's header, split it,
 // or keep a copy. `deliver` can't fail, so that one bad chain can't cost the rest of a batch.
 pub type Joiner {
   max_flows: FlowLimit,
   max_hold: HoldTime,
-  // Oldest first.
-  open: List<OpenChain> = [],
-  // Chains that were delivered and emptied. Reusing them keeps steady traffic from allocating.
-  spare: List<Box<Chain>> = [],
+  open: OpenChains = OpenChains.new(),
+  // For a packet that comes out at once, which takes no other flow's place.
+  lone: Chain = Chain.empty(),
   // The largest payload in the last batch, which helps to find the next one's headers.
   full_size: PayloadSize = 0,
 }
-  claim @open.size <= @max_flows
-  claim every chain in @spare { chain.packet_count() == 0 }
+  tested claim @open.is_well_formed() and @open.count <= @max_flows
+  tested claim @lone.packet_count() == 0
 
 // A chain is due `max_hold` after its first packet came. Later packets don't put that off, so a
 // steady trickle can't delay a byte. With 0s, packets are only joined within a batch.
@@ -43,23 +39,23 @@ pub fn Joiner.new(max_flows: FlowLimit = 8, max_hold: HoldTime = 100us) -> Joine
   Joiner { max_flows, max_hold }
 }
 
-pub fn Joiner.open_flow_count(self) -> Size { @open.size }
+pub fn Joiner.open_flow_count(self) -> Size { @open.count }
 
 // When `expire` has to be called if no batch comes first. It's none if no chain is open.
 pub fn Joiner.next_deadline(self) -> MonotonicTime? {
-  claim (result is none) == @open.is_empty()
-  claim if result is some(next) {
-    @open.any(open => next == open.deadline) and @open.all(open => next <= open.deadline)
+  tested claim (result is none) == @open.deadlines().is_empty()
+  tested claim if result is some(next) {
+    @open.deadlines().has(next) and @open.deadlines().all(deadline => next <= deadline)
   }
 
-  @open.min_by(open => open.deadline)?.deadline
+  @open.next_deadline()
 }
 
 // Takes in a batch, and delivers the chains that it ends or that are due. If the batch is cut
 // short, the whole packets before the damage are still taken in, and then the call fails.
 pub fn Joiner.push(edit self, batch: Batch, now: MonotonicTime, deliver: fn(edit Chain))
     fails Truncated {
-  claim every open in @open { open.deadline > now }
+  tested claim every due in @open.deadlines() { due > now }
 
   // A chain that's already due takes no more packets.
   @expire(now, deliver)
@@ -84,20 +80,16 @@ pub fn Joiner.push(edit self, batch: Batch, now: MonotonicTime, deliver: fn(edit
 
 // Delivers the chains that are due, oldest first.
 pub fn Joiner.expire(edit self, now: MonotonicTime, deliver: fn(edit Chain)) {
-  claim every open in @open { open.deadline > now }
+  tested claim every due in @open.deadlines() { due > now }
 
-  // Every chain is looked at, since the caller's times may not have come in order.
-  var at: Size = 0
-  while at < @open.size {
-    if @open[at].deadline <= now { @close(at, deliver) } else { at += 1 }
-  }
+  @open.close_due(now, deliver)
 }
 
 // Delivers every open chain, oldest first. Call it before dropping a joiner, or they're lost.
 pub fn Joiner.flush(edit self, deliver: fn(edit Chain)) {
-  claim @open.is_empty()
+  tested claim @open.deadlines().is_empty()
 
-  while not @open.is_empty() { @close(0, deliver) }
+  @expire(MonotonicTime.distant_future(), deliver)
 }
 
 fn Joiner.add(
@@ -109,38 +101,26 @@ fn Joiner.add(
 ) {
   require fragment.size <= max_payload_size
 
-  if @open.find_where(open => open.flow == header.flow) is some(at) {
-    edit chain = @open[at].chain
+  if @open.find(header.flow) is some(at) {
+    edit chain = @open.slot(at).chain
     if chain.accepts(header, fragment.size) {
       chain.append(header, fragment)
-      if chain.is_complete() { @close(at, deliver) }
+      if chain.is_complete() { @open.close(at, deliver) }
       return
     }
 
     // The flow's earlier bytes go first, even if this packet is urgent.
-    @close(at, deliver)
+    @open.close(at, deliver)
   }
 
-  var chain = @spare.pop() else Box.of(Chain.empty())
-  chain.start(header, fragment)
-  if chain.is_complete() {
-    @hand_over(chain, deliver)
+  if ends_chain(header, fragment.size) {
+    @lone.start(header, fragment)
+    deliver(edit @lone)
+    @lone.clear()
     return
   }
 
-  if @open.size == @max_flows { @close(0, deliver) }
-  @open.push(OpenChain { flow: header.flow, deadline, chain })
-}
-
-fn Joiner.close(edit self, at: Size, deliver: fn(edit Chain)) {
-  require at < @open.size
-
-  OpenChain { chain, .. } = @open.remove(at)
-  @hand_over(take chain, deliver)
-}
-
-fn Joiner.hand_over(edit self, take chain: Box<Chain>, deliver: fn(edit Chain)) {
-  deliver(edit chain.value)
-  chain.clear()
-  @spare.push(take chain)
+  if @open.count == @max_flows { @open.close(@open.oldest, deliver) }
+  at = @open.add(header.flow, deadline)
+  @open.slot(at).chain.start(header, fragment)
 }

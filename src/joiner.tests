@@ -145,4 +145,15 @@ test "the longest hold doesn't overflow into the past" {
   var joiner = Joiner.new(max_hold: Duration.from_seconds(Int.max_value()))
   expect joiner.pushed([packet(1, 0, "a")], 1h) == []
   expect joiner.expired(1_000_000h) == []
+  expect joiner.pushed([packet(2, 0, "X")], 100_000_000h) == []
+  expect joiner.flushed() == ["a", "X"]
+}
+
+test "hundreds of flows can be open, and come out oldest first" {
+  var joiner = Joiner.new(max_flows: Int.max_value())
+  names = List.filled_by(300, flow => "{flow}")
+  firsts = List.filled_by(names.size, flow => packet(u32(flow) << 20, 0, names[flow]))
+  seconds = firsts.map(first => packet(first.header.flow, u32(first.payload.size), "+"))
+  expect joiner.pushed(firsts + seconds.reversed()) == []
+  expect joiner.flushed() == names.map(name => "{name}|+")
 }

@@ -6,23 +6,40 @@ import random
 import tasks
 import ./plain { PlainGateway, PlainPacket, encode }
 
-const flow_count = 4
+// The shape of some traffic. After each packet, the same flow sends again with `burst_chance`.
+type Traffic {
+  sizes: List<Size>,
+  flow_count: Size = 4,
+  burst_chance: F64 = 0.0,
+  max_batch: Size = 11,
+}
 
 // Makes packets that mostly follow one another, and now and then differ in just one way.
-type Source { rng: random.Rng, sizes: List<Size>, positions: List<Int> }
+type Source {
+  rng: random.Rng,
+  traffic: Traffic,
+  ids: List<Int>,
+  positions: List<Int>,
+  flow: Size = 0,
+}
 
-fn Source.new(seed: Int, sizes: [Size]) -> Source {
+fn Source.new(seed: Int, traffic: Traffic) -> Source {
+  var rng = random.new(seed)
+  ids = List.filled_by(traffic.flow_count, i => {
+    if i < 4 { [0, 1, 1 << 31, (1 << 32) - 1][i] } else { rng.below(1 << 32) }
+  })
+
   // The flows start just short of where positions wrap around.
-  Source { rng: random.new(seed), sizes, positions: List.filled(flow_count, (1 << 32) - 20) }
+  Source { rng, traffic, ids, positions: List.filled(traffic.flow_count, (1 << 32) - 20) }
 }
 
 fn Source.packet(edit self) -> PlainPacket {
-  flow = @rng.below(flow_count)
+  if not @rng.chance(@traffic.burst_chance) { @flow = @rng.below(@traffic.flow_count) }
   jump = if @rng.chance(0.1) { @rng.between(-3, 3) } else { 0 }
-  size = @sizes[@rng.below(@sizes.size)]
+  size = @traffic.sizes[@rng.below(@traffic.sizes.size)]
   packet = PlainPacket {
-    flow,
-    position: (@positions[flow] + jump).floor_mod(1 << 32),
+    flow: @ids[@flow],
+    position: (@positions[@flow] + jump).floor_mod(1 << 32),
     route: Int(@rng.chance(0.03)),
     hop_limit: 254 + Int(@rng.chance(0.03)),
     priority: 62 + Int(@rng.chance(0.03)),
@@ -31,55 +48,85 @@ fn Source.packet(edit self) -> PlainPacket {
     payload: @rng.bytes(size),
   }
 
-  @positions[flow] = packet.position_of(size)
+  @positions[@flow] = packet.position_of(size)
   packet
 }
 
-fn Source.batch(edit self) -> List<PlainPacket> { List.filled_by(@rng.below(12), _ => @packet()) }
+fn Source.batch(edit self) -> List<PlainPacket> {
+  List.filled_by(@rng.between(0, @traffic.max_batch), _ => @packet())
+}
 
 fn send(chain: Chain, link_size: LinkSize, edit sent: List<u8>) {
   for piece in chain.split(link_size) { piece.write(edit sent) }
 }
 
+// Records what's sent, and the sizes of the packets in each chain.
+type Link { size: LinkSize, sent: List<u8> = [], joined: List<List<Size>> = [] }
+
+fn Link.forward(edit self, edit chain: Chain) {
+  send(chain, @size, edit @sent)
+  sizes: List<Size> = chain.payload().slices().map(slice => slice.size)
+  @joined.push(sizes + List.filled(chain.packet_count() - sizes.size, 0))
+
+  // The joiner can't count on a chain's header once it has lent it out.
+  chain.header = Header { flow: ~chain.header.flow, position: 0, ends_message: true }
+}
+
 fn compare_with_plain(edit source: Source, link_size: LinkSize, steps: Size) {
-  max_flows = source.rng.between(1, flow_count)
+  max_flows = source.rng.between(1, source.traffic.flow_count)
   max_hold = source.rng.below(8) * 1us
-  var joiner = Joiner.new(max_flows, max_hold), sent = List<u8>(), elapsed = 0s
+  start = MonotonicTime.distant_past() + 1h
+  var joiner = Joiner.new(max_flows, max_hold), link = Link { size: link_size }, elapsed = 0s
   var model = PlainGateway.new(max_flows, max_hold, link_size)
   for _ in 0..steps {
     elapsed += source.rng.between(-1, 3) * 1us
-    now = MonotonicTime.distant_past() + 1h + elapsed
-    already_sent = model.sent.size
+    now = start + elapsed
+    (already_sent, already_joined) = (model.sent.size, model.joined.size)
     match source.rng.below(10) {
       0 => {
-        joiner.flush((edit chain) => send(chain, link_size, edit sent))
+        joiner.flush((edit chain) => link.forward(edit chain))
         model.flush()
       }
       1..=2 => {
-        joiner.expire(now, (edit chain) => send(chain, link_size, edit sent))
+        joiner.expire(now, (edit chain) => link.forward(edit chain))
         model.expire(elapsed)
       }
       else => {
         packets = source.batch()
         batch = Frozen.of(encode(packets))
-        joiner.push(batch, now, (edit chain) => send(chain, link_size, edit sent))
+        joiner.push(batch, now, (edit chain) => link.forward(edit chain))
         model.receive(packets, elapsed)
       }
     }
 
-    expect sent.take() == encode(model.sent[already_sent..])
-    expect joiner.open_flow_count() <= max_flows
+    expect link.sent.take() == encode(model.sent[already_sent..])
+    expect link.joined.take() == model.joined[already_joined..]
+    expect joiner.open_flow_count() == model.held_count() and model.held_count() <= max_flows
+    expect joiner.next_deadline() == model.next_deadline().map(deadline => start + deadline)
   }
 }
 
 test "it sends what the plain gateway does, at the same times" (seed: Int, room: u8) {
-  var source = Source.new(seed, [0, 1, 1, 2, 2, 3, 3, 4, 5, 8, 30])
+  var source = Source.new(seed, Traffic { sizes: [0, 1, 1, 2, 2, 3, 3, 4, 5, 8, 30] })
   compare_with_plain(edit source, 17 + room % 40, steps: 30)
 }
 
 test "it agrees with the plain gateway when chains fill up" (seed: Int, is_link_huge: Bool) {
-  var source = Source.new(seed, [1, 1, 21_845, 32_767, 32_768, 65_534, 65_535])
+  sizes: List<Size> = [1, 1, 21_845, 32_767, 32_768, 65_534, 65_535]
+  var source = Source.new(seed, Traffic { sizes })
   compare_with_plain(edit source, if is_link_huge { 100_000 } else { 9000 }, steps: 3)
+}
+
+test "it agrees with the plain gateway on many flows" (seed: Int, more_flows: u8) {
+  traffic = Traffic { sizes: [1, 2, 3], flow_count: 4 + Int(more_flows), max_batch: 150 }
+  var source = Source.new(seed, traffic)
+  compare_with_plain(edit source, 24, steps: 12)
+}
+
+test "it agrees with the plain gateway on bursts of full packets" (seed: Int) {
+  sizes: List<Size> = [16, 100, 560, 600, 1484, 1484, 1484, 1484]
+  var source = Source.new(seed, Traffic { sizes, flow_count: 20, burst_chance: 0.8, max_batch: 80 })
+  compare_with_plain(edit source, [576, 1500, 9000][source.rng.below(3)], steps: 4)
 }
 
 // What a receiver sees of a flow, however it was packed: each byte, under the header that it would
@@ -114,7 +161,7 @@ fn packets_in(bytes: [u8]) -> List<Packet> {
 
 test "a receiver can't tell that the gateway was there" (seed: Int, room: u8) {
   link_size = 17 + room % 40
-  var source = Source.new(seed, [0, 1, 2, 3, 5, 8, 30])
+  var source = Source.new(seed, Traffic { sizes: [0, 1, 2, 3, 5, 8, 30] })
   var joiner = Joiner.new(max_flows: 3), received = List<u8>(), sent = List<u8>()
   for step in 0..10 {
     batch = Frozen.of(encode(source.batch()))
@@ -126,7 +173,7 @@ test "a receiver can't tell that the gateway was there" (seed: Int, room: u8) {
   joiner.flush((edit chain) => send(chain, link_size, edit sent))
   (before, after) = (packets_in(received), packets_in(sent))
   expect after.all(piece => piece.wire_size() <= link_size)
-  for flow in 0..flow_count {
+  for flow in source.ids {
     expect seen_in(after, u32(flow)) == seen_in(before, u32(flow))
   }
 }

@@ -27,7 +27,8 @@ pub fn encode(packets: [PlainPacket]) -> List<u8> {
   bytes
 }
 
-type Held { packet: PlainPacket, since: Duration }
+// `sizes` are those of the packets that were joined.
+type Held { packet: PlainPacket, since: Duration, sizes: List<Size> }
 
 pub type PlainGateway {
   max_flows: Int,
@@ -35,6 +36,8 @@ pub type PlainGateway {
   link_size: Int,
   held: List<Held> = [],
   pub readonly sent: List<PlainPacket> = [],
+  // For each chain that was sent, the sizes of the packets in it.
+  pub readonly joined: List<List<Size>> = [],
 }
 
 pub fn PlainGateway.new(max_flows: Int, max_hold: Duration, link_size: Int) -> PlainGateway {
@@ -55,14 +58,21 @@ pub fn PlainGateway.flush(edit self) {
   while not @held.is_empty() { @release(0) }
 }
 
+pub fn PlainGateway.held_count(self) -> Size { @held.size }
+
+pub fn PlainGateway.next_deadline(self) -> Duration? {
+  @held.map(held => held.since + @max_hold).min()
+}
+
 fn PlainGateway.receive_one(edit self, packet: PlainPacket, now: Duration) {
   if @find(packet.flow) is some(at) and not follows(@held[at].packet, packet) { @release(at) }
 
   if @find(packet.flow) is some(at) {
     @held[at].packet.payload.extend(packet.payload)
     @held[at].packet.ends_message = packet.ends_message
+    @held[at].sizes.push(packet.payload.size)
   } else {
-    @held.push(Held { packet, since: now })
+    @held.push(Held { packet, since: now, sizes: [packet.payload.size] })
   }
 
   if @held.find_where(held => not may_wait(held.packet)) is some(at) { @release(at) }
@@ -83,6 +93,7 @@ fn may_wait(packet: PlainPacket) -> Bool {
 }
 
 fn PlainGateway.release(edit self, at: Int) {
+  @joined.push(@held[at].sizes)
   var rest = @held.remove(at).packet
   room = @link_size - 16
   while rest.payload.size > room {

@@ -1,0 +1,185 @@
+// The chains that are waiting for more packets. A hash table finds a flow's chain, and a linked
+// list keeps them in order of age, so no packet costs more when more flows are open.
+
+import hint
+import ./chain { Chain }
+
+// A slot's index, or `nowhere`. Looking that up with `get` finds nothing, which ends a list.
+internal type Link = Int
+
+const nowhere = -1
+
+// Most buckets are kept empty, since the processor can't predict a collision.
+const buckets_per_slot = 16
+
+// A chain stays in one slot until it ends. The slot is then reused, along with the chain's list, so
+// that steady traffic doesn't allocate.
+internal type Slot {
+  internal chain: Chain = Chain.empty(),
+  deadline: MonotonicTime = MonotonicTime.distant_past(),
+  // This is kept apart from the chain, whose header a caller may edit.
+  flow: u32 = 0,
+  is_open: Bool = false,
+  older: Link = nowhere,
+  newer: Link = nowhere,
+  // The next slot in the same bucket or, if this one isn't open, the next free slot.
+  next: Link = nowhere,
+}
+
+internal type OpenChains {
+  slots: List<Slot> = [],
+  buckets: List<Link> = [nowhere],
+  internal count: Int = 0,
+  internal oldest: Link = nowhere,
+  newest: Link = nowhere,
+  first_free: Link = nowhere,
+  // Whether no chain is due before an older one. That's so unless the caller's times went backward.
+  is_in_order: Bool = true,
+} where not buckets.is_empty()
+
+internal fn OpenChains.new() -> OpenChains { OpenChains {} }
+
+// The open chains' deadlines, found without the lists that the code relies on.
+internal spec fn OpenChains.deadlines(self) -> [MonotonicTime] {
+  @slots.filter(slot => slot.is_open).map(slot => slot.deadline)
+}
+
+// What the methods below rely on, and keep true.
+internal spec fn OpenChains.is_well_formed(self) -> Bool {
+  open = range_list(0, @slots.size).filter(at => @slots[at].is_open)
+  free = range_list(0, @slots.size).filter(at => not @slots[at].is_open)
+  by_age = followed(@slots.map(slot => slot.newer), @oldest, @slots.size)
+  next = @slots.map(slot => slot.next)
+  in_buckets = @buckets.flat_map(first => followed(next, first, @slots.size))
+
+  @count == open.size
+    and is_permutation(by_age, open)
+    and by_age.reversed() == followed(@slots.map(slot => slot.older), @newest, @slots.size)
+    and (not @is_in_order or by_age.map(at => @slots[at].deadline).is_sorted())
+    and is_permutation(in_buckets, open)
+    and open.all(at => @find(@slots[at].flow) == at)
+    and is_permutation(followed(next, @first_free, @slots.size), free)
+    and free.all(at => @slots[at].chain.packet_count() == 0)
+}
+
+// The list that starts at a link. If it's broken or too long, it ends with `nowhere`.
+spec fn followed(links: [Link], at: Link, max_size: Int) -> [Link] {
+  decreases max_size
+
+  if at == nowhere { return [] }
+  if max_size <= 0 or not 0 <= at < links.size { return [nowhere] }
+  [at] + followed(links, links[at], max_size - 1)
+}
+
+internal inline fn OpenChains.slot(self, at: Link) -> edit Slot {
+  @slots.get(at) else panic("a link that's followed leads to a slot")
+}
+
+// Where the flow's chain is, if it has one.
+internal inline fn OpenChains.find(self, flow: u32) -> Link? {
+  var at = @buckets[@bucket_of(flow)]
+  while @slots.get(at) is some(slot) {
+    if slot.flow == flow { return at }
+    at = slot.next
+  }
+
+  none
+}
+
+// Gives a slot to a flow that has none. The slot's chain is empty.
+internal inline fn OpenChains.add(edit self, flow: u32, deadline: MonotonicTime) -> Link {
+  if @first_free == nowhere { @grow() }
+  at = @first_free
+  bucket = @bucket_of(flow)
+  (older, next) = (@newest, replace(edit @buckets[bucket], at))
+  if edit @slots.get(older) is some(slot) {
+    slot.newer = at
+    if slot.deadline > deadline { @is_in_order = false }
+  } else {
+    @oldest = at
+  }
+
+  @newest = at
+  @count += 1
+  @first_free = @slot(at).next
+
+  edit slot = @slot(at)
+  (slot.flow, slot.deadline, slot.is_open) = (flow, deadline, true)
+  (slot.older, slot.newer, slot.next) = (older, nowhere, next)
+  at
+}
+
+// Lends a slot's chain to `deliver`, and frees the slot.
+internal inline fn OpenChains.close(edit self, at: Link, deliver: fn(edit Chain)) {
+  Slot { flow, older, newer, next, .. } = @slot(at)
+  if edit @slots.get(older) is some(slot) { slot.newer = newer } else { @oldest = newer }
+  if edit @slots.get(newer) is some(slot) { slot.older = older } else { @newest = older }
+
+  bucket = @bucket_of(flow)
+  var before = @buckets[bucket]
+  if before == at {
+    @buckets[bucket] = next
+  } else {
+    while @slot(before).next != at { before = @slot(before).next }
+    @slot(before).next = next
+  }
+
+  @count -= 1
+  next_free = replace(edit @first_free, at)
+
+  edit slot = @slot(at)
+  (slot.next, slot.is_open) = (next_free, false)
+  deliver(edit slot.chain)
+  slot.chain.clear()
+}
+
+// Closes the chains that are due, oldest first.
+internal fn OpenChains.close_due(edit self, now: MonotonicTime, deliver: fn(edit Chain)) {
+  var at = @oldest, last_kept = MonotonicTime.distant_past(), is_in_order = true
+  while @slots.get(at) is some(Slot { deadline, newer, .. }) {
+    if deadline <= now {
+      @close(at, deliver)
+    } else {
+      if @is_in_order { return }
+      if deadline < last_kept { is_in_order = false }
+      last_kept = deadline
+    }
+
+    at = newer
+  }
+
+  @is_in_order = is_in_order
+}
+
+internal fn OpenChains.next_deadline(self) -> MonotonicTime? {
+  if @is_in_order { return @slots.get(@oldest)?.deadline }
+  var earliest: MonotonicTime? = none
+  for slot in @slots {
+    if slot.is_open { earliest = min(slot.deadline, earliest else slot.deadline) }
+  }
+
+  earliest
+}
+
+inline fn OpenChains.bucket_of(self, flow: u32) -> Size {
+  // The top bits of a product with the golden ratio spread out flows that are numbered in turn.
+  hash = (u64(flow) *% 0x9e37_79b9_7f4a_7c15).mul_high(u64(@buckets.size))
+  Size(hash)
+}
+
+// Adds a free slot, when all the others are open.
+fn OpenChains.grow(edit self) {
+  hint.no_inline()
+
+  needed = (@slots.size + 1) * buckets_per_slot
+  if @buckets.size < needed {
+    @buckets = List.filled(max(needed, @buckets.size * 2), nowhere)
+    for at in 0..@slots.size {
+      bucket = @bucket_of(@slots[at].flow)
+      @slots[at].next = replace(edit @buckets[bucket], at)
+    }
+  }
+
+  @first_free = @slots.size
+  @slots.push(Slot {})
+}
