@@ -1,6 +1,6 @@
 // Chains, and the rule for which packets may share one.
 
-import ./packet { Header, PayloadSize, max_payload_size }
+import ./packet { Header, PayloadSize, RawHeader, max_payload_size }
 import ./payload { Fragment, Payload }
 import ./splitter { LinkSize, Pieces }
 
@@ -12,6 +12,8 @@ pub type Chain {
   // The size of the whole payload.
   pub readonly size: PayloadSize,
   fragments: List<Fragment>,
+  // The last packet's header, which the next one is compared with.
+  last: RawHeader,
 }
   claim @size == @fragments.sum(fragment => fragment.size)
 
@@ -28,7 +30,8 @@ pub fn Chain.split(self, link_size: LinkSize) -> Pieces {
 
 // Returns a chain that's waiting for its first packet. A caller never sees one.
 internal fn Chain.empty() -> Chain {
-  Chain { header: Header { flow: 0, position: 0 }, size: 0, fragments: [] }
+  last = RawHeader { first: 0, second: 0 }
+  Chain { header: last.decoded(), size: 0, fragments: [], last }
 }
 
 // Lets go of the batches, but keeps the list's memory for the next chain.
@@ -37,56 +40,78 @@ internal fn Chain.clear(edit self) {
   @size = 0
 }
 
+// The flow that the packets came in, whatever a caller has done to the header.
+internal fn Chain.flow(self) -> u32 { @last.flow() }
+
+// Whether `last` says the same as the header and the size. It does until a caller edits the header.
+internal spec fn Chain.is_unedited(self) -> Bool {
+  @last.decoded() == Header { ..@header, position: @last.position() }
+    and (Int(@last.position()) + @last.payload_size()) % (1 << 32)
+      == (Int(@header.position) + @size) % (1 << 32)
+    and (@last.payload_size() == 0) == (@size == 0)
+}
+
 // Makes this a chain of one packet.
-internal fn Chain.start(edit self, header: Header, take fragment: Fragment) {
-  require fragment.size <= max_payload_size
+internal inline fn Chain.start(edit self, first: RawHeader, take fragment: Fragment) {
+  require fragment.size == first.payload_size()
+
+  tested claim @is_unedited()
 
   @clear()
-  @header = header
-  @append(header, fragment)
+  @header = first.decoded()
+  @last = first
+  @size = first.payload_size()
+  @fragments.push(fragment)
 }
 
 // Adds a packet that the chain accepts.
-internal fn Chain.append(edit self, header: Header, take fragment: Fragment) {
-  require @size + fragment.size <= max_payload_size
+internal inline fn Chain.append(edit self, next: RawHeader, take fragment: Fragment) {
+  require fragment.size == next.payload_size(), @size + fragment.size <= max_payload_size
 
-  claim @payload().bytes() == (old self).payload().bytes() + (old fragment).bytes()
+  tested claim @payload().bytes() == (old self).payload().bytes() + (old fragment).bytes()
+  tested claim if (old self).is_unedited() and (old self).accepts(next) { @is_unedited() }
 
-  @header.ends_message = header.ends_message
+  @header.ends_message = next.ends_message()
+  @last = next
   @size += fragment.size
   @fragments.push(fragment)
 }
 
 // Whether a packet may be joined to the end of the chain.
-internal fn Chain.accepts(self, next: Header, payload_size: PayloadSize) -> Bool {
-  spec is_consecutive = next.position == (Int(@header.position) + @size) % (1 << 32)
-  spec agrees = @header == Header { ..next, position: @header.position, ends_message: false }
-  spec fits = @size > 0 and payload_size > 0 and @size + payload_size <= 65_535
+internal inline fn Chain.accepts(self, next: RawHeader) -> Bool {
+  spec header = next.decoded()
+  spec is_consecutive = header.position == (Int(@header.position) + @size) % (1 << 32)
+  spec agrees = @header == Header { ..header, position: @header.position, ends_message: false }
+  spec fits = @size > 0 and next.payload_size() > 0 and @size + next.payload_size() <= 65_535
 
-  claim result == (is_consecutive and agrees and fits and not next.is_urgent)
+  tested claim if @is_unedited() {
+    result == (is_consecutive and agrees and fits and not header.is_urgent)
+  }
 
   // Nobody gets another flow's bytes, and two messages never run together.
-  claim if result { next.flow == @header.flow and not @header.ends_message }
+  tested claim if @is_unedited() and result {
+    header.flow == @header.flow and not @header.ends_message
+  }
 
-  not @is_complete()
-    and not travels_alone(next, payload_size)
-    and next.position == @header.position +% u32(@size)
-    and next.flow == @header.flow
-    and next.route == @header.route
-    and next.hop_limit == @header.hop_limit
-    and next.priority == @header.priority
-    and @size + payload_size <= max_payload_size
+  next.flow() == @last.flow()
+    and next.position() == @last.position() +% u32(@last.payload_size())
+    and next.agrees_with(@last)
+    and not travels_alone(next)
+    and not @last.ends_message()
+    and @size > 0
+    and @size + next.payload_size() <= max_payload_size
 }
 
 // Whether nothing could be joined to the chain, so that there's no reason to hold it.
-internal fn Chain.is_complete(self) -> Bool { ends_chain(@header, @size) }
+internal fn Chain.is_complete(self) -> Bool {
+  @last.ends_message() or @size == max_payload_size or travels_alone(@last)
+}
 
-internal fn ends_chain(header: Header, payload_size: PayloadSize) -> Bool {
-  header.ends_message or payload_size == max_payload_size or travels_alone(header, payload_size)
+// Whether a chain that started with this packet would be complete.
+internal fn is_complete_alone(first: RawHeader) -> Bool {
+  first.ends_message() or first.payload_size() == max_payload_size or travels_alone(first)
 }
 
 // An urgent packet mustn't wait or make other bytes urgent. An empty one is only sent for its
 // header, as a keepalive is, and would vanish in a chain.
-fn travels_alone(header: Header, payload_size: PayloadSize) -> Bool {
-  header.is_urgent or payload_size == 0
-}
+fn travels_alone(header: RawHeader) -> Bool { header.is_urgent() or header.payload_size() == 0 }

@@ -5,17 +5,21 @@ fn fragment_of(bytes: [u8]) -> Fragment {
   Fragment { batch: Frozen.of(copy bytes), start: 0, size: bytes.size }
 }
 
+fn raw(header: Header, payload_size: PayloadSize) -> RawHeader {
+  RawHeader.read(header.encode(payload_size), 0)
+}
+
 fn chain_of(header: Header, bytes: [u8]) -> Chain {
   var chain = Chain.empty()
-  chain.start(header, fragment_of(bytes))
+  chain.start(raw(header, bytes.size), fragment_of(bytes))
   chain
 }
 
 test "a chain has its first packet's header and its last one's end of message" {
   var chain = chain_of(first, "abc")
   last = Header { ..second, ends_message: true }
-  expect chain.accepts(last, 2) and not chain.is_complete()
-  chain.append(last, fragment_of("de"))
+  expect chain.accepts(raw(last, 2)) and not chain.is_complete()
+  chain.append(raw(last, 2), fragment_of("de"))
   expect chain.header == Header { ..first, ends_message: true }
   expect chain.size == 5 and chain.packet_count() == 2 and chain.is_complete()
   expect chain.payload().slices().map(slice => slice.utf8_lossy()) == ["abc", "de"]
@@ -32,33 +36,33 @@ test "a packet that differs in any field is refused" {
     Header { ..second, is_urgent: true },
   )
 
-  expect chain_of(first, "abc").accepts(second, 1)
-  expect not chain_of(first, "abc").accepts(next, 1)
+  expect chain_of(first, "abc").accepts(raw(second, 1))
+  expect not chain_of(first, "abc").accepts(raw(next, 1))
 }
 
 test "nothing is joined after the end of a message, or to an urgent or empty packet" {
-  expect not chain_of(Header { ..first, ends_message: true }, "abc").accepts(second, 1)
-  expect not chain_of(Header { ..first, is_urgent: true }, "abc").accepts(second, 1)
-  expect not chain_of(first, "").accepts(first, 1)
-  expect not chain_of(first, "abc").accepts(second, 0)
+  expect not chain_of(Header { ..first, ends_message: true }, "abc").accepts(raw(second, 1))
+  expect not chain_of(Header { ..first, is_urgent: true }, "abc").accepts(raw(second, 1))
+  expect not chain_of(first, "").accepts(raw(first, 1))
+  expect not chain_of(first, "abc").accepts(raw(second, 0))
 }
 
 test "positions wrap around" {
   chain = chain_of(Header { ..first, position: 0xffff_fffe }, "abc")
-  expect chain.accepts(Header { ..first, position: 1 }, 1)
+  expect chain.accepts(raw(Header { ..first, position: 1 }, 1))
 }
 
 test "a chain holds no more than a packet can" {
   var chain = chain_of(first, List.filled(65_534, u8(0)))
   next = Header { ..first, position: 65_634 }
-  expect chain.accepts(next, 1) and not chain.accepts(next, 2)
-  chain.append(next, fragment_of("z"))
+  expect chain.accepts(raw(next, 1)) and not chain.accepts(raw(next, 2))
+  chain.append(raw(next, 1), fragment_of("z"))
   expect chain.is_complete()
 }
 
 test "a chain that's reused starts afresh" {
   var chain = chain_of(first, "abc")
-  chain.start(second, fragment_of("z"))
+  chain.start(raw(second, 1), fragment_of("z"))
   expect chain == chain_of(second, "z")
 }
 
@@ -72,7 +76,7 @@ fn Chain.shown_pieces(self, link_size: LinkSize) -> List<Text> {
 
 test "a chain is cut to the link's size, and only its last piece ends the message" {
   var chain = chain_of(first, "abc")
-  chain.append(Header { ..second, ends_message: true }, fragment_of("def"))
+  chain.append(raw(Header { ..second, ends_message: true }, 3), fragment_of("def"))
   expect chain.shown_pieces(16 + 2) == ["100 ab", "102 c|d", "104 ef."]
   expect chain.shown_pieces(16 + 3) == ["100 abc", "103 def."]
   expect chain.shown_pieces(16 + 5) == ["100 abc|de", "105 f."]

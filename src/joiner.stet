@@ -1,10 +1,12 @@
 // Sorts the packets of each batch into chains, and decides when a chain ends.
 
-import ./chain { Chain, ends_chain }
-import ./open_chains { OpenChains }
-import ./packet { Header, Packet, PayloadSize, header_size, max_payload_size }
+import hint
+import ./chain { Chain, is_complete_alone }
+import ./open_chains { Link, OpenChains }
+import ./packet { PayloadSize, RawHeader }
 import ./payload { Batch, Fragment }
 import ./prefetch { prefetch_headers }
+import ./reader { Reader }
 
 pub type FlowLimit = Int where it >= 1
 
@@ -61,21 +63,27 @@ pub fn Joiner.push(edit self, batch: Batch, now: MonotonicTime, deliver: fn(edit
   @expire(now, deliver)
 
   deadline = now + @max_hold
-  bytes = batch[..]
-  prefetch_headers(bytes, @full_size)
-  @full_size = 0
-  var offset: Size = 0
-  while Packet.read(bytes[offset..]) is some(packet) {
-    decreases bytes.size - offset
+  prefetch_headers(batch[..], @full_size)
+  var reader = Reader.new(batch)
+  while reader.peek() is some(header) {
+    decreases batch.size - reader.offset
 
-    fragment = Fragment { batch, start: offset + header_size, size: packet.payload.size }
-    @add(packet.header, fragment, deadline, deliver)
-    @full_size = max(@full_size, packet.payload.size)
-    offset += packet.wire_size()
+    at = @add(header, reader.advance(header), deadline, deliver) else continue
+
+    // Packets tend to come in bursts, and the rest of one needs no lookup.
+    edit chain = @open.slot(at).chain
+    while reader.peek() is some(next) and chain.accepts(next) {
+      decreases batch.size - reader.offset
+
+      chain.append(next, reader.advance(next))
+    }
+
+    if chain.is_complete() { @open.close(at, deliver) }
   }
 
+  @full_size = reader.largest
   @expire(now, deliver)  // With a `max_hold` of 0s, this batch's chains are due too.
-  if offset < bytes.size { fail Truncated { offset } }
+  if reader.offset < batch.size { fail Truncated { offset: reader.offset } }
 }
 
 // Delivers the chains that are due, oldest first.
@@ -92,35 +100,50 @@ pub fn Joiner.flush(edit self, deliver: fn(edit Chain)) {
   @expire(MonotonicTime.distant_future(), deliver)
 }
 
-fn Joiner.add(
+// Puts a packet in its flow's chain or a new one, and returns where that is. It returns none if the
+// packet was delivered alone.
+inline fn Joiner.add(
   edit self,
-  header: Header,
+  header: RawHeader,
   take fragment: Fragment,
   deadline: MonotonicTime,
   deliver: fn(edit Chain),
-) {
-  require fragment.size <= max_payload_size
+) -> Link? {
+  require fragment.size == header.payload_size()
 
-  if @open.find(header.flow) is some(at) {
+  if @open.find(header.flow()) is some(at) {
     edit chain = @open.slot(at).chain
-    if chain.accepts(header, fragment.size) {
+    if chain.accepts(header) {
       chain.append(header, fragment)
-      if chain.is_complete() { @open.close(at, deliver) }
-      return
+      return at
     }
 
     // The flow's earlier bytes go first, even if this packet is urgent.
     @open.close(at, deliver)
   }
 
-  if ends_chain(header, fragment.size) {
-    @lone.start(header, fragment)
-    deliver(edit @lone)
-    @lone.clear()
-    return
+  if is_complete_alone(header) {
+    @deliver_alone(header, fragment, deliver)
+    return none
   }
 
   if @open.count == @max_flows { @open.close(@open.oldest, deliver) }
-  at = @open.add(header.flow, deadline)
+  at = @open.add(header.flow(), deadline)
   @open.slot(at).chain.start(header, fragment)
+  at
+}
+
+fn Joiner.deliver_alone(
+  edit self,
+  header: RawHeader,
+  take fragment: Fragment,
+  deliver: fn(edit Chain),
+) {
+  require fragment.size == header.payload_size()
+
+  hint.no_inline()
+
+  @lone.start(header, fragment)
+  deliver(edit @lone)
+  @lone.clear()
 }

@@ -1,3 +1,5 @@
+import ./packet { Header, Packet }
+
 fn packet(flow: u32, position: u32, payload: [u8]) -> Packet {
   Packet { header: Header { flow, position }, payload }
 }

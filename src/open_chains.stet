@@ -17,14 +17,13 @@ const buckets_per_slot = 16
 internal type Slot {
   internal chain: Chain = Chain.empty(),
   deadline: MonotonicTime = MonotonicTime.distant_past(),
-  // This is kept apart from the chain, whose header a caller may edit.
-  flow: u32 = 0,
-  is_open: Bool = false,
   older: Link = nowhere,
   newer: Link = nowhere,
   // The next slot in the same bucket or, if this one isn't open, the next free slot.
   next: Link = nowhere,
 }
+
+fn Slot.is_open(self) -> Bool { @chain.packet_count() > 0 }
 
 internal type OpenChains {
   slots: List<Slot> = [],
@@ -41,13 +40,13 @@ internal fn OpenChains.new() -> OpenChains { OpenChains {} }
 
 // The open chains' deadlines, found without the lists that the code relies on.
 internal spec fn OpenChains.deadlines(self) -> [MonotonicTime] {
-  @slots.filter(slot => slot.is_open).map(slot => slot.deadline)
+  @slots.filter(slot => slot.is_open()).map(slot => slot.deadline)
 }
 
 // What the methods below rely on, and keep true.
 internal spec fn OpenChains.is_well_formed(self) -> Bool {
-  open = range_list(0, @slots.size).filter(at => @slots[at].is_open)
-  free = range_list(0, @slots.size).filter(at => not @slots[at].is_open)
+  open = range_list(0, @slots.size).filter(at => @slots[at].is_open())
+  free = range_list(0, @slots.size).filter(at => not @slots[at].is_open())
   by_age = followed(@slots.map(slot => slot.newer), @oldest, @slots.size)
   next = @slots.map(slot => slot.next)
   in_buckets = @buckets.flat_map(first => followed(next, first, @slots.size))
@@ -57,9 +56,9 @@ internal spec fn OpenChains.is_well_formed(self) -> Bool {
     and by_age.reversed() == followed(@slots.map(slot => slot.older), @newest, @slots.size)
     and (not @is_in_order or by_age.map(at => @slots[at].deadline).is_sorted())
     and is_permutation(in_buckets, open)
-    and open.all(at => @find(@slots[at].flow) == at)
+    and open.all(at => @find(@slots[at].chain.flow()) == at)
     and is_permutation(followed(next, @first_free, @slots.size), free)
-    and free.all(at => @slots[at].chain.packet_count() == 0)
+    and open.all(at => @slots[at].chain.is_unedited())
 }
 
 // The list that starts at a link. If it's broken or too long, it ends with `nowhere`.
@@ -79,7 +78,7 @@ internal inline fn OpenChains.slot(self, at: Link) -> edit Slot {
 internal inline fn OpenChains.find(self, flow: u32) -> Link? {
   var at = @buckets[@bucket_of(flow)]
   while @slots.get(at) is some(slot) {
-    if slot.flow == flow { return at }
+    if slot.chain.flow() == flow { return at }
     at = slot.next
   }
 
@@ -104,18 +103,21 @@ internal inline fn OpenChains.add(edit self, flow: u32, deadline: MonotonicTime)
   @first_free = @slot(at).next
 
   edit slot = @slot(at)
-  (slot.flow, slot.deadline, slot.is_open) = (flow, deadline, true)
+  slot.deadline = deadline
   (slot.older, slot.newer, slot.next) = (older, nowhere, next)
   at
 }
 
 // Lends a slot's chain to `deliver`, and frees the slot.
-internal inline fn OpenChains.close(edit self, at: Link, deliver: fn(edit Chain)) {
-  Slot { flow, older, newer, next, .. } = @slot(at)
+internal fn OpenChains.close(edit self, at: Link, deliver: fn(edit Chain)) {
+  // A copy of `deliver` inside the loop over packets would take that loop's registers.
+  hint.no_inline()
+
+  Slot { older, newer, next, .. } = @slot(at)
+  bucket = @bucket_of(@slot(at).chain.flow())
   if edit @slots.get(older) is some(slot) { slot.newer = newer } else { @oldest = newer }
   if edit @slots.get(newer) is some(slot) { slot.older = older } else { @newest = older }
 
-  bucket = @bucket_of(flow)
   var before = @buckets[bucket]
   if before == at {
     @buckets[bucket] = next
@@ -128,7 +130,7 @@ internal inline fn OpenChains.close(edit self, at: Link, deliver: fn(edit Chain)
   next_free = replace(edit @first_free, at)
 
   edit slot = @slot(at)
-  (slot.next, slot.is_open) = (next_free, false)
+  slot.next = next_free
   deliver(edit slot.chain)
   slot.chain.clear()
 }
@@ -155,7 +157,7 @@ internal fn OpenChains.next_deadline(self) -> MonotonicTime? {
   if @is_in_order { return @slots.get(@oldest)?.deadline }
   var earliest: MonotonicTime? = none
   for slot in @slots {
-    if slot.is_open { earliest = min(slot.deadline, earliest else slot.deadline) }
+    if slot.is_open() { earliest = min(slot.deadline, earliest else slot.deadline) }
   }
 
   earliest
@@ -175,7 +177,7 @@ fn OpenChains.grow(edit self) {
   if @buckets.size < needed {
     @buckets = List.filled(max(needed, @buckets.size * 2), nowhere)
     for at in 0..@slots.size {
-      bucket = @bucket_of(@slots[at].flow)
+      bucket = @bucket_of(@slots[at].chain.flow())
       @slots[at].next = replace(edit @buckets[bucket], at)
     }
   }

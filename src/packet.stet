@@ -19,6 +19,9 @@ const end_of_message_bit: u8 = 0x01
 const urgent_bit: u8 = 0x02
 const priority_shift = 2
 
+// Where the byte with the priority and the flags is in the header's second word.
+const marks_shift = 16
+
 pub type PayloadSize = Int where 0 <= it <= max_payload_size
 pub type Priority = u8 where it < 64
 
@@ -37,7 +40,8 @@ pub data Header {
 
 // Returns the bytes that go before a payload of the given size.
 pub fn Header.encode(self, payload_size: PayloadSize) -> [u8; header_size] {
-  claim decode_header(result) == (self, payload_size)
+  tested claim RawHeader.read(result, 0).decoded() == self
+  tested claim RawHeader.read(result, 0).payload_size() == payload_size
 
   var marks: u8 = @priority << priority_shift
   if @is_urgent { marks |= urgent_bit }
@@ -45,28 +49,49 @@ pub fn Header.encode(self, payload_size: PayloadSize) -> [u8; header_size] {
 
   // Whatever copies the header next would stall on a wide load of several narrow stores, so it's
   // written as two words.
-  last_fields: u32 = (u32(@hop_limit) << 24) | (u32(marks) << 16) | u32(payload_size)
+  last_fields: u32 = (u32(@hop_limit) << 24) | (u32(marks) << marks_shift) | u32(payload_size)
   var bytes = [u8(0); header_size]
   bytes.store_be64(0, (u64(@flow) << 32) | u64(@position))
   bytes.store_be64(8, (u64(@route) << 32) | u64(last_fields))
   bytes
 }
 
-fn decode_header(bytes: [u8]) -> (Header, PayloadSize) {
-  require bytes.size >= header_size
+// A header as it arrived, in two words. Comparing these is much quicker than comparing fields.
+internal data RawHeader { first: u64, second: u64 }
 
-  marks = bytes[13]
-  header = Header {
-    flow: bytes.load_be32(0),
-    position: bytes.load_be32(4),
-    route: bytes.load_be32(8),
-    hop_limit: bytes[12],
-    priority: marks >> priority_shift,
-    is_urgent: marks & urgent_bit != 0,
-    ends_message: marks & end_of_message_bit != 0,
+internal inline fn RawHeader.read(bytes: [u8], at: Size) -> RawHeader {
+  require at + header_size <= bytes.size
+
+  RawHeader { first: bytes.load_be64(at), second: bytes.load_be64(at + 8) }
+}
+
+internal fn RawHeader.flow(self) -> u32 { u32(@first >> 32) }
+
+internal fn RawHeader.position(self) -> u32 { u32.wrap(@first) }
+
+internal fn RawHeader.payload_size(self) -> PayloadSize { u16.wrap(@second) }
+
+internal fn RawHeader.is_urgent(self) -> Bool { @second & (u64(urgent_bit) << marks_shift) != 0 }
+
+internal fn RawHeader.ends_message(self) -> Bool {
+  @second & (u64(end_of_message_bit) << marks_shift) != 0
+}
+
+// Whether the route, the hop limit, the priority and the urgent flag are all the same.
+internal fn RawHeader.agrees_with(self, other: RawHeader) -> Bool {
+  (@second ^ other.second) >> (marks_shift + 1) == 0
+}
+
+internal inline fn RawHeader.decoded(self) -> Header {
+  Header {
+    flow: @flow(),
+    position: @position(),
+    route: u32(@second >> 32),
+    hop_limit: u8.wrap(@second >> 24),
+    priority: u8.wrap(@second >> marks_shift) >> priority_shift,
+    is_urgent: @is_urgent(),
+    ends_message: @ends_message(),
   }
-
-  (header, bytes.load_be16(size_offset))
 }
 
 // One packet, which borrows its payload.
@@ -78,8 +103,9 @@ pub fn Packet.read(bytes: [u8]) -> Packet? {
   claim if result is some(packet) { packet.payload == bytes[16..16 + Int(bytes.load_be16(14))] }
 
   if bytes.size < header_size { return none }
-  (header, payload_size) = decode_header(bytes)
-  Packet { header, payload: try bytes.slice(header_size, header_size + payload_size) }
+  raw = RawHeader.read(bytes, 0)
+  payload = try bytes.slice(header_size, header_size + raw.payload_size())
+  Packet { header: raw.decoded(), payload }
 }
 
 // Appends the packet to a batch that's being built, which copies its payload.

@@ -1,0 +1,33 @@
+// Goes through the packets of a batch.
+
+import ./packet { PayloadSize, RawHeader, header_size }
+import ./payload { Batch, Fragment }
+
+internal type Reader {
+  batch: read Batch,
+  // Where the next packet starts.
+  internal readonly offset: Size = 0,
+  // The largest payload so far.
+  internal readonly largest: PayloadSize = 0,
+}
+
+internal fn Reader.new(batch: read Batch) -> Reader { Reader { batch } }
+
+// The next packet's header, or none if the batch ends before that packet does.
+internal inline fn Reader.peek(self) -> RawHeader? {
+  bytes = @batch[..]
+  if @offset > bytes.size - header_size { return none }
+  header = RawHeader.read(bytes, @offset)
+  if @offset + header_size + header.payload_size() > bytes.size { return none }
+  header
+}
+
+// Moves past the packet whose header `peek` returned, and returns its payload.
+internal inline fn Reader.advance(edit self, header: RawHeader) -> Fragment {
+  require @offset + header_size + header.payload_size() <= @batch.size
+
+  (start, size) = (@offset + header_size, header.payload_size())
+  @offset = start + size
+  @largest = max(@largest, size)
+  Fragment { batch: @batch, start, size }
+}
