@@ -47,7 +47,12 @@ pub Slices is Iterator {
 
     Payload { fragments, skipped, size } = @rest
     if size == 0 { return none }
-    slice = fragments[0].bytes()[skipped..].first_items(size)
+    slice = fragments[0].bytes()[skipped..]
+    if size <= slice.size {
+      @rest = Payload { fragments, skipped, size: 0 }
+      return slice[..size]
+    }
+
     @rest = Payload { fragments: fragments[1..], skipped: 0, size: size - slice.size }
     slice
   }
@@ -60,7 +65,7 @@ pub fn Payload.write(self, edit out: List<u8>) {
   var slices = @slices()
   while slices.next() is some(slice) {
     invariant out + slices.rest.bytes() == old out + @bytes()
-    decreases slices.rest.fragments.size
+    decreases slices.rest.fragments.size + slices.rest.size
 
     out.extend(slice)
   }
@@ -72,9 +77,15 @@ internal fn Payload.cut_front(edit self, size: Size) -> Payload {
 
   claim result.bytes() + @bytes() == (old self).bytes()
 
+  // Most chains make one piece, and there's no need to look for the end of the last.
   front = Payload { ..self, size }
+  if size == @size {
+    self = Payload { ..self, size: 0 }
+    return front
+  }
+
   var fragments = @fragments, skipped = @skipped + size
-  while not fragments.is_empty() and skipped >= fragments[0].size {
+  while skipped >= fragments[0].size {
     // Passing over a whole fragment doesn't move the cut.
     invariant joined(fragments)[skipped..] == joined(@fragments)[@skipped + size..]
 
