@@ -10,13 +10,18 @@ import masks
 import ./packet { PayloadSize, header_size, size_offset }
 
 const line_size = 64
-const scout_count = 8
+
+// More scouts would read more payload than their overlap is worth.
+const scout_count = 10
 
 // How many cache lines a lost scout searches in each round.
-const search_lines = 6
+const search_lines = 5
 
-// Enough for the slowest scout to reach the next one's start, in a batch of 64 packets.
-const rounds = 12
+// Enough for most scouts to find a header and reach the next one's start, in a batch of 64 packets.
+const min_rounds = 10
+
+// The processor keeps up with smaller packets by itself, and larger ones take too long to search.
+type FullSize = Int where 256 <= it <= 10_000
 
 type Scout {
   // The next header to read or, if the scout is lost, where to search for one.
@@ -24,18 +29,26 @@ type Scout {
   is_lost: Bool,
 }
 
-// `full_size` is a guess at the largest payload in the batch.
-internal simd fn prefetch_headers(bytes: [u8], full_size: PayloadSize) {
-  // The processor keeps up with small packets by itself, and a short batch isn't worth dividing.
-  if full_size < 256 or bytes.size < 16 * full_size { return }
+// `largest` is a guess at the largest payload in the batch.
+internal inline fn prefetch_headers(bytes: [u8], largest: PayloadSize) {
+  full_size = FullSize.of(largest) else return
+  if bytes.size >= scout_count * full_size { run_scouts(bytes, full_size) }
+}
 
-  var scouts = [Scout { at: 0, is_lost: false }; scout_count]
-  bytes.prefetch(0)
-  for i in 1..scout_count {
-    scouts[i] = Scout.lost_at(bytes, bytes.size / scout_count * i)
+simd fn run_scouts(bytes: [u8], full_size: FullSize) {
+  tested claim never panics
+
+  share = bytes.size / scout_count
+  var scouts = [Scout.at_header(bytes, 0); scout_count]
+  for i in 1..scout_count { scouts[i] = Scout { at: share * i, is_lost: true } }
+
+  // The scouts take turns, so that none has to wait for all of the others' lines.
+  for line in 0..=search_lines {
+    for i in 1..scout_count { bytes.prefetch(share * i + line * line_size) }
   }
 
-  for _ in 0..rounds {
+  for round in 0..share / header_size {
+    if round >= min_rounds and scouts[0].at >= share { break }
     for edit scout in scouts { scout = scout.advanced(bytes, full_size) }
   }
 }
@@ -46,12 +59,14 @@ inline fn Scout.lost_at(bytes: [u8], at: Size) -> Scout {
 }
 
 inline fn Scout.at_header(bytes: [u8], at: Size) -> Scout {
+  // A header may straddle two lines.
   bytes.prefetch(at + header_size - 1)
   bytes.prefetch(at)
   Scout { at, is_lost: false }
 }
 
-inline fn Scout.advanced(self, bytes: [u8], full_size: PayloadSize) -> Scout {
+// Reads what the scout asked for in the last round, and asks for what it needs next.
+inline fn Scout.advanced(self, bytes: [u8], full_size: FullSize) -> Scout {
   if not @is_lost {
     if @at > bytes.size - header_size { return self }
     size = bytes.load_be16(@at + size_offset)
@@ -59,15 +74,17 @@ inline fn Scout.advanced(self, bytes: [u8], full_size: PayloadSize) -> Scout {
     return Scout.at_header(bytes, @at + header_size + size)
   }
 
-  if @at > bytes.size - search_lines * line_size - 1 { return self }
-  (high, low) = (u8(full_size >> 8), u8(full_size & 0xff))
+  window = search_lines * line_size
+  if @at >= bytes.size - window { return self }
+  (high, low) = (u8(full_size >> 8), u8.wrap(full_size))
   for line in 0..search_lines {
     start = @at + line * line_size
     found = masks.bitmask_x64(k => (bytes[start + k] == high) & (bytes[start + k + 1] == low))
     if found != 0 {
-      return Scout.at_header(bytes, start + masks.first_set_bit(found) + 2 + full_size)
+      payload_start = start + masks.first_set_bit(found) + header_size - size_offset
+      return Scout.at_header(bytes, payload_start + full_size)
     }
   }
 
-  Scout.lost_at(bytes, @at + search_lines * line_size)
+  Scout.lost_at(bytes, @at + window)
 }

@@ -3,7 +3,7 @@ import random
 test "scouts stay inside a batch, however they're fooled" (seed: Int, extra: u16) {
   var rng = random.new(seed)
   full_size = rng.between(256, 2000)
-  var bytes = rng.bytes(16 * full_size + extra)
+  var bytes = rng.bytes(scout_count * full_size + extra)
   for _ in 0..rng.below(2000) { bytes.store_be16(rng.below(bytes.size - 1), u16(full_size)) }
   prefetch_headers(bytes, full_size)
 }
