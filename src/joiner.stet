@@ -59,6 +59,9 @@ pub fn Joiner.push(edit self, batch: Batch, now: MonotonicTime, deliver: fn(edit
     fails Truncated {
   tested claim every due in @open.deadlines() { due > now }
 
+  // The first header can be on its way while due chains are delivered.
+  batch[..].prefetch(0)
+
   // A chain that's already due takes no more packets.
   @expire(now, deliver)
 
@@ -82,7 +85,9 @@ pub fn Joiner.push(edit self, batch: Batch, now: MonotonicTime, deliver: fn(edit
   }
 
   @full_size = reader.largest
-  @expire(now, deliver)  // With a `max_hold` of 0s, this batch's chains are due too.
+
+  // With a `max_hold` of 0s, this batch's chains are due too.
+  if deadline <= now { @expire(now, deliver) }
   if reader.offset < batch.size { fail Truncated { offset: reader.offset } }
 }
 
