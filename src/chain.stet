@@ -55,7 +55,7 @@ internal spec fn Chain.is_unedited(self) -> Bool {
 internal inline fn Chain.start(edit self, first: RawHeader, take fragment: Fragment) {
   require fragment.size == first.payload_size()
 
-  tested claim @is_unedited()
+  claim @is_unedited()
 
   @clear()
   @header = first.decoded()
@@ -68,8 +68,8 @@ internal inline fn Chain.start(edit self, first: RawHeader, take fragment: Fragm
 internal inline fn Chain.append(edit self, next: RawHeader, take fragment: Fragment) {
   require fragment.size == next.payload_size(), @size + fragment.size <= max_payload_size
 
-  tested claim @payload().bytes() == (old self).payload().bytes() + (old fragment).bytes()
-  tested claim if (old self).is_unedited() and (old self).accepts(next) { @is_unedited() }
+  claim @payload().bytes() == (old self).payload().bytes() + (old fragment).bytes()
+  claim if (old self).is_unedited() and (old self).accepts(next) { @is_unedited() }
 
   @header.ends_message = next.ends_message()
   @last = next
@@ -84,14 +84,12 @@ internal inline fn Chain.accepts(self, next: RawHeader) -> Bool {
   spec agrees = @header == Header { ..header, position: @header.position, ends_message: false }
   spec fits = @size > 0 and next.payload_size() > 0 and @size + next.payload_size() <= 65_535
 
-  tested claim if @is_unedited() {
+  claim if @is_unedited() {
     result == (is_consecutive and agrees and fits and not header.is_urgent)
   }
 
   // Nobody gets another flow's bytes, and two messages never run together.
-  tested claim if @is_unedited() and result {
-    header.flow == @header.flow and not @header.ends_message
-  }
+  claim if @is_unedited() and result { header.flow == @header.flow and not @header.ends_message }
 
   next.flow() == @last.flow()
     and next.position() == @last.position() +% u32(@last.payload_size())

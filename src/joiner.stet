@@ -30,8 +30,9 @@ pub type Joiner {
   // The largest payload in the last batch, which helps to find the next one's headers.
   full_size: PayloadSize = 0,
 }
-  tested claim @open.is_well_formed() and @open.count <= @max_flows
-  tested claim @lone.packet_count() == 0
+  tested claim @open.is_well_formed()
+  claim @open.count <= @max_flows
+  claim @lone.packet_count() == 0
 
 // A chain is due `max_hold` after its first packet came. Later packets don't put that off, so a
 // steady trickle can't delay a byte. With 0s, packets are only joined within a batch.
@@ -41,7 +42,9 @@ pub fn Joiner.new(max_flows: FlowLimit = 8, max_hold: HoldTime = 100us) -> Joine
   Joiner { max_flows, max_hold }
 }
 
-pub fn Joiner.open_flow_count(self) -> Size { @open.count }
+pub fn Joiner.open_flow_count(self) -> Size {
+  Size.of(@open.count) else panic("no chain is closed twice")
+}
 
 // When `expire` has to be called if no batch comes first. It's none if no chain is open.
 pub fn Joiner.next_deadline(self) -> MonotonicTime? {

@@ -1,5 +1,5 @@
 // The chains that are waiting for more packets. A hash table finds a flow's chain, and a linked
-// list keeps them in order of age, so no packet costs more when more flows are open.
+// list keeps them in order of age, so that nothing has to search through all of them.
 
 import hint
 import ./chain { Chain }
@@ -10,7 +10,7 @@ internal type Link = Int
 const nowhere = -1
 
 // Most buckets are kept empty, since the processor can't predict a collision.
-const buckets_per_slot = 16
+const buckets_per_slot = 8
 
 // A chain stays in one slot until it ends. The slot is then reused, along with the chain's list, so
 // that steady traffic doesn't allocate.

@@ -40,8 +40,8 @@ pub data Header {
 
 // Returns the bytes that go before a payload of the given size.
 pub fn Header.encode(self, payload_size: PayloadSize) -> [u8; header_size] {
-  tested claim RawHeader.read(result, 0).decoded() == self
-  tested claim RawHeader.read(result, 0).payload_size() == payload_size
+  claim RawHeader.read(result, 0).decoded() == self
+  claim RawHeader.read(result, 0).payload_size() == payload_size
 
   var marks: u8 = @priority << priority_shift
   if @is_urgent { marks |= urgent_bit }
@@ -79,6 +79,15 @@ internal fn RawHeader.ends_message(self) -> Bool {
 
 // Whether the route, the hop limit, the priority and the urgent flag are all the same.
 internal fn RawHeader.agrees_with(self, other: RawHeader) -> Bool {
+  spec mine = @decoded()
+  spec theirs = other.decoded()
+
+  claim result
+    == (mine.route == theirs.route
+      and mine.hop_limit == theirs.hop_limit
+      and mine.priority == theirs.priority
+      and mine.is_urgent == theirs.is_urgent)
+
   (@second ^ other.second) >> (marks_shift + 1) == 0
 }
 

@@ -36,7 +36,7 @@ internal inline fn prefetch_headers(bytes: [u8], largest: PayloadSize) {
 }
 
 simd fn run_scouts(bytes: [u8], full_size: FullSize) {
-  tested claim never panics
+  claim never panics
 
   share = bytes.size / scout_count
   var scouts = [Scout.at_header(bytes, 0); scout_count]
