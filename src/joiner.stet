@@ -1,6 +1,5 @@
 // Sorts the packets of each batch into chains, and decides when a chain ends.
 
-import hint
 import ./chain { Chain, is_complete_alone }
 import ./open_chains { Link, OpenChains }
 import ./packet { PayloadSize, RawHeader }
@@ -148,8 +147,6 @@ fn Joiner.deliver_alone(
   deliver: fn(edit Chain),
 ) {
   require fragment.size == header.payload_size()
-
-  hint.no_inline()
 
   @lone.start(header, fragment)
   deliver(edit @lone)

@@ -1,7 +1,6 @@
 // The chains that are waiting for more packets. A hash table finds a flow's chain, and a linked
 // list keeps them in order of age, so that nothing has to search through all of them.
 
-import hint
 import ./chain { Chain }
 
 // A slot's index, or `nowhere`. Looking that up with `get` finds nothing, which ends a list.
@@ -110,9 +109,6 @@ internal inline fn OpenChains.add(edit self, flow: u32, deadline: MonotonicTime)
 
 // Lends a slot's chain to `deliver`, and frees the slot.
 internal fn OpenChains.close(edit self, at: Link, deliver: fn(edit Chain)) {
-  // A copy of `deliver` inside the loop over packets would take that loop's registers.
-  hint.no_inline()
-
   Slot { older, newer, next, .. } = @slot(at)
   bucket = @bucket_of(@slot(at).chain.flow())
   if edit @slots.get(older) is some(slot) { slot.newer = newer } else { @oldest = newer }
@@ -171,8 +167,6 @@ inline fn OpenChains.bucket_of(self, flow: u32) -> Size {
 
 // Adds a free slot, when all the others are open.
 fn OpenChains.grow(edit self) {
-  hint.no_inline()
-
   needed = (@slots.size + 1) * buckets_per_slot
   if @buckets.size < needed {
     @buckets = List.filled(max(needed, @buckets.size * 2), nowhere)
