@@ -69,22 +69,26 @@ A batch is packets end to end. Each has a header of 16 bytes, whose numbers are 
 
 ## Speed
 
-`stet build bench/main.stet -o tmp/bench && tmp/bench` joins and cuts ten million packets for each of five kinds of traffic. On one core of a shared Xeon, with the batches in cache, a packet took 10 to 30 ns when most were joined. It took 20 to 50 ns when few could be joined, or when each was cut in three. Open flows are searched one by one, so keep `max_flows` small.
+`stet build bench/busy.stet -o tmp/busy && tmp/busy` runs a busy gateway's traffic: 100 million packets from 300 MB of batches, with 8 and 64 open flows and three sizes of link. On one core of a shared Xeon, a packet took 50 to 80 ns to join and cut, depending on the link and on the machine's other load. The whole program peaked at 293 MB, and all but about 1 MB of that was its batches.
+
+Over half of that time is spent waiting for headers to come from memory. The joiner fetches them from ten places in a batch at once (src/prefetch.stet). That needs a batch as large as ten of the last batch's largest payloads, and works best when many packets have that size. Otherwise a packet that isn't in the cache takes 100 to 200 ns, so push long batches if you can.
+
+bench/main.stet times five kinds of traffic with the batches in cache, where a packet took 10 to 45 ns. Open flows are found by a hash, so `max_flows` can be large. The hash has no secret key, so flows that were chosen to collide are searched one by one.
 
 ## What's proved
 
-- A chain accepts a packet only if its position is the next and its other fields agree, and never after the end of a message. Appending a packet puts its bytes after the chain's.
+- A chain whose header hasn't been edited accepts a packet only if its position is the next and its other fields agree, and never after the end of a message. Appending a packet puts its bytes after the chain's.
 - The payloads of a chain's pieces, end to end, are exactly the chain's payload. Each piece fits the link and starts where the one before it ended.
 - A chain's end-of-message flag is on its last piece, and on no other.
-- Cutting a chain and reading its slices allocate nothing.
+- Cutting a chain and reading its slices allocate nothing, and can't panic or loop forever.
 - A header reads back as it was written.
-- Between calls, at most `max_flows` chains are open. None is past its deadline after `push` or `expire`, and none is open after `flush`.
-- No batch can make joining or cutting panic or loop forever, short of running out of memory.
-
-The last two are proved for the `deliver` functions in this project, such as the one in proved.stet.
+- No batch can make the package read out of bounds.
+- Between calls, `open_flow_count()` is at most `max_flows`. That's proved for the `deliver` functions in this project, such as the one in proved.stet.
 
 ## What's only tested
 
 - That the joiner puts each packet in the right chain, gives that chain the right deadline, and delivers it once, in order and on time. So the order of a flow's bytes from end to end is tested, and not proved. Random traffic is compared with a plain gateway (tests/plain.tests), and with what a receiver would have seen with no gateway.
+- That the table of open chains stays well formed: its links and its count are right, and no chain in it has been edited.
+- These rules, which depend on that table: no chain is past its deadline after `push` or `expire`, none is open after `flush`, `next_deadline` is the earliest, and no batch can make joining panic or loop forever.
 - That joining copies no payload, and that batches are freed. These are tested under a memory limit.
 - That the header's fields are at the offsets above, and that `Truncated` has the right offset.

@@ -3,8 +3,8 @@
 
 pub module
 
-// Batches come from the network, so every index and sum has to be proved safe. `must not panic`
-// would ask that of the benchmark's closures too, so proved.stet makes that claim instead.
+// Batches come from the network, so every index and sum has to be proved safe. The only explicit
+// panics are for a broken table of open chains, and proved.stet tests that no batch reaches them.
 must only panic explicitly
 
 import ./src/chain
