@@ -40,6 +40,13 @@ test "a packet that differs in any field is refused" {
   expect not chain_of(first, "abc").accepts(raw(next, 1))
 }
 
+test "a packet is refused for any one bit of its header, but for its size and end of message" {
+  bit = each(0..14 * 8 - 1)
+  var bytes = second.encode(1)
+  bytes[bit / 8] ^= u8(0x80 >> (bit % 8))
+  expect not chain_of(first, "abc").accepts(RawHeader.read(bytes, 0))
+}
+
 test "nothing is joined after the end of a message, or to an urgent or empty packet" {
   expect not chain_of(Header { ..first, ends_message: true }, "abc").accepts(raw(second, 1))
   expect not chain_of(Header { ..first, is_urgent: true }, "abc").accepts(raw(second, 1))

@@ -19,37 +19,65 @@ type Source {
   rng: random.Rng,
   traffic: Traffic,
   ids: List<Int>,
-  positions: List<Int>,
+  // Each flow's latest packet.
+  latest: List<PlainPacket>,
   flow: Size = 0,
 }
 
 fn Source.new(seed: Int, traffic: Traffic) -> Source {
   var rng = random.new(seed)
   ids = List.filled_by(traffic.flow_count, i => {
-    if i < 4 { [0, 1, 1 << 31, (1 << 32) - 1][i] } else { rng.below(1 << 32) }
+    if i < 4 { [0, 1 << rng.below(31), 1 << 31, (1 << 32) - 1][i] } else { rng.below(1 << 32) }
   })
 
   // The flows start just short of where positions wrap around.
-  Source { rng, traffic, ids, positions: List.filled(traffic.flow_count, (1 << 32) - 20) }
+  latest = ids.map(flow => PlainPacket {
+    flow,
+    position: (1 << 32) - 20,
+    route: rng.below(1 << 32),
+    hop_limit: rng.below(256),
+    priority: rng.below(64),
+    is_urgent: false,
+    ends_message: false,
+    payload: [],
+  })
+
+  Source { rng, traffic, ids, latest }
 }
 
 fn Source.packet(edit self) -> PlainPacket {
+  last_sender = @flow
   if not @rng.chance(@traffic.burst_chance) { @flow = @rng.below(@traffic.flow_count) }
-  jump = if @rng.chance(0.1) { @rng.between(-3, 3) } else { 0 }
-  size = @traffic.sizes[@rng.below(@traffic.sizes.size)]
+
+  // A packet may look like the next one of another flow.
+  before = @latest[if @rng.chance(0.03) { last_sender } else { @flow }]
   packet = PlainPacket {
     flow: @ids[@flow],
-    position: (@positions[@flow] + jump).floor_mod(1 << 32),
-    route: Int(@rng.chance(0.03)),
-    hop_limit: 254 + Int(@rng.chance(0.03)),
-    priority: 62 + Int(@rng.chance(0.03)),
+    position: @seldom_moved(before.position_of(before.payload.size)),
+    route: @seldom_changed(before.route, bits: 32),
+    hop_limit: @seldom_changed(before.hop_limit, bits: 8),
+    priority: @seldom_changed(before.priority, bits: 6),
     is_urgent: @rng.chance(0.05),
     ends_message: @rng.chance(0.1),
-    payload: @rng.bytes(size),
+    payload: @rng.bytes(@traffic.sizes[@rng.below(@traffic.sizes.size)]),
   }
 
-  @positions[@flow] = packet.position_of(size)
+  @latest[@flow] = packet
   packet
+}
+
+fn Source.seldom_moved(edit self, position: Int) -> Int {
+  if @rng.chance(0.1) { return (position + @rng.between(-3, 3)).floor_mod(1 << 32) }
+  @seldom_changed(position, bits: 32)
+}
+
+// Most changes are of a single bit, since those get past a comparison that leaves the bit out.
+fn Source.seldom_changed(edit self, field: Int, bits: Size) -> Int {
+  match @rng.below(100) {
+    0 => @rng.below(1 << bits)
+    1..=4 => field ^ (1 << @rng.below(bits))
+    else => field
+  }
 }
 
 fn Source.batch(edit self) -> List<PlainPacket> {
