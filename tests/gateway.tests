@@ -1,7 +1,7 @@
 // Runs random traffic through the whole package, as a user would, and looks at the bytes that
 // leave.
 
-import coalesce { Batch, Chain, Header, Joiner, LinkSize, Packet }
+import coalesce { Batch, Chain, Header, Joiner, LinkSize, Packet, Truncated }
 import random
 import tasks
 import ./plain { PlainGateway, PlainPacket, encode }
@@ -80,8 +80,29 @@ fn Source.seldom_changed(edit self, field: Int, bits: Size) -> Int {
   }
 }
 
-fn Source.batch(edit self) -> List<PlainPacket> {
-  List.filled_by(@rng.between(0, @traffic.max_batch), _ => @packet())
+// A batch, the whole packets in it, and where the damage starts if it's cut short.
+type Arrival { batch: Batch, packets: List<PlainPacket>, damage: Size? }
+
+fn Source.arrival(edit self) -> Arrival {
+  packets = List.filled_by(@rng.between(0, @traffic.max_batch), _ => @packet())
+  whole = encode(packets)
+  if @rng.chance(0.75) {
+    return Arrival { batch: Frozen.of(whole), packets, damage: none }
+  }
+
+  // The edges of the header and of the payload are the likeliest places for a slip.
+  last = encode([@packet()])
+  kept = min([1, 15, 16, last.size, @rng.between(1, last.size)][@rng.below(5)], last.size - 1)
+  Arrival { batch: Frozen.of(whole + last[..kept]), packets, damage: whole.size }
+}
+
+// Returns where the joiner says that the damage starts, or none if it finds none.
+fn push(edit joiner: Joiner, batch: Batch, now: MonotonicTime, edit link: Link) -> Size? {
+  joiner.push(batch, now, (edit chain) => link.forward(edit chain)) catch Truncated(cut) {
+    return cut.offset
+  }
+
+  none
 }
 
 fn send(chain: Chain, link_size: LinkSize, edit sent: List<u8>) {
@@ -120,9 +141,8 @@ fn compare_with_plain(edit source: Source, link_size: LinkSize, steps: Size) {
         model.expire(elapsed)
       }
       else => {
-        packets = source.batch()
-        batch = Frozen.of(encode(packets))
-        joiner.push(batch, now, (edit chain) => link.forward(edit chain))
+        Arrival { batch, packets, damage } = source.arrival()
+        expect push(edit joiner, batch, now, edit link) == damage
         model.receive(packets, elapsed)
       }
     }
@@ -190,16 +210,15 @@ fn packets_in(bytes: [u8]) -> List<Packet> {
 test "a receiver can't tell that the gateway was there" (seed: Int, room: u8) {
   link_size = 17 + room % 40
   var source = Source.new(seed, Traffic { sizes: [0, 1, 2, 3, 5, 8, 30] })
-  var joiner = Joiner.new(max_flows: 3), received = List<u8>(), sent = List<u8>()
+  var joiner = Joiner.new(max_flows: 3), received = List<u8>(), link = Link { size: link_size }
   for step in 0..10 {
-    batch = Frozen.of(encode(source.batch()))
-    received.extend(batch[..])
-    now = MonotonicTime.distant_past() + step * 30us
-    joiner.push(batch, now, (edit chain) => send(chain, link_size, edit sent))
+    Arrival { batch, packets, damage } = source.arrival()
+    received.extend(encode(packets))
+    expect push(edit joiner, batch, MonotonicTime.distant_past() + step * 30us, edit link) == damage
   }
 
-  joiner.flush((edit chain) => send(chain, link_size, edit sent))
-  (before, after) = (packets_in(received), packets_in(sent))
+  joiner.flush((edit chain) => link.forward(edit chain))
+  (before, after) = (packets_in(received), packets_in(link.sent))
   expect after.all(piece => piece.wire_size() <= link_size)
   for flow in source.ids {
     expect seen_in(after, u32(flow)) == seen_in(before, u32(flow))
