@@ -3,7 +3,6 @@
 
 import coalesce { Batch, Chain, Header, Joiner, LinkSize, Packet, Truncated }
 import random
-import tasks
 import ./plain { PlainGateway, PlainPacket, encode }
 
 // The shape of some traffic. After each packet, the same flow sends again with `burst_chance`.
@@ -239,44 +238,4 @@ test "the longest chain can be cut into the most pieces" {
   })
 
   expect counts == [65_535] and sent == received
-}
-
-fn batch_of_two_large_packets() -> Batch {
-  payload = List.filled(30_000, u8(0))
-  var bytes = List<u8>()
-  Packet { header: Header { flow: 1, position: 0 }, payload }.write(edit bytes)
-  Packet { header: Header { flow: 1, position: 30_000, ends_message: true }, payload }.write(
-    edit bytes
-  )
-  Frozen.of(bytes)
-}
-
-const little_memory = tasks.Limits { memory: 4 << 20 }
-
-test "60 MB of chains from one batch fit in 4 MB, since none of them copies it" {
-  total = tasks.isolated(limits: little_memory, () => {
-    batch = batch_of_two_large_packets()
-    var joiner = Joiner.new(), kept = List<Chain>()
-    for _ in 0..1000 {
-      joiner.push(batch, Clock.monotonic(), (edit chain) => kept.push(chain))
-    }
-
-    kept.sum(chain => chain.size)
-  })
-
-  expect total == 60_000_000
-}
-
-test "60 MB of batches pass through 4 MB, since each is freed with its last chain" {
-  total = tasks.isolated(limits: little_memory, () => {
-    var joiner = Joiner.new(), delivered = 0
-    for _ in 0..1000 {
-      batch = batch_of_two_large_packets()
-      joiner.push(batch, Clock.monotonic(), (edit chain) => { delivered += chain.size })
-    }
-
-    delivered
-  })
-
-  expect total == 60_000_000
 }

@@ -1,0 +1,131 @@
+// Runs the package under a memory limit, to see that it copies no payload and keeps no batch.
+
+import coalesce { Batch, Chain, Header, Joiner, Packet }
+import sim
+import tasks
+
+fn batch_of_two_large_packets() -> Batch {
+  payload = List.filled(30_000, u8(0))
+  var bytes = List<u8>()
+  Packet { header: Header { flow: 1, position: 0 }, payload }.write(edit bytes)
+  Packet { header: Header { flow: 1, position: 30_000, ends_message: true }, payload }.write(
+    edit bytes
+  )
+  Frozen.of(bytes)
+}
+
+const little_memory = tasks.Limits { memory: 4 << 20 }
+
+test "60 MB of chains from one batch fit in 4 MB, since none of them copies it" {
+  total = tasks.isolated(limits: little_memory, () => {
+    batch = batch_of_two_large_packets()
+    var joiner = Joiner.new(), kept = List<Chain>()
+    for _ in 0..1000 {
+      joiner.push(batch, Clock.monotonic(), (edit chain) => kept.push(chain))
+    }
+
+    kept.sum(chain => chain.size)
+  })
+
+  expect total == 60_000_000
+}
+
+test "60 MB of batches pass through 4 MB, since each is freed with its last chain" {
+  total = tasks.isolated(limits: little_memory, () => {
+    var joiner = Joiner.new(), delivered = 0
+    for _ in 0..1000 {
+      batch = batch_of_two_large_packets()
+      joiner.push(batch, Clock.monotonic(), (edit chain) => { delivered += chain.size })
+    }
+
+    delivered
+  })
+
+  expect total == 60_000_000
+}
+
+// One packet for each of the flows, and then a filler that comes out at once. Any of the packets
+// keeps all 60 KB alive.
+fn padded_batch(flows: [u32]) -> Batch {
+  var bytes = List<u8>()
+  for flow in flows {
+    Packet { header: Header { flow, position: 0 }, payload: "a" }.write(edit bytes)
+  }
+
+  filler = Header { flow: 99, position: 0, is_urgent: true }
+  Packet { header: filler, payload: List.filled(60_000, u8(0)) }.write(edit bytes)
+  Frozen.of(bytes)
+}
+
+fn push_one(edit joiner: Joiner, header: Header, size: Size = 1) {
+  var bytes = List<u8>()
+  Packet { header, payload: List.filled(size, u8(0)) }.write(edit bytes)
+  joiner.push(Frozen.of(bytes), start, (edit _) => {})
+}
+
+const start: MonotonicTime = MonotonicTime.distant_past()
+
+type Ending =
+  | evicted
+  | expired
+  | due_at_push
+  | flushed
+  | gap
+  | urgent
+  | empty
+  | end_of_message
+  | full
+
+fn end_chain(edit joiner: Joiner, flow: u32, ending: Ending) {
+  next = Header { flow, position: 1 }
+  match ending {
+    :evicted => push_one(edit joiner, Header { ..next, flow: flow + 10 })
+    :expired => joiner.expire(start + 1s, (edit _) => {})
+    :due_at_push => joiner.push(Frozen.of([]), start + 1s, (edit _) => {})
+    :flushed => joiner.flush((edit _) => {})
+    :gap => push_one(edit joiner, Header { ..next, position: 2 })
+    :urgent => push_one(edit joiner, Header { ..next, is_urgent: true })
+    :empty => push_one(edit joiner, next, size: 0)
+    :end_of_message => push_one(edit joiner, Header { ..next, ends_message: true })
+    :full => push_one(edit joiner, next, size: 65_534)
+  }
+}
+
+// Opens three chains in each of 200 joiners, and ends those of `flows`. The joiners are then left
+// idle, since more traffic would reuse a slot, and hide a batch that had been left in it.
+fn keep_idle_joiners(flows: [u32], ending: Ending) -> Size {
+  joiners = List.filled_by(200, _ => {
+    var joiner = Joiner.new(max_flows: 3)
+    joiner.push(padded_batch([1, 2, 3]), start, (edit _) => {})
+    for flow in flows { end_chain(edit joiner, flow, ending) }
+    joiner
+  })
+
+  joiners.size
+}
+
+test "12 MB of batches are freed, however their chains end" {
+  ending = each(Ending.all)
+  expect tasks.isolated(limits: little_memory, () => keep_idle_joiners([1, 2, 3], ending)) == 200
+}
+
+test "the same batches don't fit while one chain still refers to each" {
+  sim.allow_panics(1)
+  expect tasks.isolated(
+    limits: little_memory,
+    () => keep_idle_joiners([1, 2], :gap),
+  ) fails tasks.StopReport { reason: :memory, .. }
+}
+
+test "100,000 flows pass through 4 MB, since the table reuses its slots" {
+  open = tasks.isolated(limits: little_memory, () => {
+    var joiner = Joiner.new(max_flows: 3)
+    for flow in 0..100_000 {
+      push_one(edit joiner, Header { flow: u32(flow), position: 0 })
+    }
+
+    joiner.open_flow_count()
+  })
+
+  expect open == 3
+}
