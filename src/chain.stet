@@ -2,6 +2,7 @@
 
 import ./packet { Header, PayloadSize, RawHeader, max_payload_size }
 import ./payload { Fragment, Payload }
+import ./reader { Reader }
 import ./splitter { LinkSize, Pieces }
 
 // One or more consecutive packets of a flow, under one header.
@@ -75,6 +76,15 @@ internal inline fn Chain.append(edit self, next: RawHeader, take fragment: Fragm
   @last = next
   @size += fragment.size
   @fragments.push(fragment)
+}
+
+// Adds the reader's packets, for as long as the chain accepts them.
+internal inline fn Chain.append_burst(edit self, edit reader: Reader) {
+  while reader.peek() is some(next) and @accepts(next) {
+    decreases reader.batch.size - reader.offset
+
+    @append(next, reader.advance(next))
+  }
 }
 
 // Whether a packet may be joined to the end of the chain.

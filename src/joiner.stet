@@ -76,14 +76,8 @@ pub fn Joiner.push(edit self, batch: Batch, now: MonotonicTime, deliver: fn(edit
     at = @add(header, reader.advance(header), deadline, deliver) else continue
 
     // Packets tend to come in bursts, and the rest of one needs no lookup.
-    edit chain = @open.slot(at).chain
-    while reader.peek() is some(next) and chain.accepts(next) {
-      decreases batch.size - reader.offset
-
-      chain.append(next, reader.advance(next))
-    }
-
-    if chain.is_complete() { @open.close(at, deliver) }
+    @open.append_burst(at, edit reader)
+    if @open.is_complete(at) { @open.close(at, deliver) }
   }
 
   @full_size = reader.largest
@@ -119,9 +113,8 @@ inline fn Joiner.add(
   require fragment.size == header.payload_size()
 
   if @open.find(header.flow()) is some(at) {
-    edit chain = @open.slot(at).chain
-    if chain.accepts(header) {
-      chain.append(header, fragment)
+    if @open.accepts(at, header) {
+      @open.append(at, header, fragment)
       return at
     }
 
@@ -135,9 +128,7 @@ inline fn Joiner.add(
   }
 
   if @open.count == @max_flows { @open.close(@open.oldest, deliver) }
-  at = @open.add(header.flow(), deadline)
-  @open.slot(at).chain.start(header, fragment)
-  at
+  @open.add(header, fragment, deadline)
 }
 
 fn Joiner.deliver_alone(

@@ -2,6 +2,9 @@
 // list keeps them in order of age, so that nothing has to search through all of them.
 
 import ./chain { Chain }
+import ./packet { RawHeader }
+import ./payload { Fragment }
+import ./reader { Reader }
 
 // A slot's index, or `nowhere`. Looking that up with `get` finds nothing, which ends a list.
 internal type Link = Int
@@ -13,8 +16,8 @@ const buckets_per_slot = 8
 
 // A chain stays in one slot until it ends. The slot is then reused, along with the chain's list, so
 // that steady traffic doesn't allocate.
-internal type Slot {
-  internal chain: Chain = Chain.empty(),
+type Slot {
+  chain: Chain = Chain.empty(),
   deadline: MonotonicTime = MonotonicTime.distant_past(),
   older: Link = nowhere,
   newer: Link = nowhere,
@@ -27,8 +30,8 @@ fn Slot.is_open(self) -> Bool { @chain.packet_count() > 0 }
 internal type OpenChains {
   slots: List<Slot> = [],
   buckets: List<Link> = [nowhere],
-  internal count: Int = 0,
-  internal oldest: Link = nowhere,
+  internal readonly count: Int = 0,
+  internal readonly oldest: Link = nowhere,
   newest: Link = nowhere,
   first_free: Link = nowhere,
   // Whether no chain is due before an older one. That's so unless the caller's times went backward.
@@ -69,7 +72,7 @@ spec fn followed(links: [Link], at: Link, max_size: Int) -> [Link] {
   [at] + followed(links, links[at], max_size - 1)
 }
 
-internal inline fn OpenChains.slot(self, at: Link) -> edit Slot {
+inline fn OpenChains.slot(self, at: Link) -> edit Slot {
   @slots.get(at) else panic("a link that's followed leads to a slot")
 }
 
@@ -84,51 +87,54 @@ internal inline fn OpenChains.find(self, flow: u32) -> Link? {
   none
 }
 
-// Gives a slot to a flow that has none. The slot's chain is empty.
-internal inline fn OpenChains.add(edit self, flow: u32, deadline: MonotonicTime) -> Link {
+// Starts a chain for a flow that has none, and returns where it is.
+internal inline fn OpenChains.add(
+  edit self,
+  first: RawHeader,
+  take fragment: Fragment,
+  deadline: MonotonicTime,
+) -> Link {
+  require fragment.size == first.payload_size()
+
   if @first_free == nowhere { @grow() }
   at = @first_free
-  bucket = @bucket_of(flow)
-  (older, next) = (@newest, replace(edit @buckets[bucket], at))
-  if edit @slots.get(older) is some(slot) {
-    slot.newer = at
-    if slot.deadline > deadline { @is_in_order = false }
-  } else {
-    @oldest = at
-  }
-
-  @newest = at
-  @count += 1
-  @first_free = @slot(at).next
-
-  edit slot = @slot(at)
-  slot.deadline = deadline
-  (slot.older, slot.newer, slot.next) = (older, nowhere, next)
+  @join_bucket(at, first.flow())
+  @join_age_list(at, deadline)
+  @slot(at).chain.start(first, fragment)
   at
 }
 
+// Adds a packet that a slot's chain accepts.
+internal inline fn OpenChains.append(
+  edit self,
+  at: Link,
+  next: RawHeader,
+  take fragment: Fragment,
+) {
+  require fragment.size == next.payload_size(), @accepts(at, next)
+
+  @slot(at).chain.append(next, fragment)
+}
+
+internal inline fn OpenChains.accepts(self, at: Link, next: RawHeader) -> Bool {
+  @slots.get(at) is some(slot) and slot.chain.accepts(next)
+}
+
+// Adds the reader's packets to a slot's chain, for as long as it accepts them.
+internal inline fn OpenChains.append_burst(edit self, at: Link, edit reader: Reader) {
+  @slot(at).chain.append_burst(edit reader)
+}
+
+internal inline fn OpenChains.is_complete(self, at: Link) -> Bool { @slot(at).chain.is_complete() }
+
 // Lends a slot's chain to `deliver`, and frees the slot.
 internal fn OpenChains.close(edit self, at: Link, deliver: fn(edit Chain)) {
-  Slot { older, newer, next, .. } = @slot(at)
-  bucket = @bucket_of(@slot(at).chain.flow())
-  if edit @slots.get(older) is some(slot) { slot.newer = newer } else { @oldest = newer }
-  if edit @slots.get(newer) is some(slot) { slot.older = older } else { @newest = older }
+  @leave_age_list(at)
+  @leave_bucket(at)
 
-  var before = @buckets[bucket]
-  if before == at {
-    @buckets[bucket] = next
-  } else {
-    while @slot(before).next != at { before = @slot(before).next }
-    @slot(before).next = next
-  }
-
-  @count -= 1
-  next_free = replace(edit @first_free, at)
-
-  edit slot = @slot(at)
-  slot.next = next_free
-  deliver(edit slot.chain)
-  slot.chain.clear()
+  edit chain = @slot(at).chain
+  deliver(edit chain)
+  chain.clear()
 }
 
 // Closes the chains that are due, oldest first.
@@ -163,6 +169,50 @@ inline fn OpenChains.bucket_of(self, flow: u32) -> Size {
   // The top bits of a product with the golden ratio spread out flows that are numbered in turn.
   hash = (u64(flow) *% 0x9e37_79b9_7f4a_7c15).mul_high(u64(@buckets.size))
   Size(hash)
+}
+
+inline fn OpenChains.join_age_list(edit self, at: Link, deadline: MonotonicTime) {
+  older = replace(edit @newest, at)
+  if edit @slots.get(older) is some(slot) {
+    slot.newer = at
+    if slot.deadline > deadline { @is_in_order = false }
+  } else {
+    @oldest = at
+  }
+
+  @count += 1
+
+  edit slot = @slot(at)
+  (slot.deadline, slot.older, slot.newer) = (deadline, older, nowhere)
+}
+
+inline fn OpenChains.leave_age_list(edit self, at: Link) {
+  Slot { older, newer, .. } = @slot(at)
+  if edit @slots.get(older) is some(slot) { slot.newer = newer } else { @oldest = newer }
+  if edit @slots.get(newer) is some(slot) { slot.older = older } else { @newest = older }
+  @count -= 1
+}
+
+// Moves the first free slot to the front of a flow's bucket.
+inline fn OpenChains.join_bucket(edit self, at: Link, flow: u32) {
+  bucket = @bucket_of(flow)
+  next = replace(edit @buckets[bucket], at)
+  @first_free = replace(edit @slot(at).next, next)
+}
+
+// Moves a slot from its bucket to the front of the free list.
+inline fn OpenChains.leave_bucket(edit self, at: Link) {
+  bucket = @bucket_of(@slot(at).chain.flow())
+  next = @slot(at).next
+  var before = @buckets[bucket]
+  if before == at {
+    @buckets[bucket] = next
+  } else {
+    while @slot(before).next != at { before = @slot(before).next }
+    @slot(before).next = next
+  }
+
+  @slot(at).next = replace(edit @first_free, at)
 }
 
 // Adds a free slot, when all the others are open.

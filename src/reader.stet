@@ -4,7 +4,7 @@ import ./packet { PayloadSize, RawHeader, header_size }
 import ./payload { Batch, Fragment }
 
 internal type Reader {
-  batch: read Batch,
+  internal readonly batch: read Batch,
   // Where the next packet starts.
   internal readonly offset: Size = 0,
   // The largest payload so far.
