@@ -80,6 +80,11 @@ internal inline fn Chain.append(edit self, next: RawHeader, take fragment: Fragm
 
 // Adds the reader's packets, for as long as the chain accepts them.
 internal inline fn Chain.append_burst(edit self, edit reader: Reader) {
+  proved require @is_unedited()
+
+  claim @is_unedited() and @flow() == (old self).flow()
+  claim @packet_count() >= (old self).packet_count()
+
   while reader.peek() is some(next) and @accepts(next) {
     decreases reader.batch.size - reader.offset
 

@@ -1,7 +1,8 @@
 // Sorts the packets of each batch into chains, and decides when a chain ends.
 
 import ./chain { Chain, is_complete_alone }
-import ./open_chains { Link, OpenChains }
+import ./links { Link }
+import ./open_chains { OpenChains }
 import ./packet { PayloadSize, RawHeader }
 import ./payload { Batch, Fragment }
 import ./prefetch { prefetch_headers }
@@ -29,7 +30,7 @@ pub type Joiner {
   // The largest payload in the last batch, which helps to find the next one's headers.
   full_size: PayloadSize = 0,
 }
-  tested claim @open.is_well_formed()
+  claim @open.is_well_formed()
   claim @open.count <= @max_flows
   claim @lone.packet_count() == 0
 
@@ -47,8 +48,8 @@ pub fn Joiner.open_flow_count(self) -> Size {
 
 // When `expire` has to be called if no batch comes first. It's none if no chain is open.
 pub fn Joiner.next_deadline(self) -> MonotonicTime? {
-  tested claim (result is none) == @open.deadlines().is_empty()
-  tested claim if result is some(next) {
+  claim (result is none) == @open.deadlines().is_empty()
+  claim if result is some(next) {
     @open.deadlines().has(next) and @open.deadlines().all(deadline => next <= deadline)
   }
 
@@ -59,7 +60,7 @@ pub fn Joiner.next_deadline(self) -> MonotonicTime? {
 // short, the whole packets before the damage are still taken in, and then the call fails.
 pub fn Joiner.push(edit self, batch: Batch, now: MonotonicTime, deliver: fn(edit Chain))
     fails Truncated {
-  tested claim every due in @open.deadlines() { due > now }
+  claim every due in @open.deadlines() { due > now }
 
   // The first header can be on its way while due chains are delivered.
   batch[..].prefetch(0)
@@ -71,6 +72,7 @@ pub fn Joiner.push(edit self, batch: Batch, now: MonotonicTime, deliver: fn(edit
   prefetch_headers(batch[..], @full_size)
   var reader = Reader.new(batch)
   while reader.peek() is some(header) {
+    invariant every held in @open.held() { held.deadline > now or held.deadline == deadline }
     decreases batch.size - reader.offset
 
     at = @add(header, reader.advance(header), deadline, deliver) else continue
@@ -89,14 +91,14 @@ pub fn Joiner.push(edit self, batch: Batch, now: MonotonicTime, deliver: fn(edit
 
 // Delivers the chains that are due, oldest first.
 pub fn Joiner.expire(edit self, now: MonotonicTime, deliver: fn(edit Chain)) {
-  tested claim every due in @open.deadlines() { due > now }
+  claim every due in @open.deadlines() { due > now }
 
   @open.close_due(now, deliver)
 }
 
 // Delivers every open chain, oldest first. Call it before dropping a joiner, or they're lost.
 pub fn Joiner.flush(edit self, deliver: fn(edit Chain)) {
-  tested claim @open.deadlines().is_empty()
+  claim @open.deadlines().is_empty()
 
   @expire(MonotonicTime.distant_future(), deliver)
 }
@@ -112,6 +114,12 @@ inline fn Joiner.add(
 ) -> Link? {
   require fragment.size == header.payload_size()
 
+  claim if result is some(at) { @open.is_open(at) }
+  claim every held in @open.held() {
+    held.deadline == deadline or (old @open).deadlines().has(held.deadline)
+  }
+
+  proof open_chains.held_chains_are_sound(@open)
   if @open.find(header.flow()) is some(at) {
     if @open.accepts(at, header) {
       @open.append(at, header, fragment)
@@ -122,12 +130,17 @@ inline fn Joiner.add(
     @open.close(at, deliver)
   }
 
+  prove every held in @open.held() { held.chain.flow() != header.flow() }
   if is_complete_alone(header) {
     @deliver_alone(header, fragment, deliver)
     return none
   }
 
-  if @open.count == @max_flows { @open.close(@open.oldest, deliver) }
+  if @open.count == @max_flows {
+    proof open_chains.oldest_is_first(@open)
+    @open.close(@open.oldest, deliver)
+  }
+
   @open.add(header, fragment, deadline)
 }
 

@@ -1,15 +1,13 @@
 // The chains that are waiting for more packets. A hash table finds a flow's chain, and a linked
 // list keeps them in order of age, so that nothing has to search through all of them.
 
+part well_formed
+
 import ./chain { Chain }
+import ./links { Link, link_to, nowhere, place_of }
 import ./packet { RawHeader }
 import ./payload { Fragment }
 import ./reader { Reader }
-
-// A slot's index, or `nowhere`. Looking that up with `get` finds nothing, which ends a list.
-internal type Link = Int
-
-const nowhere = -1
 
 // Most buckets are kept empty, since the processor can't predict a collision.
 const buckets_per_slot = 8
@@ -36,41 +34,42 @@ internal type OpenChains {
   first_free: Link = nowhere,
   // Whether no chain is due before an older one. That's so unless the caller's times went backward.
   is_in_order: Bool = true,
+  // The slots that each list of links should visit.
+  by_age: ProofOnly<List<Link>> = proof_only([]),
+  free: ProofOnly<List<Link>> = proof_only([]),
+  in_bucket: ProofOnly<List<List<Link>>> = proof_only([[]]),
 } where not buckets.is_empty()
 
-internal fn OpenChains.new() -> OpenChains { OpenChains {} }
+internal fn OpenChains.new() -> OpenChains {
+  claim result.is_well_formed() and result.held().is_empty()
 
-// The open chains' deadlines, found without the lists that the code relies on.
+  OpenChains {}
+}
+
+internal spec data Held { chain: Chain, deadline: MonotonicTime }
+
+// The open chains, oldest first. The methods' claims say what they do to this list.
+internal spec fn OpenChains.held(self) -> [Held] {
+  opaque
+
+  claim result.size == @by_age.size
+
+  @by_age.map(at => held_in(@slots, at))
+}
+
+spec fn held_in(slots: [Slot], at: Int) -> Held {
+  slot = slots.get(at) else Slot {}
+  Held { chain: slot.chain, deadline: slot.deadline }
+}
+
 internal spec fn OpenChains.deadlines(self) -> [MonotonicTime] {
-  @slots.filter(slot => slot.is_open()).map(slot => slot.deadline)
+  @held().map(held => held.deadline)
 }
 
-// What the methods below rely on, and keep true.
-internal spec fn OpenChains.is_well_formed(self) -> Bool {
-  open = range_list(0, @slots.size).filter(at => @slots[at].is_open())
-  free = range_list(0, @slots.size).filter(at => not @slots[at].is_open())
-  by_age = followed(@slots.map(slot => slot.newer), @oldest, @slots.size)
-  next = @slots.map(slot => slot.next)
-  in_buckets = @buckets.flat_map(first => followed(next, first, @slots.size))
+internal spec fn OpenChains.is_open(self, at: Int) -> Bool { @place(at) < @by_age.size }
 
-  @count == open.size
-    and is_permutation(by_age, open)
-    and by_age.reversed() == followed(@slots.map(slot => slot.older), @newest, @slots.size)
-    and (not @is_in_order or by_age.map(at => @slots[at].deadline).is_sorted())
-    and is_permutation(in_buckets, open)
-    and open.all(at => @find(@slots[at].chain.flow()) == at)
-    and is_permutation(followed(next, @first_free, @slots.size), free)
-    and open.all(at => @slots[at].chain.is_unedited())
-}
-
-// The list that starts at a link. If it's broken or too long, it ends with `nowhere`.
-spec fn followed(links: [Link], at: Link, max_size: Int) -> [Link] {
-  decreases max_size
-
-  if at == nowhere { return [] }
-  if max_size <= 0 or not 0 <= at < links.size { return [nowhere] }
-  [at] + followed(links, links[at], max_size - 1)
-}
+// Where an open slot's chain is in `held()`.
+internal spec fn OpenChains.place(self, at: Int) -> Int { place_of(@by_age, at) }
 
 inline fn OpenChains.slot(self, at: Link) -> edit Slot {
   @slots.get(at) else panic("a link that's followed leads to a slot")
@@ -78,10 +77,25 @@ inline fn OpenChains.slot(self, at: Link) -> edit Slot {
 
 // Where the flow's chain is, if it has one.
 internal inline fn OpenChains.find(self, flow: u32) -> Link? {
+  proved require @is_well_formed()
+  claim if result is some(at) { @is_open(at) and @held()[@place(at)].chain.flow() == flow }
+  claim if result is none {
+    every held in @held() { held.chain.flow() != flow }
+  }
+
+  spec order = @in_bucket[@bucket_of(flow)]
+  spec var place = 0
+  proof bucket_has_flow(self, flow)
   var at = @buckets[@bucket_of(flow)]
   while @slots.get(at) is some(slot) {
+    invariant 0 <= place <= order.size and at == link_to(order, place)
+    invariant every passed in 0..place { @slots[order[passed]].chain.flow() != flow }
+    decreases order.size - place
+
+    proof open_slot_is_held(self, at)
     if slot.chain.flow() == flow { return at }
     at = slot.next
+    spec place += 1
   }
 
   none
@@ -95,12 +109,28 @@ internal inline fn OpenChains.add(
   deadline: MonotonicTime,
 ) -> Link {
   require fragment.size == first.payload_size()
+  proved require @is_well_formed()
+  proved require every held in @held() { held.chain.flow() != first.flow() }
+
+  claim @is_well_formed() and @count == old @count + 1
+  claim @is_open(result) and @place(result) == (old self).held().size
+  claim @held().last() is some(added)
+    and identical(@held(), (old self).held() + [added])
+    and added.deadline == deadline
 
   if @first_free == nowhere { @grow() }
   at = @first_free
+  spec before = self
+  proof first_free_is_free(self)
   @join_bucket(at, first.flow())
   @join_age_list(at, deadline)
+  spec linked = self
   @slot(at).chain.start(first, fragment)
+  proof {
+    links_ignore_chain(linked, self, at)
+    well_formed_after_add(before, self, at)
+  }
+
   at
 }
 
@@ -112,8 +142,13 @@ internal inline fn OpenChains.append(
   take fragment: Fragment,
 ) {
   require fragment.size == next.payload_size(), @accepts(at, next)
+  proved require @is_well_formed(), @is_open(at)
 
+  claim @is_well_formed() and @changes_one_chain_of(old self, at)
+
+  proof open_slot_is_held(self, at)
   @slot(at).chain.append(next, fragment)
+  proof chain_can_grow(old self, self, at)
 }
 
 internal inline fn OpenChains.accepts(self, at: Link, next: RawHeader) -> Bool {
@@ -122,56 +157,143 @@ internal inline fn OpenChains.accepts(self, at: Link, next: RawHeader) -> Bool {
 
 // Adds the reader's packets to a slot's chain, for as long as it accepts them.
 internal inline fn OpenChains.append_burst(edit self, at: Link, edit reader: Reader) {
+  proved require @is_well_formed(), @is_open(at)
+
+  claim @is_well_formed() and @changes_one_chain_of(old self, at)
+
+  proof open_slot_is_held(self, at)
   @slot(at).chain.append_burst(edit reader)
+  proof chain_can_grow(old self, self, at)
+}
+
+internal spec fn OpenChains.changes_one_chain_of(self, before: OpenChains, at: Int) -> Bool {
+  place = before.place(at)
+  @is_open(at)
+    and @by_age == before.by_age
+    and @count == before.count
+    and identical(@held(), before.held().with_item_at(place, @held()[place]))
+    and @held()[place].deadline == before.held()[place].deadline
 }
 
 internal inline fn OpenChains.is_complete(self, at: Link) -> Bool { @slot(at).chain.is_complete() }
 
 // Lends a slot's chain to `deliver`, and frees the slot.
 internal fn OpenChains.close(edit self, at: Link, deliver: fn(edit Chain)) {
-  @leave_age_list(at)
-  @leave_bucket(at)
+  spec place = (old self).place(at)
+
+  proved require @is_well_formed(), @is_open(at)
+
+  claim @is_well_formed() and @count == old @count - 1
+  claim identical(@held(), (old self).held().without(place))
+  claim @by_age == (old @by_age).without(place)
+
+  @unlink(at)
+  spec unlinked = self
 
   edit chain = @slot(at).chain
   deliver(edit chain)
   chain.clear()
+  proof well_formed_after_close(old self, unlinked, self, at)
 }
 
 // Closes the chains that are due, oldest first.
 internal fn OpenChains.close_due(edit self, now: MonotonicTime, deliver: fn(edit Chain)) {
+  proved require @is_well_formed()
+
+  claim @is_well_formed() and @count <= old @count
+  claim every held in @held() { held.deadline > now }
+
+  spec var kept = 0
+  proof age_list_leads_to(self, 0)
   var at = @oldest, last_kept = MonotonicTime.distant_past(), is_in_order = true
   while @slots.get(at) is some(Slot { deadline, newer, .. }) {
+    invariant @is_well_formed() and @count <= old @count
+    invariant 0 <= kept <= @by_age.size and at == link_to(@by_age, kept)
+    invariant every place in 0..kept { @held()[place].deadline > now }
+    invariant if kept > 0 { last_kept == @held()[kept - 1].deadline }
+    invariant if is_in_order { is_sorted_up_to(@held(), kept) }
+    decreases @by_age.size - kept
+
+    proof age_list_leads_to(self, kept)
     if deadline <= now {
       @close(at, deliver)
     } else {
       if @is_in_order { return }
       if deadline < last_kept { is_in_order = false }
       last_kept = deadline
+      spec kept += 1
     }
 
     at = newer
+  }
+
+  proof {
+    age_list_leads_to(self, kept)
+    order_can_be_noted(self, is_in_order)
   }
 
   @is_in_order = is_in_order
 }
 
 internal fn OpenChains.next_deadline(self) -> MonotonicTime? {
+  proved require @is_well_formed()
+
+  claim (result is none) == @held().is_empty()
+  claim if result is some(next) { @deadlines().has(next) }
+
+  claim if result is some(next) {
+    every held in @held() { next <= held.deadline }
+  }
+
+  proof {
+    age_list_leads_to(self, 0)
+    held_is_open_slots(self)
+  }
+
   if @is_in_order { return @slots.get(@oldest)?.deadline }
   var earliest: MonotonicTime? = none
-  for slot in @slots {
+  for at, slot in @slots {
+    invariant if earliest is some(next) { @deadlines().has(next) }
+    invariant every seen in 0..at {
+      if @slots[seen].is_open() { earliest is some(next) and next <= @slots[seen].deadline }
+    }
+
+    prove if slot.is_open() { @deadlines()[@place(at)] == slot.deadline }
     if slot.is_open() { earliest = min(slot.deadline, earliest else slot.deadline) }
   }
 
+  prove every held in @held() { earliest is some(next) and next <= held.deadline }
   earliest
 }
 
-inline fn OpenChains.bucket_of(self, flow: u32) -> Size {
+inline fn OpenChains.bucket_of(self, flow: u32) -> Size { bucket_among(@buckets.size, flow) }
+
+inline fn bucket_among(bucket_count: Size, flow: u32) -> Size {
+  claim if bucket_count > 0 { result < bucket_count }
+
   // The top bits of a product with the golden ratio spread out flows that are numbered in turn.
-  hash = (u64(flow) *% 0x9e37_79b9_7f4a_7c15).mul_high(u64(@buckets.size))
+  hash = (u64(flow) *% 0x9e37_79b9_7f4a_7c15).mul_high(u64(bucket_count))
   Size(hash)
 }
 
+inline fn OpenChains.unlink(edit self, at: Link) {
+  proved require @is_well_formed(), @is_open(at)
+
+  claim 0 <= at < @slots.size and @is_unlinked_from(old self, at)
+  claim @by_age == (old @by_age).without((old self).place(at)) and @count == old @count - 1
+
+  proof open_slot_is_held(self, at)
+  @leave_age_list(at)
+  @leave_bucket(at)
+}
+
 inline fn OpenChains.join_age_list(edit self, at: Link, deadline: MonotonicTime) {
+  proved require @age_list().is_valid(), 0 <= at < @slots.size, not @by_age.has(at)
+
+  claim @age_list().is_valid() and @by_age == old @by_age + [at]
+  claim @age_list().deadlines == (old self).age_list().deadlines.with_item_at(at, deadline)
+  claim @hash_table() == (old self).hash_table() and @has_chains_of(old self)
+
   older = replace(edit @newest, at)
   if edit @slots.get(older) is some(slot) {
     slot.newer = at
@@ -181,51 +303,111 @@ inline fn OpenChains.join_age_list(edit self, at: Link, deadline: MonotonicTime)
   }
 
   @count += 1
+  @by_age = proof_only(@by_age + [at])
 
   edit slot = @slot(at)
   (slot.deadline, slot.older, slot.newer) = (deadline, older, nowhere)
 }
 
 inline fn OpenChains.leave_age_list(edit self, at: Link) {
+  proved require @age_list().is_valid(), @by_age.has(at)
+
+  claim @age_list().is_valid() and @by_age == (old @by_age).without(place_of(old @by_age, at))
+
+  claim @age_list().deadlines == (old self).age_list().deadlines
+  claim @hash_table() == (old self).hash_table() and @has_chains_of(old self)
+
   Slot { older, newer, .. } = @slot(at)
   if edit @slots.get(older) is some(slot) { slot.newer = newer } else { @oldest = newer }
   if edit @slots.get(newer) is some(slot) { slot.older = older } else { @newest = older }
   @count -= 1
+  @by_age = proof_only(@by_age.without(place_of(@by_age, at)))
+  proof age_list_after_removal((old self).age_list(), @age_list(), place_of(old @by_age, at))
 }
 
 // Moves the first free slot to the front of a flow's bucket.
 inline fn OpenChains.join_bucket(edit self, at: Link, flow: u32) {
+  spec flows = (old self).flows()
+
+  proved require @hash_table().is_valid_for(flows), at == @first_free, at != nowhere
+
+  claim @hash_table().is_valid_for(flows.with_item_at(at, flow))
+  claim @age_list() == (old self).age_list() and @has_chains_of(old self)
+
   bucket = @bucket_of(flow)
   next = replace(edit @buckets[bucket], at)
   @first_free = replace(edit @slot(at).next, next)
+  @free = proof_only(@free[1..])
+  @in_bucket = proof_only(@in_bucket.with_item_at(bucket, [at] + @in_bucket[bucket]))
 }
 
 // Moves a slot from its bucket to the front of the free list.
 inline fn OpenChains.leave_bucket(edit self, at: Link) {
+  spec flows = (old self).flows()
+
+  proved require @hash_table().is_valid_for(flows), 0 <= at < flows.size and flows[at] is not none
+
+  claim @hash_table().is_valid_for(flows.with_item_at(at, none))
+  claim @age_list() == (old self).age_list() and @has_chains_of(old self)
+
   bucket = @bucket_of(@slot(at).chain.flow())
+  spec order = @in_bucket[bucket]
   next = @slot(at).next
   var before = @buckets[bucket]
   if before == at {
     @buckets[bucket] = next
   } else {
-    while @slot(before).next != at { before = @slot(before).next }
+    while @slot(before).next != at {
+      invariant place_of(order, before) < place_of(order, at)
+      decreases order.size - place_of(order, before)
+
+      before = @slot(before).next
+    }
+
     @slot(before).next = next
   }
 
   @slot(at).next = replace(edit @first_free, at)
+  @free = proof_only([at] + @free)
+  @in_bucket = proof_only(@in_bucket.with_item_at(bucket, order.without(place_of(order, at))))
 }
 
 // Adds a free slot, when all the others are open.
 fn OpenChains.grow(edit self) {
-  needed = (@slots.size + 1) * buckets_per_slot
-  if @buckets.size < needed {
-    @buckets = List.filled(max(needed, @buckets.size * 2), nowhere)
-    for at in 0..@slots.size {
-      bucket = @bucket_of(@slots[at].chain.flow())
-      @slots[at].next = replace(edit @buckets[bucket], at)
-    }
-  }
+  proved require @is_well_formed(), @first_free == nowhere
 
+  claim @is_well_formed() and @first_free != nowhere
+  claim identical(@held(), (old self).held()) and @count == old @count
+
+  needed = (@slots.size + 1) * buckets_per_slot
+  if @buckets.size < needed { @rehash(max(needed, @buckets.size * 2)) }
+  prove @flows() == (old self).flows()
+  prove @is_well_formed()
   @first_free = @slots.size
+  @free = proof_only([@first_free])
   @slots.push(Slot {})
+  prove @flows() == (old self).flows() + [none]
+  prove @age_list().is_valid()
+  prove @hash_table().is_valid_for(@flows())
+}
+
+inline fn OpenChains.rehash(edit self, bucket_count: Size) {
+  require bucket_count > 0
+  proved require @hash_table().is_valid_for(@flows()), @first_free == nowhere
+
+  claim @hash_table().is_valid_for((old self).flows())
+  claim @age_list() == (old self).age_list() and @has_chains_of(old self)
+
+  spec flows = @flows()
+  prove every flow in flows { flow is not none }
+  @buckets = List.filled(bucket_count, nowhere)
+  @in_bucket = proof_only(@buckets.map(_ => List<Link>()))
+  for at in 0..@slots.size {
+    invariant @age_list() == (old self).age_list() and @has_chains_of(old self)
+    invariant @hash_table().has_buckets_for(flows[..at])
+
+    bucket = @bucket_of(@slots[at].chain.flow())
+    @slots[at].next = replace(edit @buckets[bucket], at)
+    @in_bucket = proof_only(@in_bucket.with_item_at(bucket, [at] + @in_bucket[bucket]))
+  }
 }
