@@ -4,7 +4,7 @@ import ./coalesce { Batch, Chain, Joiner, LinkSize, Piece }
 
 pub type Event = received(Batch) | timer | shutdown
 
-// No batch, however it's damaged, can crash a gateway, whatever came before it.
+// No batch, however it's damaged, can crash or hang a gateway, whatever came before it.
 pub fn handle(
   edit joiner: Joiner,
   event: Event,
@@ -12,7 +12,8 @@ pub fn handle(
   link_size: LinkSize,
   edit sent: List<u8>,
 ) {
-  tested claim never panics
+  claim never panics
+  claim terminates
 
   match event {
     :received(batch) => joiner.push(batch, now, (edit chain) => send(chain, link_size, edit sent))

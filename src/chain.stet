@@ -82,6 +82,8 @@ internal inline fn Chain.append(edit self, next: RawHeader, take fragment: Fragm
 internal inline fn Chain.append_burst(edit self, edit reader: Reader) {
   proved require @is_unedited()
 
+  claim never panics
+  claim terminates
   claim @is_unedited() and @flow() == (old self).flow()
   claim @packet_count() >= (old self).packet_count()
 

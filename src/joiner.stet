@@ -43,11 +43,16 @@ pub fn Joiner.new(max_flows: FlowLimit = 8, max_hold: HoldTime = 100us) -> Joine
 }
 
 pub fn Joiner.open_flow_count(self) -> Size {
+  claim never panics
+  claim result == @open.held().size and result <= @max_flows
+
+  proof open_chains.held_chains_are_sound(@open)
   Size.of(@open.count) else panic("no chain is closed twice")
 }
 
 // When `expire` has to be called if no batch comes first. It's none if no chain is open.
 pub fn Joiner.next_deadline(self) -> MonotonicTime? {
+  claim never panics
   claim (result is none) == @open.deadlines().is_empty()
   claim if result is some(next) {
     @open.deadlines().has(next) and @open.deadlines().all(deadline => next <= deadline)

@@ -78,6 +78,8 @@ inline fn OpenChains.slot(self, at: Link) -> edit Slot {
 // Where the flow's chain is, if it has one.
 internal inline fn OpenChains.find(self, flow: u32) -> Link? {
   proved require @is_well_formed()
+  claim never panics
+  claim terminates
   claim if result is some(at) { @is_open(at) and @held()[@place(at)].chain.flow() == flow }
   claim if result is none {
     every held in @held() { held.chain.flow() != flow }
@@ -112,6 +114,8 @@ internal inline fn OpenChains.add(
   proved require @is_well_formed()
   proved require every held in @held() { held.chain.flow() != first.flow() }
 
+  claim never panics
+  claim terminates
   claim @is_well_formed() and @count == old @count + 1
   claim @is_open(result) and @place(result) == (old self).held().size
   claim @held().last() is some(added)
@@ -144,6 +148,8 @@ internal inline fn OpenChains.append(
   require fragment.size == next.payload_size(), @accepts(at, next)
   proved require @is_well_formed(), @is_open(at)
 
+  claim never panics
+  claim terminates
   claim @is_well_formed() and @changes_one_chain_of(old self, at)
 
   proof open_slot_is_held(self, at)
@@ -159,6 +165,8 @@ internal inline fn OpenChains.accepts(self, at: Link, next: RawHeader) -> Bool {
 internal inline fn OpenChains.append_burst(edit self, at: Link, edit reader: Reader) {
   proved require @is_well_formed(), @is_open(at)
 
+  claim never panics
+  claim terminates
   claim @is_well_formed() and @changes_one_chain_of(old self, at)
 
   proof open_slot_is_held(self, at)
@@ -175,7 +183,15 @@ internal spec fn OpenChains.changes_one_chain_of(self, before: OpenChains, at: I
     and @held()[place].deadline == before.held()[place].deadline
 }
 
-internal inline fn OpenChains.is_complete(self, at: Link) -> Bool { @slot(at).chain.is_complete() }
+internal inline fn OpenChains.is_complete(self, at: Link) -> Bool {
+  proved require @is_well_formed(), @is_open(at)
+
+  claim never panics
+  claim result == @held()[@place(at)].chain.is_complete()
+
+  proof open_slot_is_held(self, at)
+  @slot(at).chain.is_complete()
+}
 
 // Lends a slot's chain to `deliver`, and frees the slot.
 internal fn OpenChains.close(edit self, at: Link, deliver: fn(edit Chain)) {
@@ -238,6 +254,8 @@ internal fn OpenChains.close_due(edit self, now: MonotonicTime, deliver: fn(edit
 internal fn OpenChains.next_deadline(self) -> MonotonicTime? {
   proved require @is_well_formed()
 
+  claim never panics
+  claim terminates
   claim (result is none) == @held().is_empty()
   claim if result is some(next) { @deadlines().has(next) }
 
@@ -279,6 +297,8 @@ inline fn bucket_among(bucket_count: Size, flow: u32) -> Size {
 inline fn OpenChains.unlink(edit self, at: Link) {
   proved require @is_well_formed(), @is_open(at)
 
+  claim never panics
+  claim terminates
   claim 0 <= at < @slots.size and @is_unlinked_from(old self, at)
   claim @by_age == (old @by_age).without((old self).place(at)) and @count == old @count - 1
 
@@ -289,7 +309,10 @@ inline fn OpenChains.unlink(edit self, at: Link) {
 
 inline fn OpenChains.join_age_list(edit self, at: Link, deadline: MonotonicTime) {
   proved require @age_list().is_valid(), 0 <= at < @slots.size, not @by_age.has(at)
+  proved require @count <= @slots.size
 
+  claim never panics
+  claim terminates
   claim @age_list().is_valid() and @by_age == old @by_age + [at]
   claim @age_list().deadlines == (old self).age_list().deadlines.with_item_at(at, deadline)
   claim @hash_table() == (old self).hash_table() and @has_chains_of(old self)
@@ -312,6 +335,8 @@ inline fn OpenChains.join_age_list(edit self, at: Link, deadline: MonotonicTime)
 inline fn OpenChains.leave_age_list(edit self, at: Link) {
   proved require @age_list().is_valid(), @by_age.has(at)
 
+  claim never panics
+  claim terminates
   claim @age_list().is_valid() and @by_age == (old @by_age).without(place_of(old @by_age, at))
 
   claim @age_list().deadlines == (old self).age_list().deadlines
@@ -331,6 +356,8 @@ inline fn OpenChains.join_bucket(edit self, at: Link, flow: u32) {
 
   proved require @hash_table().is_valid_for(flows), at == @first_free, at != nowhere
 
+  claim never panics
+  claim terminates
   claim @hash_table().is_valid_for(flows.with_item_at(at, flow))
   claim @age_list() == (old self).age_list() and @has_chains_of(old self)
 
@@ -347,6 +374,8 @@ inline fn OpenChains.leave_bucket(edit self, at: Link) {
 
   proved require @hash_table().is_valid_for(flows), 0 <= at < flows.size and flows[at] is not none
 
+  claim never panics
+  claim terminates
   claim @hash_table().is_valid_for(flows.with_item_at(at, none))
   claim @age_list() == (old self).age_list() and @has_chains_of(old self)
 
@@ -376,6 +405,8 @@ inline fn OpenChains.leave_bucket(edit self, at: Link) {
 fn OpenChains.grow(edit self) {
   proved require @is_well_formed(), @first_free == nowhere
 
+  claim never panics
+  claim terminates
   claim @is_well_formed() and @first_free != nowhere
   claim identical(@held(), (old self).held()) and @count == old @count
 
@@ -395,6 +426,8 @@ inline fn OpenChains.rehash(edit self, bucket_count: Size) {
   require bucket_count > 0
   proved require @hash_table().is_valid_for(@flows()), @first_free == nowhere
 
+  claim never panics
+  claim terminates
   claim @hash_table().is_valid_for((old self).flows())
   claim @age_list() == (old self).age_list() and @has_chains_of(old self)
 
