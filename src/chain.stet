@@ -65,12 +65,13 @@ internal inline fn Chain.start(edit self, first: RawHeader, take fragment: Fragm
   @fragments.push(fragment)
 }
 
-// Adds a packet that the chain accepts.
+// Adds a packet. It's the only way to join two, so each caller has to prove the rule in `accepts`.
 internal inline fn Chain.append(edit self, next: RawHeader, take fragment: Fragment) {
   require fragment.size == next.payload_size(), @size + fragment.size <= max_payload_size
+  proved require @is_unedited(), @accepts(next)
 
   claim @payload().bytes() == (old self).payload().bytes() + (old fragment).bytes()
-  claim if (old self).is_unedited() and (old self).accepts(next) { @is_unedited() }
+  claim @is_unedited()
 
   @header.ends_message = next.ends_message()
   @last = next
