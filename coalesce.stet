@@ -12,6 +12,9 @@ import ./src/joiner
 import ./src/packet
 import ./src/payload
 import ./src/splitter
+import ./src/receiver
+
+pub type Seen = receiver.Seen
 
 // The bytes in a header, and the most that a packet or a chain can carry after it.
 pub const header_size = packet.header_size

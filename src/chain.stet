@@ -3,6 +3,7 @@
 import ./packet { Header, PayloadSize, RawHeader, max_payload_size }
 import ./payload { Fragment, Payload }
 import ./reader { Reader }
+import ./receiver { Seen, seen_in_packet }
 import ./splitter { LinkSize, Pieces }
 
 // One or more consecutive packets of a flow, under one header.
@@ -21,6 +22,11 @@ pub type Chain {
 pub fn Chain.packet_count(self) -> Size { @fragments.size }
 
 pub fn Chain.payload(self) -> Payload { Payload.of(@fragments, @size) }
+
+// What the receiver of a flow would see in the chain, if it were sent as one packet.
+pub spec fn Chain.seen(self, flow: u32) -> [Seen] {
+  seen_in_packet(@header, @payload().bytes(), flow)
+}
 
 // Cuts the chain into packets of at most `link_size` bytes, counting their headers.
 pub fn Chain.split(self, link_size: LinkSize) -> Pieces {
@@ -57,12 +63,16 @@ internal inline fn Chain.start(edit self, first: RawHeader, take fragment: Fragm
   require fragment.size == first.payload_size()
 
   claim @is_unedited()
+  claim every flow: u32 {
+    @seen(flow) == seen_in_packet(first.decoded(), (old fragment).bytes(), flow)
+  }
 
   @clear()
   @header = first.decoded()
   @last = first
   @size = first.payload_size()
   @fragments.push(fragment)
+  prove @payload().bytes() == (old fragment).bytes()
 }
 
 // Adds a packet. It's the only way to join two, so each caller has to prove the rule in `accepts`.
@@ -72,11 +82,22 @@ internal inline fn Chain.append(edit self, next: RawHeader, take fragment: Fragm
 
   claim @payload().bytes() == (old self).payload().bytes() + (old fragment).bytes()
   claim @is_unedited()
+  claim every flow: u32 {
+    @seen(flow)
+      == (old self).seen(flow) + seen_in_packet(next.decoded(), (old fragment).bytes(), flow)
+  }
 
+  spec front = @payload().bytes()
+  spec back = fragment.bytes()
+  proof payload.bytes_after_push(@fragments, fragment)
   @header.ends_message = next.ends_message()
   @last = next
   @size += fragment.size
   @fragments.push(fragment)
+  prove @payload().bytes() == front + back
+  prove old @header == Header { ..@header, ends_message: false }
+  prove next.decoded() == receiver.moved(@header, front.size)
+  proof receiver.parts_look_whole(@header, front, back)
 }
 
 // Adds the reader's packets, for as long as the chain accepts them.
@@ -87,8 +108,16 @@ internal inline fn Chain.append_burst(edit self, edit reader: Reader) {
   claim terminates
   claim @is_unedited() and @flow() == (old self).flow()
   claim @packet_count() >= (old self).packet_count()
+  claim reader.offset >= old reader.offset
+  claim every flow: u32 {
+    @seen(flow) + reader.unread(flow) == (old self).seen(flow) + (old reader).unread(flow)
+  }
 
   while reader.peek() is some(next) and @accepts(next) {
+    invariant every flow: u32 {
+      @seen(flow) + reader.unread(flow) == (old self).seen(flow) + (old reader).unread(flow)
+    }
+
     decreases reader.batch.size - reader.offset
 
     @append(next, reader.advance(next))

@@ -78,7 +78,7 @@ pub fn Joiner.push(edit self, batch: Batch, now: MonotonicTime, deliver: fn(edit
   var reader = Reader.new(batch)
   while reader.peek() is some(header) {
     invariant every held in @open.held() { held.deadline > now or held.deadline == deadline }
-    decreases batch.size - reader.offset
+    decreases reader.batch.size - reader.offset
 
     at = @add(header, reader.advance(header), deadline, deliver) else continue
 

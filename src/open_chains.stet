@@ -168,6 +168,7 @@ internal inline fn OpenChains.append_burst(edit self, at: Link, edit reader: Rea
   claim never panics
   claim terminates
   claim @is_well_formed() and @changes_one_chain_of(old self, at)
+  claim reader.offset >= old reader.offset
 
   proof open_slot_is_held(self, at)
   @slot(at).chain.append_burst(edit reader)

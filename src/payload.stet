@@ -15,6 +15,10 @@ spec fn joined(fragments: [Fragment]) -> [u8] {
   if fragments.is_empty() { [] } else { fragments[0].bytes() + joined(fragments[1..]) }
 }
 
+internal proof fn bytes_after_push(fragments: [Fragment], last: Fragment) {
+  claim joined(fragments + [last]) == joined(fragments) + last.bytes()
+}
+
 // A run of bytes that may span several packets.
 pub type Payload {
   fragments: [Fragment],

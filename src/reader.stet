@@ -2,6 +2,7 @@
 
 import ./packet { PayloadSize, RawHeader, header_size }
 import ./payload { Batch, Fragment }
+import ./receiver { Seen, seen_in_batch, seen_in_packet }
 
 internal type Reader {
   internal readonly batch: read Batch,
@@ -13,8 +14,16 @@ internal type Reader {
 
 internal fn Reader.new(batch: read Batch) -> Reader { Reader { batch } }
 
+internal spec fn Reader.unread(self, flow: u32) -> [Seen] {
+  seen_in_batch(@batch[..], @offset, flow)
+}
+
 // The next packet's header, or none if the batch ends before that packet does.
 internal inline fn Reader.peek(self) -> RawHeader? {
+  claim if result is none {
+    every flow: u32 { @unread(flow).is_empty() }
+  }
+
   bytes = @batch[..]
   if @offset > bytes.size - header_size { return none }
   header = RawHeader.read(bytes, @offset)
@@ -25,6 +34,12 @@ internal inline fn Reader.peek(self) -> RawHeader? {
 // Moves past the packet whose header `peek` returned, and returns its payload.
 internal inline fn Reader.advance(edit self, header: RawHeader) -> Fragment {
   require @offset + header_size + header.payload_size() <= @batch.size
+  proved require @peek() == header
+
+  claim every flow: u32 {
+    (old self).unread(flow)
+      == seen_in_packet(header.decoded(), result.bytes(), flow) + @unread(flow)
+  }
 
   (start, size) = (@offset + header_size, header.payload_size())
   @offset = start + size

@@ -1,0 +1,51 @@
+// What a receiver gets from packets, however their bytes were packed. Only claims use this. They
+// say that joining and cutting leave it as it was.
+
+import ./packet { Header, RawHeader }
+
+// A byte, under the header that it would have if it were sent alone. So it has its own position,
+// and only a message's last byte ends the message. An empty packet is seen once, with no byte.
+pub spec data Seen { header: Header, byte: u8? }
+
+// What the receiver of a flow sees in one packet.
+pub spec fn seen_in_packet(header: Header, payload: [u8], flow: u32) -> [Seen] {
+  opaque
+
+  if header.flow != flow { return [] }
+  if payload.is_empty() { return [Seen { header, byte: none }] }
+  range_list(0, payload.size).map(i => Seen {
+    header: Header {
+      ..moved(header, i),
+      ends_message: header.ends_message and i == payload.size - 1,
+    },
+    byte: payload[i],
+  })
+}
+
+// What the receiver of a flow sees in a batch's whole packets, from an offset on.
+pub spec fn seen_in_batch(bytes: [u8], offset: Int, flow: u32) -> [Seen] {
+  decreases bytes.size - offset
+
+  if not 0 <= offset <= bytes.size - 16 { return [] }
+  header = RawHeader.read(bytes[offset..offset + 16], 0)
+  end = offset + 16 + header.payload_size()
+  if end > bytes.size { return [] }
+  seen_in_packet(header.decoded(), bytes[offset + 16..end], flow) + seen_in_batch(bytes, end, flow)
+}
+
+internal spec fn moved(header: Header, distance: Int) -> Header {
+  Header { ..header, position: u32((Int(header.position) + distance).floor_mod(1 << 32)) }
+}
+
+// A receiver can't tell one packet from its two parts.
+internal proof fn parts_look_whole(whole: Header, front: [u8], back: [u8]) {
+  spec first = Header { ..whole, ends_message: false }
+  spec second = moved(whole, front.size)
+
+  require not front.is_empty(), not back.is_empty()
+
+  claim every flow: u32 {
+    seen_in_packet(whole, front + back, flow)
+      == seen_in_packet(first, front, flow) + seen_in_packet(second, back, flow)
+  }
+}
