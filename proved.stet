@@ -35,6 +35,19 @@ fn send(chain: Chain, link_size: LinkSize, edit sent: List<u8>) {
   }
 }
 
+// The joiner's claims about `delivered()` are about the real calls of `deliver`.
+pub fn collect(edit joiner: Joiner, event: Event, now: MonotonicTime, edit chains: List<Chain>) {
+  proved require identical(chains, joiner.delivered())
+
+  claim identical(chains, joiner.delivered())
+
+  match event {
+    :received(batch) => joiner.push(batch, now, (edit chain) => chains.push(chain))
+    :timer => joiner.expire(now, (edit chain) => chains.push(chain))
+    :shutdown => joiner.flush((edit chain) => chains.push(chain))
+  }
+}
+
 // A receiver that puts the pieces' payloads end to end gets the chain's payload.
 pub fn reassemble(chain: Chain, link_size: LinkSize) -> List<u8> {
   claim result == chain.payload().bytes()

@@ -1,6 +1,8 @@
 // Sorts the packets of each batch into chains, and decides when a chain ends.
 
 import ./chain { Chain, is_complete_alone }
+import ./deliveries { Deliveries }
+import ./ledger { chains_of, due_chains, not_due }
 import ./links { Link }
 import ./open_chains { OpenChains }
 import ./packet { PayloadSize, RawHeader }
@@ -29,6 +31,7 @@ pub type Joiner {
   lone: Chain = Chain.empty(),
   // The largest payload in the last batch, which helps to find the next one's headers.
   full_size: PayloadSize = 0,
+  deliveries: Deliveries = Deliveries.new(),
 }
   claim @open.is_well_formed()
   claim @open.count <= @max_flows
@@ -37,10 +40,16 @@ pub type Joiner {
 // A chain is due `max_hold` after its first packet came. Later packets don't put that off, so a
 // steady trickle can't delay a byte. With 0s, packets are only joined within a batch.
 pub fn Joiner.new(max_flows: FlowLimit = 8, max_hold: HoldTime = 100us) -> Joiner {
-  claim result.max_flows == max_flows
+  claim result.max_flows == max_flows and result.max_hold == max_hold
+  claim result.delivered().is_empty() and result.waiting().is_empty()
 
   Joiner { max_flows, max_hold }
 }
+
+// For claims: the chains that `deliver` has been given so far, and the open ones, oldest first.
+pub spec fn Joiner.delivered(self) -> [Chain] { @deliveries.chains }
+
+pub spec fn Joiner.waiting(self) -> [Chain] { chains_of(@open.held()) }
 
 pub fn Joiner.open_flow_count(self) -> Size {
   claim never panics
@@ -84,7 +93,7 @@ pub fn Joiner.push(edit self, batch: Batch, now: MonotonicTime, deliver: fn(edit
 
     // Packets tend to come in bursts, and the rest of one needs no lookup.
     @open.append_burst(at, edit reader)
-    if @open.is_complete(at) { @open.close(at, deliver) }
+    if @open.is_complete(at) { @open.close(at, edit @deliveries, deliver) }
   }
 
   @full_size = reader.largest
@@ -97,13 +106,16 @@ pub fn Joiner.push(edit self, batch: Batch, now: MonotonicTime, deliver: fn(edit
 // Delivers the chains that are due, oldest first.
 pub fn Joiner.expire(edit self, now: MonotonicTime, deliver: fn(edit Chain)) {
   claim every due in @open.deadlines() { due > now }
+  claim identical(@open.held(), not_due((old @open).held(), now))
+  claim identical(@delivered(), (old self).delivered() + due_chains((old @open).held(), now))
 
-  @open.close_due(now, deliver)
+  @open.close_due(now, edit @deliveries, deliver)
 }
 
 // Delivers every open chain, oldest first. Call it before dropping a joiner, or they're lost.
 pub fn Joiner.flush(edit self, deliver: fn(edit Chain)) {
   claim @open.deadlines().is_empty()
+  claim identical(@delivered(), (old self).delivered() + (old self).waiting())
 
   @expire(MonotonicTime.distant_future(), deliver)
 }
@@ -132,7 +144,7 @@ inline fn Joiner.add(
     }
 
     // The flow's earlier bytes go first, even if this packet is urgent.
-    @open.close(at, deliver)
+    @open.close(at, edit @deliveries, deliver)
   }
 
   prove every held in @open.held() { held.chain.flow() != header.flow() }
@@ -143,7 +155,7 @@ inline fn Joiner.add(
 
   if @open.count == @max_flows {
     proof open_chains.oldest_is_first(@open)
-    @open.close(@open.oldest, deliver)
+    @open.close(@open.oldest, edit @deliveries, deliver)
   }
 
   @open.add(header, fragment, deadline)
@@ -158,6 +170,5 @@ fn Joiner.deliver_alone(
   require fragment.size == header.payload_size()
 
   @lone.start(header, fragment)
-  deliver(edit @lone)
-  @lone.clear()
+  @deliveries.lend(edit @lone, deliver)
 }

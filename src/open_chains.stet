@@ -4,6 +4,8 @@
 part well_formed
 
 import ./chain { Chain }
+import ./deliveries { Deliveries }
+import ./ledger { Held, due_chains, not_due }
 import ./links { Link, link_to, nowhere, place_of }
 import ./packet { RawHeader }
 import ./payload { Fragment }
@@ -45,8 +47,6 @@ internal fn OpenChains.new() -> OpenChains {
 
   OpenChains {}
 }
-
-internal spec data Held { chain: Chain, deadline: MonotonicTime }
 
 // The open chains, oldest first. The methods' claims say what they do to this list.
 internal spec fn OpenChains.held(self) -> [Held] {
@@ -195,7 +195,12 @@ internal inline fn OpenChains.is_complete(self, at: Link) -> Bool {
 }
 
 // Lends a slot's chain to `deliver`, and frees the slot.
-internal fn OpenChains.close(edit self, at: Link, deliver: fn(edit Chain)) {
+internal fn OpenChains.close(
+  edit self,
+  at: Link,
+  edit delivered: Deliveries,
+  deliver: fn(edit Chain),
+) {
   spec place = (old self).place(at)
 
   proved require @is_well_formed(), @is_open(at)
@@ -203,38 +208,51 @@ internal fn OpenChains.close(edit self, at: Link, deliver: fn(edit Chain)) {
   claim @is_well_formed() and @count == old @count - 1
   claim identical(@held(), (old self).held().without(place))
   claim @by_age == (old @by_age).without(place)
+  claim identical(delivered.chains, old delivered.chains + [(old self).held()[place].chain])
 
+  proof open_slot_is_held(self, at)
   @unlink(at)
   spec unlinked = self
-
-  edit chain = @slot(at).chain
-  deliver(edit chain)
-  chain.clear()
+  delivered.lend(edit @slot(at).chain, deliver)
   proof well_formed_after_close(old self, unlinked, self, at)
 }
 
 // Closes the chains that are due, oldest first.
-internal fn OpenChains.close_due(edit self, now: MonotonicTime, deliver: fn(edit Chain)) {
+internal fn OpenChains.close_due(
+  edit self,
+  now: MonotonicTime,
+  edit delivered: Deliveries,
+  deliver: fn(edit Chain),
+) {
+  spec all = (old self).held()
+
   proved require @is_well_formed()
 
   claim @is_well_formed() and @count <= old @count
-  claim every held in @held() { held.deadline > now }
+  claim identical(@held(), not_due(all, now))
+  claim identical(delivered.chains, old delivered.chains + due_chains(all, now))
 
   spec var kept = 0
+  spec var passed = 0
   proof age_list_leads_to(self, 0)
   var at = @oldest, last_kept = MonotonicTime.distant_past(), is_in_order = true
   while @slots.get(at) is some(Slot { deadline, newer, .. }) {
     invariant @is_well_formed() and @count <= old @count
     invariant 0 <= kept <= @by_age.size and at == link_to(@by_age, kept)
-    invariant every place in 0..kept { @held()[place].deadline > now }
+    invariant 0 <= passed <= all.size and kept == not_due(all[..passed], now).size
+    invariant identical(@held(), not_due(all[..passed], now) + all[passed..])
+    invariant identical(delivered.chains, old delivered.chains + due_chains(all[..passed], now))
     invariant if kept > 0 { last_kept == @held()[kept - 1].deadline }
     invariant if is_in_order { is_sorted_up_to(@held(), kept) }
     decreases @by_age.size - kept
 
     proof age_list_leads_to(self, kept)
+    prove passed < all.size and identical(@held()[kept], all[passed])
+    proof ledger.next_is_due_or_not(all, passed, now)
     if deadline <= now {
-      @close(at, deliver)
+      @close(at, edit delivered, deliver)
     } else {
+      proof if @is_in_order { rest_are_not_due(@held(), kept, all, passed, now) }
       if @is_in_order { return }
       if deadline < last_kept { is_in_order = false }
       last_kept = deadline
@@ -242,6 +260,7 @@ internal fn OpenChains.close_due(edit self, now: MonotonicTime, deliver: fn(edit
     }
 
     at = newer
+    spec passed += 1
   }
 
   proof {
@@ -301,6 +320,7 @@ inline fn OpenChains.unlink(edit self, at: Link) {
   claim never panics
   claim terminates
   claim 0 <= at < @slots.size and @is_unlinked_from(old self, at)
+  claim identical(@slots[at].chain, (old @slots)[at].chain)
   claim @by_age == (old @by_age).without((old self).place(at)) and @count == old @count - 1
 
   proof open_slot_is_held(self, at)

@@ -11,6 +11,8 @@ pub spec data Seen { header: Header, byte: u8? }
 pub spec fn seen_in_packet(header: Header, payload: [u8], flow: u32) -> [Seen] {
   opaque
 
+  claim result.is_empty() == (header.flow != flow)
+
   if header.flow != flow { return [] }
   if payload.is_empty() { return [Seen { header, byte: none }] }
   range_list(0, payload.size).map(i => Seen {

@@ -236,6 +236,19 @@ internal proof fn oldest_is_first(open: OpenChains) {
   age_list_leads_to(open, 0)
 }
 
+// In a sorted table, no chain is due after one that isn't. `all` ends with the same chains.
+proof fn rest_are_not_due(held: [Held], kept: Int, all: [Held], passed: Int, now: MonotonicTime) {
+  require 0 <= kept < held.size, 0 <= passed <= all.size, identical(held[kept..], all[passed..])
+  require is_sorted_up_to(held, held.size), held[kept].deadline > now
+
+  claim identical(due_chains(all, now), due_chains(all[..passed], now))
+  claim identical(not_due(all, now), not_due(all[..passed], now) + all[passed..])
+
+  prove every i in passed..all.size { all[i].deadline == held[kept + i - passed].deadline }
+
+  ledger.none_is_due_from(all, passed, now)
+}
+
 proof fn order_can_be_noted(open: OpenChains, is_in_order: Bool) {
   require open.is_well_formed()
   require if is_in_order { is_sorted_up_to(open.held(), open.by_age.size) }
