@@ -28,6 +28,10 @@ pub spec fn Chain.seen(self, flow: u32) -> [Seen] {
   seen_in_packet(@header, @payload().bytes(), flow)
 }
 
+pub spec fn seen_in_chains(chains: [Chain], flow: u32) -> [Seen] {
+  chains.flat_map(chain => chain.seen(flow))
+}
+
 // Cuts the chain into packets of at most `link_size` bytes, counting their headers.
 pub fn Chain.split(self, link_size: LinkSize) -> Pieces {
   claim never allocates

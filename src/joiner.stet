@@ -2,13 +2,14 @@
 
 import ./chain { Chain, is_complete_alone }
 import ./deliveries { Deliveries }
-import ./ledger { chains_of, due_chains, not_due }
+import ./ledger { Ledger, chains_of, due_chains, not_due }
 import ./links { Link }
 import ./open_chains { OpenChains }
 import ./packet { PayloadSize, RawHeader }
 import ./payload { Batch, Fragment }
 import ./prefetch { prefetch_headers }
 import ./reader { Reader }
+import ./receiver { Seen, seen_in_batch, seen_in_packet }
 
 pub type FlowLimit = Int where it >= 1
 
@@ -51,6 +52,11 @@ pub spec fn Joiner.delivered(self) -> [Chain] { @deliveries.chains }
 
 pub spec fn Joiner.waiting(self) -> [Chain] { chains_of(@open.held()) }
 
+// What the receiver of a flow would have seen, if every open chain were delivered now.
+pub spec fn Joiner.taken(self, flow: u32) -> [Seen] { @ledger().taken(flow) }
+
+spec fn Joiner.ledger(self) -> Ledger { Ledger { delivered: @delivered(), held: @open.held() } }
+
 pub fn Joiner.open_flow_count(self) -> Size {
   claim never panics
   claim result == @open.held().size and result <= @max_flows
@@ -76,6 +82,11 @@ pub fn Joiner.push(edit self, batch: Batch, now: MonotonicTime, deliver: fn(edit
     fails Truncated {
   claim every due in @open.deadlines() { due > now }
 
+  // Each flow's bytes come after its earlier ones, once, and with their positions and fields.
+  claim every flow: u32 {
+    @taken(flow) == (old self).taken(flow) + seen_in_batch(batch[..], 0, flow)
+  }
+
   // The first header can be on its way while due chains are delivered.
   batch[..].prefetch(0)
 
@@ -87,13 +98,15 @@ pub fn Joiner.push(edit self, batch: Batch, now: MonotonicTime, deliver: fn(edit
   var reader = Reader.new(batch)
   while reader.peek() is some(header) {
     invariant every held in @open.held() { held.deadline > now or held.deadline == deadline }
+    invariant every flow: u32 {
+      @taken(flow) + reader.unread(flow)
+        == (old self).taken(flow) + seen_in_batch(batch[..], 0, flow)
+    }
+
     decreases reader.batch.size - reader.offset
 
     at = @add(header, reader.advance(header), deadline, deliver) else continue
-
-    // Packets tend to come in bursts, and the rest of one needs no lookup.
-    @open.append_burst(at, edit reader)
-    if @open.is_complete(at) { @open.close(at, edit @deliveries, deliver) }
+    @add_burst(at, edit reader, deliver)
   }
 
   @full_size = reader.largest
@@ -108,8 +121,15 @@ pub fn Joiner.expire(edit self, now: MonotonicTime, deliver: fn(edit Chain)) {
   claim every due in @open.deadlines() { due > now }
   claim identical(@open.held(), not_due((old @open).held(), now))
   claim identical(@delivered(), (old self).delivered() + due_chains((old @open).held(), now))
+  claim every flow: u32 { @taken(flow) == (old self).taken(flow) }
+
+  proof {
+    open_chains.held_chains_are_sound(@open)
+    ledger.expiring_keeps_bytes(@ledger(), now)
+  }
 
   @open.close_due(now, edit @deliveries, deliver)
+  prove identical(@ledger(), (old self).ledger().expired(now, (old @open).held().size))
 }
 
 // Delivers every open chain, oldest first. Call it before dropping a joiner, or they're lost.
@@ -136,15 +156,25 @@ inline fn Joiner.add(
     held.deadline == deadline or (old @open).deadlines().has(held.deadline)
   }
 
+  claim every flow: u32 {
+    @taken(flow)
+      == (old self).taken(flow) + seen_in_packet(header.decoded(), (old fragment).bytes(), flow)
+  }
+
   proof open_chains.held_chains_are_sound(@open)
   if @open.find(header.flow()) is some(at) {
     if @open.accepts(at, header) {
       @open.append(at, header, fragment)
+      proof {
+        open_chains.held_chains_are_sound(@open)
+        ledger.held_chain_comes_last((old self).ledger(), @ledger(), @open.place(at))
+      }
+
       return at
     }
 
     // The flow's earlier bytes go first, even if this packet is urgent.
-    @open.close(at, edit @deliveries, deliver)
+    @close(at, deliver)
   }
 
   prove every held in @open.held() { held.chain.flow() != header.flow() }
@@ -155,10 +185,49 @@ inline fn Joiner.add(
 
   if @open.count == @max_flows {
     proof open_chains.oldest_is_first(@open)
-    @open.close(@open.oldest, edit @deliveries, deliver)
+    @close(@open.oldest, deliver)
   }
 
-  @open.add(header, fragment, deadline)
+  spec before = @ledger()
+  proof open_chains.held_chains_are_sound(@open)
+  at = @open.add(header, fragment, deadline)
+  proof ledger.new_chain_comes_last(before, @ledger(), @open.chain_at(at))
+  at
+}
+
+// Packets tend to come in bursts, and the rest of one needs no lookup.
+inline fn Joiner.add_burst(edit self, at: Link, edit reader: Reader, deliver: fn(edit Chain)) {
+  proved require @open.is_open(at)
+
+  claim reader.offset >= old reader.offset
+  claim every held in @open.held() { (old @open).deadlines().has(held.deadline) }
+  claim every flow: u32 {
+    @taken(flow) + reader.unread(flow) == (old self).taken(flow) + (old reader).unread(flow)
+  }
+
+  proof open_chains.held_chains_are_sound(@open)
+  @open.append_burst(at, edit reader)
+  proof {
+    open_chains.held_chains_are_sound(@open)
+    ledger.held_chain_comes_last((old self).ledger(), @ledger(), @open.place(at))
+  }
+
+  if @open.is_complete(at) { @close(at, deliver) }
+}
+
+inline fn Joiner.close(edit self, at: Link, deliver: fn(edit Chain)) {
+  proved require @open.is_open(at)
+
+  claim identical(@ledger(), (old self).ledger().closed((old @open).place(at)))
+  claim @open.count == old @open.count - 1
+  claim every flow: u32 { @taken(flow) == (old self).taken(flow) }
+
+  proof {
+    open_chains.held_chains_are_sound(@open)
+    ledger.closing_keeps_bytes(@ledger(), @open.place(at))
+  }
+
+  @open.close(at, edit @deliveries, deliver)
 }
 
 fn Joiner.deliver_alone(
@@ -168,7 +237,18 @@ fn Joiner.deliver_alone(
   deliver: fn(edit Chain),
 ) {
   require fragment.size == header.payload_size()
+  proved require every held in @open.held() { held.chain.flow() != header.flow() }
+
+  claim every flow: u32 {
+    @taken(flow)
+      == (old self).taken(flow) + seen_in_packet(header.decoded(), (old fragment).bytes(), flow)
+  }
 
   @lone.start(header, fragment)
+  spec lone = @lone
   @deliveries.lend(edit @lone, deliver)
+  proof {
+    open_chains.held_chains_are_sound(@open)
+    ledger.new_chain_comes_last((old self).ledger(), @ledger(), lone)
+  }
 }

@@ -1,6 +1,8 @@
-// The joiner's chains as plain lists. Only claims use this.
+// The joiner's chains as plain lists, with a lemma for each thing that it does to them. Only claims
+// use this.
 
-import ./chain { Chain }
+import ./chain { Chain, seen_in_chains }
+import ./receiver { Seen }
 
 internal spec data Held { chain: Chain, deadline: MonotonicTime }
 
@@ -46,5 +48,155 @@ internal proof fn none_is_due_from(held: [Held], place: Int, now: MonotonicTime)
   if place < held.size {
     next_is_due_or_not(held, place, now)
     none_is_due_from(held, place + 1, now)
+  }
+}
+
+// Every packet that a joiner has taken in is in one of these chains.
+internal spec data Ledger { delivered: List<Chain>, held: List<Held> }
+
+internal spec fn has_one_chain_per_flow(held: [Held]) -> Bool {
+  every j in 0..held.size {
+    held[j].chain.header.flow == held[j].chain.flow()
+      and every i in 0..j { held[i].chain.flow() != held[j].chain.flow() }
+  }
+}
+
+// What the receiver of a flow would have seen, if every held chain were delivered now.
+internal spec fn Ledger.taken(self, flow: u32) -> [Seen] {
+  opaque
+
+  seen_in_chains(@delivered, flow) + seen_in_chains(chains_of(@held), flow)
+}
+
+internal spec fn Ledger.closed(self, place: Int) -> Ledger {
+  require 0 <= place < @held.size
+
+  Ledger { delivered: @delivered + [@held[place].chain], held: @held.without(place) }
+}
+
+// Of the first `end` held chains, those that are due have been delivered.
+internal spec fn Ledger.expired(self, now: MonotonicTime, end: Int) -> Ledger {
+  require 0 <= end <= @held.size
+
+  Ledger {
+    delivered: @delivered + due_chains(@held[..end], now),
+    held: not_due(@held[..end], now) + @held[end..],
+  }
+}
+
+proof fn seen_in_two_runs(front: [Chain], back: [Chain], flow: u32) {
+  claim seen_in_chains(front + back, flow)
+    == seen_in_chains(front, flow) + seen_in_chains(back, flow)
+}
+
+proof fn other_flows_are_unseen(chains: [Chain], flow: u32) {
+  require every chain in chains { chain.header.flow != flow }
+
+  claim seen_in_chains(chains, flow).is_empty()
+}
+
+// Since a flow has just one held chain, it doesn't matter where in the list that is.
+proof fn held_chain_can_move(held: [Held], place: Int, flow: u32) {
+  spec all = seen_in_chains(chains_of(held), flow)
+  spec others = seen_in_chains(chains_of(held.without(place)), flow)
+  spec own = held[place].chain.seen(flow)
+
+  require has_one_chain_per_flow(held), 0 <= place < held.size
+
+  claim if held[place].chain.flow() == flow {
+    all == own and others.is_empty()
+  } else {
+    all == others and own.is_empty()
+  }
+
+  (front, back) = (chains_of(held[..place]), chains_of(held[place + 1..]))
+  prove identical(chains_of(held), front + [held[place].chain] + back)
+  prove identical(chains_of(held.without(place)), front + back)
+  seen_in_two_runs(front, back, flow)
+  seen_in_two_runs(front, [held[place].chain], flow)
+  seen_in_two_runs(front + [held[place].chain], back, flow)
+  if held[place].chain.flow() == flow {
+    other_flows_are_unseen(front, flow)
+    other_flows_are_unseen(back, flow)
+  }
+}
+
+internal proof fn closing_keeps_bytes(before: Ledger, place: Int) {
+  require has_one_chain_per_flow(before.held), 0 <= place < before.held.size
+
+  claim has_one_chain_per_flow(before.closed(place).held)
+  claim every flow: u32 { before.closed(place).taken(flow) == before.taken(flow) } by {
+    held_chain_can_move(before.held, place, flow)
+    seen_in_two_runs(before.delivered, [before.held[place].chain], flow)
+  }
+}
+
+// A chain for a flow that had none was either held or delivered.
+internal proof fn new_chain_comes_last(before: Ledger, after: Ledger, chain: Chain) {
+  require every held in before.held { held.chain.header.flow != chain.header.flow }
+  require (identical(after.delivered, before.delivered + [chain])
+      and identical(after.held, before.held))
+    or (identical(after.delivered, before.delivered)
+      and identical(chains_of(after.held), chains_of(before.held) + [chain]))
+
+  claim every flow: u32 { after.taken(flow) == before.taken(flow) + chain.seen(flow) } by {
+    seen_in_two_runs(before.delivered, [chain], flow)
+    seen_in_two_runs(chains_of(before.held), [chain], flow)
+    if chain.header.flow == flow { other_flows_are_unseen(chains_of(before.held), flow) }
+  }
+}
+
+// One held chain changed. Its bytes are the last of its flow, before and after.
+internal proof fn held_chain_comes_last(before: Ledger, after: Ledger, place: Int) {
+  spec others = Ledger { ..before, held: before.held.without(place) }
+
+  require has_one_chain_per_flow(before.held), has_one_chain_per_flow(after.held)
+  require 0 <= place < before.held.size, after.held.size == before.held.size
+  require identical(after.delivered, before.delivered)
+  require identical(after.held, before.held.with_item_at(place, after.held[place]))
+
+  claim every flow: u32 {
+    before.taken(flow) == others.taken(flow) + before.held[place].chain.seen(flow)
+      and after.taken(flow) == others.taken(flow) + after.held[place].chain.seen(flow)
+  } by {
+    prove identical(after.held.without(place), others.held)
+    held_chain_can_move(before.held, place, flow)
+    held_chain_can_move(after.held, place, flow)
+  }
+}
+
+internal proof fn expiring_keeps_bytes(before: Ledger, now: MonotonicTime) {
+  require has_one_chain_per_flow(before.held)
+
+  claim every flow: u32 {
+    before.expired(now, before.held.size).taken(flow) == before.taken(flow)
+  }
+
+  expiring_some_keeps_bytes(before, now, before.held.size)
+}
+
+proof fn expiring_some_keeps_bytes(before: Ledger, now: MonotonicTime, end: Int) {
+  spec after = before.expired(now, end)
+
+  require has_one_chain_per_flow(before.held), 0 <= end <= before.held.size
+  decreases end
+
+  claim has_one_chain_per_flow(after.held)
+  claim every flow: u32 { after.taken(flow) == before.taken(flow) }
+
+  if end == 0 {
+    prove identical(after, before)
+    return
+  }
+
+  earlier = before.expired(now, end - 1)
+  place = not_due(before.held[..end - 1], now).size
+  expiring_some_keeps_bytes(before, now, end - 1)
+  next_is_due_or_not(before.held, end - 1, now)
+  if before.held[end - 1].deadline <= now {
+    prove identical(after, earlier.closed(place))
+    closing_keeps_bytes(earlier, place)
+  } else {
+    prove identical(after, earlier)
   }
 }

@@ -9,6 +9,7 @@ import ./ledger { Held, due_chains, not_due }
 import ./links { Link, link_to, nowhere, place_of }
 import ./packet { RawHeader }
 import ./payload { Fragment }
+import ./receiver { seen_in_packet }
 import ./reader { Reader }
 
 // Most buckets are kept empty, since the processor can't predict a collision.
@@ -71,6 +72,12 @@ internal spec fn OpenChains.is_open(self, at: Int) -> Bool { @place(at) < @by_ag
 // Where an open slot's chain is in `held()`.
 internal spec fn OpenChains.place(self, at: Int) -> Int { place_of(@by_age, at) }
 
+internal spec fn OpenChains.chain_at(self, at: Int) -> Chain {
+  require @is_open(at)
+
+  @held()[@place(at)].chain
+}
+
 inline fn OpenChains.slot(self, at: Link) -> edit Slot {
   @slots.get(at) else panic("a link that's followed leads to a slot")
 }
@@ -80,7 +87,7 @@ internal inline fn OpenChains.find(self, flow: u32) -> Link? {
   proved require @is_well_formed()
   claim never panics
   claim terminates
-  claim if result is some(at) { @is_open(at) and @held()[@place(at)].chain.flow() == flow }
+  claim if result is some(at) { @is_open(at) and @chain_at(at).flow() == flow }
   claim if result is none {
     every held in @held() { held.chain.flow() != flow }
   }
@@ -121,6 +128,10 @@ internal inline fn OpenChains.add(
   claim @held().last() is some(added)
     and identical(@held(), (old self).held() + [added])
     and added.deadline == deadline
+    and added.chain.header.flow == first.flow()
+    and every flow: u32 {
+      added.chain.seen(flow) == seen_in_packet(first.decoded(), (old fragment).bytes(), flow)
+    }
 
   if @first_free == nowhere { @grow() }
   at = @first_free
@@ -151,6 +162,11 @@ internal inline fn OpenChains.append(
   claim never panics
   claim terminates
   claim @is_well_formed() and @changes_one_chain_of(old self, at)
+  claim every flow: u32 {
+    @chain_at(at).seen(flow)
+      == (old self).chain_at(at).seen(flow)
+        + seen_in_packet(next.decoded(), (old fragment).bytes(), flow)
+  }
 
   proof open_slot_is_held(self, at)
   @slot(at).chain.append(next, fragment)
@@ -169,6 +185,10 @@ internal inline fn OpenChains.append_burst(edit self, at: Link, edit reader: Rea
   claim terminates
   claim @is_well_formed() and @changes_one_chain_of(old self, at)
   claim reader.offset >= old reader.offset
+  claim every flow: u32 {
+    @chain_at(at).seen(flow) + reader.unread(flow)
+      == (old self).chain_at(at).seen(flow) + (old reader).unread(flow)
+  }
 
   proof open_slot_is_held(self, at)
   @slot(at).chain.append_burst(edit reader)
@@ -188,7 +208,7 @@ internal inline fn OpenChains.is_complete(self, at: Link) -> Bool {
   proved require @is_well_formed(), @is_open(at)
 
   claim never panics
-  claim result == @held()[@place(at)].chain.is_complete()
+  claim result == @chain_at(at).is_complete()
 
   proof open_slot_is_held(self, at)
   @slot(at).chain.is_complete()

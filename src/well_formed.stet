@@ -211,16 +211,10 @@ proof fn age_list_leads_to(open: OpenChains, place: Int) {
   prove every i, held in open.held() { held.deadline == open.age_list().deadline_of(i) }
 }
 
-internal spec fn has_one_chain_per_flow(held: [Held]) -> Bool {
-  every j in 0..held.size {
-    every i in 0..j { held[i].chain.flow() != held[j].chain.flow() }
-  }
-}
-
 internal proof fn held_chains_are_sound(open: OpenChains) {
   require open.is_well_formed()
 
-  claim open.count == open.held().size and has_one_chain_per_flow(open.held())
+  claim open.count == open.held().size and ledger.has_one_chain_per_flow(open.held())
   claim every held in open.held() { held.chain.is_unedited() }
 
   held_is_open_slots(open)
