@@ -66,7 +66,7 @@ internal spec fn Chain.is_unedited(self) -> Bool {
 internal inline fn Chain.start(edit self, first: RawHeader, take fragment: Fragment) {
   require fragment.size == first.payload_size()
 
-  claim @is_unedited()
+  claim @is_unedited() and @may_wait() == not is_complete_alone(first)
   claim every flow: u32 {
     @seen(flow) == seen_in_packet(first.decoded(), (old fragment).bytes(), flow)
   }
@@ -151,8 +151,15 @@ internal inline fn Chain.accepts(self, next: RawHeader) -> Bool {
     and @size + next.payload_size() <= max_payload_size
 }
 
+// Only a chain like this is held for more packets.
+internal spec fn Chain.may_wait(self) -> Bool {
+  not @header.is_urgent and not @header.ends_message and 0 < @size < 65_535
+}
+
 // Whether nothing could be joined to the chain, so that there's no reason to hold it.
 internal fn Chain.is_complete(self) -> Bool {
+  claim if @is_unedited() { result == not @may_wait() }
+
   @last.ends_message() or @size == max_payload_size or travels_alone(@last)
 }
 

@@ -37,12 +37,17 @@ pub type Joiner {
   claim @open.is_well_formed()
   claim @open.count <= @max_flows
   claim @lone.packet_count() == 0
+  // An urgent packet or the end of a message is delivered by the call that brings it.
+  claim every pub method {
+    if (old self).holds_only_what_may_wait() { @holds_only_what_may_wait() }
+  }
 
 // A chain is due `max_hold` after its first packet came. Later packets don't put that off, so a
 // steady trickle can't delay a byte. With 0s, packets are only joined within a batch.
 pub fn Joiner.new(max_flows: FlowLimit = 8, max_hold: HoldTime = 100us) -> Joiner {
   claim result.max_flows == max_flows and result.max_hold == max_hold
   claim result.delivered().is_empty() and result.waiting().is_empty()
+  claim result.holds_only_what_may_wait()
 
   Joiner { max_flows, max_hold }
 }
@@ -54,6 +59,10 @@ pub spec fn Joiner.waiting(self) -> [Chain] { chains_of(@open.held()) }
 
 // What the receiver of a flow would have seen, if every open chain were delivered now.
 pub spec fn Joiner.taken(self, flow: u32) -> [Seen] { @ledger().taken(flow) }
+
+pub spec fn Joiner.holds_only_what_may_wait(self) -> Bool {
+  every held in @open.held() { held.chain.may_wait() }
+}
 
 spec fn Joiner.ledger(self) -> Ledger { Ledger { delivered: @delivered(), held: @open.held() } }
 
@@ -103,6 +112,7 @@ pub fn Joiner.push(edit self, batch: Batch, now: MonotonicTime, deliver: fn(edit
         == (old self).taken(flow) + seen_in_batch(batch[..], 0, flow)
     }
 
+    invariant if (old self).holds_only_what_may_wait() { @holds_only_what_may_wait() }
     decreases reader.batch.size - reader.offset
 
     at = @add(header, reader.advance(header), deadline, deliver) else continue
@@ -152,6 +162,12 @@ inline fn Joiner.add(
   require fragment.size == header.payload_size()
 
   claim if result is some(at) { @open.is_open(at) }
+  claim if (old self).holds_only_what_may_wait() {
+    every place, held in @open.held() {
+      held.chain.may_wait() or (result is some(at) and place == @open.place(at))
+    }
+  }
+
   claim every held in @open.held() {
     held.deadline == deadline or (old @open).deadlines().has(held.deadline)
   }
@@ -200,6 +216,12 @@ inline fn Joiner.add_burst(edit self, at: Link, edit reader: Reader, deliver: fn
   proved require @open.is_open(at)
 
   claim reader.offset >= old reader.offset
+  claim if every place, held in (old @open).held() {
+    held.chain.may_wait() or place == (old @open).place(at)
+  } {
+    @holds_only_what_may_wait()
+  }
+
   claim every held in @open.held() { (old @open).deadlines().has(held.deadline) }
   claim every flow: u32 {
     @taken(flow) + reader.unread(flow) == (old self).taken(flow) + (old reader).unread(flow)

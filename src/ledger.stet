@@ -18,6 +18,9 @@ internal spec fn not_due(held: [Held], now: MonotonicTime) -> [Held] {
   opaque
 
   claim every each in result { each.deadline > now }
+  claim if every each in held { each.chain.may_wait() } {
+    every each in result { each.chain.may_wait() }
+  }
 
   held.filter(each => each.deadline > now)
 }

@@ -3,7 +3,7 @@
 
 part well_formed
 
-import ./chain { Chain }
+import ./chain { Chain, is_complete_alone }
 import ./deliveries { Deliveries }
 import ./ledger { Held, due_chains, not_due }
 import ./links { Link, link_to, nowhere, place_of }
@@ -128,6 +128,7 @@ internal inline fn OpenChains.add(
   claim @held().last() is some(added)
     and identical(@held(), (old self).held() + [added])
     and added.deadline == deadline
+    and added.chain.may_wait() == not is_complete_alone(first)
     and added.chain.header.flow == first.flow()
     and every flow: u32 {
       added.chain.seen(flow) == seen_in_packet(first.decoded(), (old fragment).bytes(), flow)
@@ -208,7 +209,7 @@ internal inline fn OpenChains.is_complete(self, at: Link) -> Bool {
   proved require @is_well_formed(), @is_open(at)
 
   claim never panics
-  claim result == @chain_at(at).is_complete()
+  claim result == not @chain_at(at).may_wait()
 
   proof open_slot_is_held(self, at)
   @slot(at).chain.is_complete()
