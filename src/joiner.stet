@@ -37,6 +37,7 @@ pub type Joiner {
   claim @open.is_well_formed()
   claim @open.count <= @max_flows
   claim @lone.packet_count() == 0
+  claim every method { @max_flows == old @max_flows and @max_hold == old @max_hold }
   // An urgent packet or the end of a message is delivered by the call that brings it.
   claim every pub method {
     if (old self).holds_only_what_may_wait() { @holds_only_what_may_wait() }
@@ -96,6 +97,9 @@ pub fn Joiner.push(edit self, batch: Batch, now: MonotonicTime, deliver: fn(edit
     @taken(flow) == (old self).taken(flow) + seen_in_batch(batch[..], 0, flow)
   }
 
+  // A new chain is due `max_hold` from now, and more packets don't put off an older one.
+  claim @ledger().adds_timers_to((old self).ledger(), now + old @max_hold)
+
   // The first header can be on its way while due chains are delivered.
   batch[..].prefetch(0)
 
@@ -113,6 +117,7 @@ pub fn Joiner.push(edit self, batch: Batch, now: MonotonicTime, deliver: fn(edit
     }
 
     invariant if (old self).holds_only_what_may_wait() { @holds_only_what_may_wait() }
+    invariant @ledger().adds_timers_to((old self).ledger(), deadline)
     decreases reader.batch.size - reader.offset
 
     at = @add(header, reader.advance(header), deadline, deliver) else continue
@@ -129,13 +134,14 @@ pub fn Joiner.push(edit self, batch: Batch, now: MonotonicTime, deliver: fn(edit
 // Delivers the chains that are due, oldest first.
 pub fn Joiner.expire(edit self, now: MonotonicTime, deliver: fn(edit Chain)) {
   claim every due in @open.deadlines() { due > now }
+  claim @ledger().keeps_timers_of((old self).ledger())
   claim identical(@open.held(), not_due((old @open).held(), now))
   claim identical(@delivered(), (old self).delivered() + due_chains((old @open).held(), now))
   claim every flow: u32 { @taken(flow) == (old self).taken(flow) }
 
   proof {
     open_chains.held_chains_are_sound(@open)
-    ledger.expiring_keeps_bytes(@ledger(), now)
+    ledger.expiring_keeps_bytes_and_timers(@ledger(), now, @open.held().size)
   }
 
   @open.close_due(now, edit @deliveries, deliver)
@@ -162,6 +168,7 @@ inline fn Joiner.add(
   require fragment.size == header.payload_size()
 
   claim if result is some(at) { @open.is_open(at) }
+  claim @ledger().adds_timers_to((old self).ledger(), deadline)
   claim if (old self).holds_only_what_may_wait() {
     every place, held in @open.held() {
       held.chain.may_wait() or (result is some(at) and place == @open.place(at))
@@ -184,6 +191,7 @@ inline fn Joiner.add(
       proof {
         open_chains.held_chains_are_sound(@open)
         ledger.held_chain_comes_last((old self).ledger(), @ledger(), @open.place(at))
+        ledger.growing_keeps_timers((old self).ledger(), @ledger())
       }
 
       return at
@@ -207,7 +215,11 @@ inline fn Joiner.add(
   spec before = @ledger()
   proof open_chains.held_chains_are_sound(@open)
   at = @open.add(header, fragment, deadline)
-  proof ledger.new_chain_comes_last(before, @ledger(), @open.chain_at(at))
+  proof {
+    ledger.new_chain_comes_last(before, @ledger(), @open.chain_at(at))
+    ledger.new_chain_adds_timer(before, @open.held()[before.held.size])
+  }
+
   at
 }
 
@@ -216,6 +228,7 @@ inline fn Joiner.add_burst(edit self, at: Link, edit reader: Reader, deliver: fn
   proved require @open.is_open(at)
 
   claim reader.offset >= old reader.offset
+  claim @ledger().keeps_timers_of((old self).ledger())
   claim if every place, held in (old @open).held() {
     held.chain.may_wait() or place == (old @open).place(at)
   } {
@@ -232,6 +245,7 @@ inline fn Joiner.add_burst(edit self, at: Link, edit reader: Reader, deliver: fn
   proof {
     open_chains.held_chains_are_sound(@open)
     ledger.held_chain_comes_last((old self).ledger(), @ledger(), @open.place(at))
+    ledger.growing_keeps_timers((old self).ledger(), @ledger())
   }
 
   if @open.is_complete(at) { @close(at, deliver) }
@@ -242,11 +256,13 @@ inline fn Joiner.close(edit self, at: Link, deliver: fn(edit Chain)) {
 
   claim identical(@ledger(), (old self).ledger().closed((old @open).place(at)))
   claim @open.count == old @open.count - 1
+  claim @ledger().keeps_timers_of((old self).ledger())
   claim every flow: u32 { @taken(flow) == (old self).taken(flow) }
 
   proof {
     open_chains.held_chains_are_sound(@open)
     ledger.closing_keeps_bytes(@ledger(), @open.place(at))
+    ledger.closing_keeps_timers(@ledger(), @open.place(at))
   }
 
   @open.close(at, edit @deliveries, deliver)
@@ -266,11 +282,14 @@ fn Joiner.deliver_alone(
       == (old self).taken(flow) + seen_in_packet(header.decoded(), (old fragment).bytes(), flow)
   }
 
+  claim @ledger().keeps_timers_of((old self).ledger())
+
   @lone.start(header, fragment)
   spec lone = @lone
   @deliveries.lend(edit @lone, deliver)
   proof {
     open_chains.held_chains_are_sound(@open)
     ledger.new_chain_comes_last((old self).ledger(), @ledger(), lone)
+    ledger.lone_chain_keeps_timers((old self).ledger(), lone)
   }
 }

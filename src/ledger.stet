@@ -1,6 +1,8 @@
 // The joiner's chains as plain lists, with a lemma for each thing that it does to them. Only claims
 // use this.
 
+part timers
+
 import ./chain { Chain, seen_in_chains }
 import ./receiver { Seen }
 
@@ -168,23 +170,15 @@ internal proof fn held_chain_comes_last(before: Ledger, after: Ledger, place: In
   }
 }
 
-internal proof fn expiring_keeps_bytes(before: Ledger, now: MonotonicTime) {
-  require has_one_chain_per_flow(before.held)
-
-  claim every flow: u32 {
-    before.expired(now, before.held.size).taken(flow) == before.taken(flow)
-  }
-
-  expiring_some_keeps_bytes(before, now, before.held.size)
-}
-
-proof fn expiring_some_keeps_bytes(before: Ledger, now: MonotonicTime, end: Int) {
+// Expiring is closing one chain after another.
+internal proof fn expiring_keeps_bytes_and_timers(before: Ledger, now: MonotonicTime, end: Int) {
   spec after = before.expired(now, end)
 
   require has_one_chain_per_flow(before.held), 0 <= end <= before.held.size
   decreases end
 
   claim has_one_chain_per_flow(after.held)
+  claim after.keeps_timers_of(before)
   claim every flow: u32 { after.taken(flow) == before.taken(flow) }
 
   if end == 0 {
@@ -194,11 +188,12 @@ proof fn expiring_some_keeps_bytes(before: Ledger, now: MonotonicTime, end: Int)
 
   earlier = before.expired(now, end - 1)
   place = not_due(before.held[..end - 1], now).size
-  expiring_some_keeps_bytes(before, now, end - 1)
+  expiring_keeps_bytes_and_timers(before, now, end - 1)
   next_is_due_or_not(before.held, end - 1, now)
   if before.held[end - 1].deadline <= now {
     prove identical(after, earlier.closed(place))
     closing_keeps_bytes(earlier, place)
+    closing_keeps_timers(earlier, place)
   } else {
     prove identical(after, earlier)
   }

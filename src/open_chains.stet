@@ -203,6 +203,7 @@ internal spec fn OpenChains.changes_one_chain_of(self, before: OpenChains, at: I
     and @count == before.count
     and identical(@held(), before.held().with_item_at(place, @held()[place]))
     and @held()[place].deadline == before.held()[place].deadline
+    and @held()[place].chain.flow() == before.held()[place].chain.flow()
 }
 
 internal inline fn OpenChains.is_complete(self, at: Link) -> Bool {
