@@ -1,6 +1,7 @@
 // Claims about several calls together. This file is only here for its proofs.
 
 import ./coalesce { Batch, Chain, Joiner, LinkSize, Piece }
+import ./src/receiver { is_whole, seen_in_batch }
 
 pub type Event = received(Batch) | timer | shutdown
 
@@ -22,13 +23,26 @@ pub fn handle(
   }
 }
 
-// Nor can any chain crash or hang the code that cuts it.
+// Nor can any chain crash or hang the code that cuts it. A receiver that reads the bytes which are
+// sent sees just what was in the chain.
 fn send(chain: Chain, link_size: LinkSize, edit sent: List<u8>) {
   claim never panics
   claim terminates
+  claim if is_whole(old sent, 0) {
+    is_whole(sent, 0) and every flow: u32 {
+      seen_in_batch(sent, 0, flow) == seen_in_batch(old sent, 0, flow) + chain.seen(flow)
+    }
+  }
 
   var pieces = chain.split(link_size)
   while pieces.next() is some(piece) {
+    invariant if is_whole(old sent, 0) {
+      is_whole(sent, 0) and every flow: u32 {
+        seen_in_batch(sent, 0, flow) + pieces.seen(flow)
+          == seen_in_batch(old sent, 0, flow) + chain.seen(flow)
+      }
+    }
+
     decreases pieces.max_remaining()
 
     piece.write(edit sent)

@@ -35,6 +35,15 @@ pub spec fn seen_in_batch(bytes: [u8], offset: Int, flow: u32) -> [Seen] {
   seen_in_packet(header.decoded(), bytes[offset + 16..end], flow) + seen_in_batch(bytes, end, flow)
 }
 
+// From the offset on, a batch has only whole packets.
+pub spec fn is_whole(bytes: [u8], offset: Int) -> Bool {
+  decreases bytes.size - offset
+
+  if not 0 <= offset <= bytes.size - 16 { return offset == bytes.size }
+  end = offset + 16 + RawHeader.read(bytes[offset..offset + 16], 0).payload_size()
+  end <= bytes.size and is_whole(bytes, end)
+}
+
 internal spec fn moved(header: Header, distance: Int) -> Header {
   Header { ..header, position: u32((Int(header.position) + distance).floor_mod(1 << 32)) }
 }
@@ -49,5 +58,34 @@ internal proof fn parts_look_whole(whole: Header, front: [u8], back: [u8]) {
   claim every flow: u32 {
     seen_in_packet(whole, front + back, flow)
       == seen_in_packet(first, front, flow) + seen_in_packet(second, back, flow)
+  }
+}
+
+internal proof fn written_packet_is_seen_last(
+  bytes: [u8],
+  offset: Int,
+  head: [u8; 16],
+  payload: [u8],
+) {
+  spec header = RawHeader.read(head, 0)
+  spec longer = bytes + head + payload
+
+  require 0 <= offset <= bytes.size, is_whole(bytes, offset), header.payload_size() == payload.size
+  decreases bytes.size - offset
+
+  claim is_whole(longer, offset)
+  claim every flow: u32 {
+    seen_in_batch(longer, offset, flow)
+      == seen_in_batch(bytes, offset, flow) + seen_in_packet(header.decoded(), payload, flow)
+  }
+
+  start = offset + 16
+  if offset == bytes.size {
+    prove longer[offset..start] == head and longer[start..longer.size] == payload
+    prove is_whole(longer, longer.size)
+  } else {
+    end = start + RawHeader.read(bytes[offset..start], 0).payload_size()
+    prove longer[offset..start] == bytes[offset..start] and longer[start..end] == bytes[start..end]
+    written_packet_is_seen_last(bytes, end, head, payload)
   }
 }

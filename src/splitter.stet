@@ -2,6 +2,7 @@
 
 import ./packet { Header, PayloadSize, header_size, max_payload_size }
 import ./payload { Payload }
+import ./receiver { Seen, is_whole, seen_in_batch, seen_in_packet }
 
 // The largest packet that a link carries, with its header. There has to be room for some payload.
 pub type LinkSize = Int where it > header_size
@@ -9,11 +10,25 @@ pub type LinkSize = Int where it > header_size
 // An outgoing packet: a fresh header, and slices of the bytes that came in.
 pub data Piece { header: Header, payload: Payload } where payload.size <= max_payload_size
 
+pub spec fn Piece.seen(self, flow: u32) -> [Seen] {
+  seen_in_packet(@header, @payload.bytes(), flow)
+}
+
 // The bytes to send before the payload's slices.
 pub fn Piece.header_bytes(self) -> [u8; header_size] { @header.encode(@payload.size) }
 
 // Appends the piece to a batch. That copies the payload, for a link that needs a single buffer.
 pub fn Piece.write(self, edit batch: List<u8>) {
+  claim if is_whole(old batch, 0) {
+    is_whole(batch, 0) and every flow: u32 {
+      seen_in_batch(batch, 0, flow) == seen_in_batch(old batch, 0, flow) + @seen(flow)
+    }
+  }
+
+  proof if is_whole(batch, 0) {
+    receiver.written_packet_is_seen_last(batch, 0, @header_bytes(), @payload.bytes())
+  }
+
   batch.extend(@header_bytes())
   @payload.write(edit batch)
 }
@@ -37,6 +52,11 @@ internal fn Pieces.new(header: Header, payload: Payload, link_size: LinkSize) ->
 // The bytes that aren't in a piece yet.
 pub spec fn Pieces.uncut_bytes(self) -> [u8] {
   if @is_finished { [] } else { @rest.bytes() }
+}
+
+// What the receiver of a flow will see in the pieces to come.
+pub spec fn Pieces.seen(self, flow: u32) -> [Seen] {
+  if @is_finished { [] } else { seen_in_packet(@header, @rest.bytes(), flow) }
 }
 
 // A bound on the number of pieces to come.
@@ -72,11 +92,21 @@ pub Pieces is Iterator {
         and @header.position == (Int(piece.header.position) + piece.payload.size) % (1 << 32)
     }
 
+    // A receiver can't tell that there was a cut.
+    claim if result is some(piece) {
+      every flow: u32 { piece.seen(flow) + @seen(flow) == (old self).seen(flow) }
+    }
+
     if @is_finished { return none }
     payload = @rest.cut_front(min(@rest.size, @link_size - header_size))
     @is_finished = @rest.size == 0
     header = Header { ..@header, ends_message: @header.ends_message and @is_finished }
     @header.position = @header.position +% u32(payload.size)
+    proof if not @is_finished {
+      prove @header == receiver.moved(old @header, payload.size)
+      receiver.parts_look_whole(old @header, payload.bytes(), @rest.bytes())
+    }
+
     Piece { header, payload }
   }
 }
