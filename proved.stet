@@ -1,9 +1,83 @@
 // Claims about several calls together. This file is only here for its proofs.
 
-import ./coalesce { Batch, Chain, Joiner, LinkSize, Piece }
-import ./src/receiver { is_whole, seen_in_batch }
+import ./coalesce { Batch, Chain, FlowLimit, HoldTime, Joiner, LinkSize, Piece }
+import ./src/chain { seen_in_chains }
+import ./src/joiner { undelivered_bytes_may_wait }
+import ./src/receiver { Seen, is_whole, seen_in_batch }
 
 pub type Event = received(Batch) | timer | shutdown
+
+pub data Step { event: Event, now: MonotonicTime }
+
+spec fn Event.brings(self, flow: u32) -> [Seen] {
+  if self is :received(batch) { seen_in_batch(batch[..], 0, flow) } else { [] }
+}
+
+// What the receiver of a flow would have seen with no gateway.
+spec fn arrived(steps: [Step], flow: u32) -> [Seen] {
+  steps.flat_map(step => step.event.brings(flow))
+}
+
+spec fn ends_in_shutdown(steps: [Step]) -> Bool { steps.last()?.event is some(:shutdown) }
+
+// What was passed on is the start of what came, and the rest has no urgent byte, no end of a
+// message and no empty packet.
+spec fn is_up_to_date(passed_on: [Seen], came: [Seen]) -> Bool {
+  passed_on.is_prefix_of(came) and every seen in came[passed_on.size..] { seen.may_wait() }
+}
+
+// Returns all that a new gateway sends, for any batches at any times.
+pub fn relay(
+  steps: [Step],
+  max_flows: FlowLimit,
+  max_hold: HoldTime,
+  link_size: LinkSize,
+) -> List<u8> {
+  claim is_whole(result, 0)
+  claim every flow: u32 {
+    is_up_to_date(seen_in_batch(result, 0, flow), arrived(steps, flow))
+  }
+
+  // In the end, a receiver can't tell that the gateway was there.
+  claim if ends_in_shutdown(steps) {
+    every flow: u32 { seen_in_batch(result, 0, flow) == arrived(steps, flow) }
+  }
+
+  chains = join_all(steps, max_flows, max_hold)
+  var sent = List<u8>()
+  for done, next in chains {
+    invariant is_whole(sent, 0)
+    invariant every flow: u32 {
+      seen_in_batch(sent, 0, flow) == seen_in_chains(chains[..done], flow)
+    }
+
+    send(next, link_size, edit sent)
+  }
+
+  sent
+}
+
+fn join_all(steps: [Step], max_flows: FlowLimit, max_hold: HoldTime) -> List<Chain> {
+  claim every flow: u32 {
+    is_up_to_date(seen_in_chains(result, flow), arrived(steps, flow))
+  }
+
+  claim if ends_in_shutdown(steps) {
+    every flow: u32 { seen_in_chains(result, flow) == arrived(steps, flow) }
+  }
+
+  var joiner = Joiner.new(max_flows, max_hold), chains = List<Chain>()
+  for done, step in steps {
+    invariant identical(chains, joiner.delivered()) and joiner.holds_only_what_may_wait()
+    invariant every flow: u32 { joiner.taken(flow) == arrived(steps[..done], flow) }
+    invariant if ends_in_shutdown(steps[..done]) { joiner.waiting().is_empty() }
+
+    collect(edit joiner, step.event, step.now, edit chains) catch coalesce.Truncated(_) {}
+  }
+
+  proof undelivered_bytes_may_wait(joiner)
+  chains
+}
 
 // No batch, however it's damaged, can crash or hang a gateway, whatever came before it.
 pub fn handle(
@@ -50,10 +124,16 @@ fn send(chain: Chain, link_size: LinkSize, edit sent: List<u8>) {
 }
 
 // The joiner's claims about `delivered()` are about the real calls of `deliver`.
-pub fn collect(edit joiner: Joiner, event: Event, now: MonotonicTime, edit chains: List<Chain>) {
+fn collect(edit joiner: Joiner, event: Event, now: MonotonicTime, edit chains: List<Chain>) {
   proved require identical(chains, joiner.delivered())
 
   claim identical(chains, joiner.delivered())
+  claim every flow: u32 {
+    joiner.taken(flow) == (old joiner).taken(flow) + event.brings(flow)
+  }
+
+  claim if (old joiner).holds_only_what_may_wait() { joiner.holds_only_what_may_wait() }
+  claim if event is :shutdown { joiner.waiting().is_empty() }
 
   match event {
     :received(batch) => joiner.push(batch, now, (edit chain) => chains.push(chain))

@@ -156,6 +156,16 @@ internal spec fn Chain.may_wait(self) -> Bool {
   not @header.is_urgent and not @header.ends_message and 0 < @size < 65_535
 }
 
+internal proof fn bytes_may_wait(chains: [Chain], flow: u32) {
+  require every chain in chains { chain.may_wait() }
+
+  claim every seen in seen_in_chains(chains, flow) { seen.may_wait() }
+
+  prove every chain in chains {
+    every seen in chain.seen(flow) { seen.may_wait() }
+  }
+}
+
 // Whether nothing could be joined to the chain, so that there's no reason to hold it.
 internal fn Chain.is_complete(self) -> Bool {
   claim if @is_unedited() { result == not @may_wait() }

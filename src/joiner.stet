@@ -1,6 +1,6 @@
 // Sorts the packets of each batch into chains, and decides when a chain ends.
 
-import ./chain { Chain, is_complete_alone }
+import ./chain { Chain, is_complete_alone, seen_in_chains }
 import ./deliveries { Deliveries }
 import ./ledger { Ledger, chains_of, due_chains, not_due }
 import ./links { Link }
@@ -49,6 +49,7 @@ pub fn Joiner.new(max_flows: FlowLimit = 8, max_hold: HoldTime = 100us) -> Joine
   claim result.max_flows == max_flows and result.max_hold == max_hold
   claim result.delivered().is_empty() and result.waiting().is_empty()
   claim result.holds_only_what_may_wait()
+  claim every flow: u32 { result.taken(flow).is_empty() }
 
   Joiner { max_flows, max_hold }
 }
@@ -63,6 +64,18 @@ pub spec fn Joiner.taken(self, flow: u32) -> [Seen] { @ledger().taken(flow) }
 
 pub spec fn Joiner.holds_only_what_may_wait(self) -> Bool {
   every held in @open.held() { held.chain.may_wait() }
+}
+
+pub proof fn undelivered_bytes_may_wait(joiner: Joiner) {
+  require joiner.holds_only_what_may_wait()
+
+  claim every flow: u32 {
+    undelivered = seen_in_chains(joiner.waiting(), flow)
+    joiner.taken(flow) == seen_in_chains(joiner.delivered(), flow) + undelivered
+      and every seen in undelivered { seen.may_wait() }
+  } by {
+    chain.bytes_may_wait(joiner.waiting(), flow)
+  }
 }
 
 spec fn Joiner.ledger(self) -> Ledger { Ledger { delivered: @delivered(), held: @open.held() } }

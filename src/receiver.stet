@@ -7,6 +7,10 @@ import ./packet { Header, RawHeader }
 // and only a message's last byte ends the message. An empty packet is seen once, with no byte.
 pub spec data Seen { header: Header, byte: u8? }
 
+pub spec fn Seen.may_wait(self) -> Bool {
+  not @header.is_urgent and not @header.ends_message and @byte is not none
+}
+
 // What the receiver of a flow sees in one packet.
 pub spec fn seen_in_packet(header: Header, payload: [u8], flow: u32) -> [Seen] {
   opaque
