@@ -2,7 +2,7 @@
 
 import ./coalesce { Batch, Chain, FlowLimit, HoldTime, Joiner, LinkSize, Piece }
 import ./src/chain { seen_in_chains }
-import ./src/joiner { undelivered_bytes_may_wait }
+import ./src/joiner { collect_batch, undelivered_bytes_may_wait }
 import ./src/receiver { Seen, is_whole, seen_in_batch }
 
 pub type Event = received(Batch) | timer | shutdown
@@ -136,7 +136,7 @@ fn collect(edit joiner: Joiner, event: Event, now: MonotonicTime, edit chains: L
   claim if event is :shutdown { joiner.waiting().is_empty() }
 
   match event {
-    :received(batch) => joiner.push(batch, now, (edit chain) => chains.push(chain))
+    :received(batch) => collect_batch(edit joiner, batch, now, edit chains)
     :timer => joiner.expire(now, (edit chain) => chains.push(chain))
     :shutdown => joiner.flush((edit chain) => chains.push(chain))
   }

@@ -1,5 +1,7 @@
 // Sorts the packets of each batch into chains, and decides when a chain ends.
 
+part joiner_proofs
+
 import ./chain { Chain, is_complete_alone, seen_in_chains }
 import ./deliveries { Deliveries }
 import ./ledger { Ledger, chains_of, due_chains, not_due }
@@ -66,18 +68,6 @@ pub spec fn Joiner.holds_only_what_may_wait(self) -> Bool {
   every held in @open.held() { held.chain.may_wait() }
 }
 
-pub proof fn undelivered_bytes_may_wait(joiner: Joiner) {
-  require joiner.holds_only_what_may_wait()
-
-  claim every flow: u32 {
-    undelivered = seen_in_chains(joiner.waiting(), flow)
-    joiner.taken(flow) == seen_in_chains(joiner.delivered(), flow) + undelivered
-      and every seen in undelivered { seen.may_wait() }
-  } by {
-    chain.bytes_may_wait(joiner.waiting(), flow)
-  }
-}
-
 spec fn Joiner.ledger(self) -> Ledger { Ledger { delivered: @delivered(), held: @open.held() } }
 
 pub fn Joiner.open_flow_count(self) -> Size {
@@ -122,22 +112,13 @@ pub fn Joiner.push(edit self, batch: Batch, now: MonotonicTime, deliver: fn(edit
   deadline = now + @max_hold
   prefetch_headers(batch[..], @full_size)
   var reader = Reader.new(batch)
-  while reader.peek() is some(header) {
-    invariant every held in @open.held() { held.deadline > now or held.deadline == deadline }
-    invariant every flow: u32 {
-      @taken(flow) + reader.unread(flow)
-        == (old self).taken(flow) + seen_in_batch(batch[..], 0, flow)
-    }
-
-    invariant if (old self).holds_only_what_may_wait() { @holds_only_what_may_wait() }
-    invariant @ledger().adds_timers_to((old self).ledger(), deadline)
-    decreases reader.batch.size - reader.offset
-
-    at = @add(header, reader.advance(header), deadline, deliver) else continue
-    @add_burst(at, edit reader, deliver)
-  }
-
+  spec before = @ledger()
+  @add_all(edit reader, deadline, deliver)
   @full_size = reader.largest
+  proof if deadline > now {
+    open_chains.held_chains_are_sound(@open)
+    ledger.no_timer_is_due(before, @ledger(), now, deadline)
+  }
 
   // With a `max_hold` of 0s, this batch's chains are due too.
   if deadline <= now { @expire(now, deliver) }
@@ -169,6 +150,34 @@ pub fn Joiner.flush(edit self, deliver: fn(edit Chain)) {
   @expire(MonotonicTime.distant_future(), deliver)
 }
 
+// Adds each of the reader's whole packets.
+inline fn Joiner.add_all(
+  edit self,
+  edit reader: Reader,
+  deadline: MonotonicTime,
+  deliver: fn(edit Chain),
+) {
+  claim every flow: u32 {
+    @taken(flow) == (old self).taken(flow) + (old reader).unread(flow)
+  }
+
+  claim if (old self).holds_only_what_may_wait() { @holds_only_what_may_wait() }
+  claim @ledger().adds_timers_to((old self).ledger(), deadline)
+
+  while reader.peek() is some(header) {
+    invariant every flow: u32 {
+      @taken(flow) + reader.unread(flow) == (old self).taken(flow) + (old reader).unread(flow)
+    }
+
+    invariant if (old self).holds_only_what_may_wait() { @holds_only_what_may_wait() }
+    invariant @ledger().adds_timers_to((old self).ledger(), deadline)
+    decreases reader.batch.size - reader.offset
+
+    at = @add(header, reader.advance(header), deadline, deliver) else continue
+    @add_burst(at, edit reader, deliver)
+  }
+}
+
 // Puts a packet in its flow's chain or a new one, and returns where that is. It returns none if the
 // packet was delivered alone.
 inline fn Joiner.add(
@@ -186,10 +195,6 @@ inline fn Joiner.add(
     every place, held in @open.held() {
       held.chain.may_wait() or (result is some(at) and place == @open.place(at))
     }
-  }
-
-  claim every held in @open.held() {
-    held.deadline == deadline or (old @open).deadlines().has(held.deadline)
   }
 
   claim every flow: u32 {
@@ -248,7 +253,6 @@ inline fn Joiner.add_burst(edit self, at: Link, edit reader: Reader, deliver: fn
     @holds_only_what_may_wait()
   }
 
-  claim every held in @open.held() { (old @open).deadlines().has(held.deadline) }
   claim every flow: u32 {
     @taken(flow) + reader.unread(flow) == (old self).taken(flow) + (old reader).unread(flow)
   }

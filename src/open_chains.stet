@@ -456,13 +456,15 @@ fn OpenChains.grow(edit self) {
   needed = (@slots.size + 1) * buckets_per_slot
   if @buckets.size < needed { @rehash(max(needed, @buckets.size * 2)) }
   prove @flows() == (old self).flows()
-  prove @is_well_formed()
+  spec full = @hash_table()
   @first_free = @slots.size
   @free = proof_only([@first_free])
   @slots.push(Slot {})
   prove @flows() == (old self).flows() + [none]
-  prove @age_list().is_valid()
-  prove @hash_table().is_valid_for(@flows())
+  proof {
+    age_list_ignores_new_slot((old self).age_list(), @age_list())
+    new_slot_is_free(full, @hash_table(), (old self).flows())
+  }
 }
 
 inline fn OpenChains.rehash(edit self, bucket_count: Size) {

@@ -88,3 +88,17 @@ internal proof fn new_chain_adds_timer(before: Ledger, added: Held) {
 
   claim Ledger { ..before, held: before.held + [added] }.adds_timers_to(before, added.deadline)
 }
+
+internal proof fn no_timer_is_due(
+  before: Ledger,
+  after: Ledger,
+  now: MonotonicTime,
+  fresh: MonotonicTime,
+) {
+  require has_one_chain_per_flow(after.held), after.adds_timers_to(before, fresh)
+  require fresh > now, every each in before.held { each.deadline > now }
+
+  claim every each in after.held { each.deadline > now } by {
+    deadline_is_found(after, each.chain.header.flow)
+  }
+}

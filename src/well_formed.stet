@@ -344,6 +344,38 @@ proof fn age_list_after_removal(before: AgeList, after: AgeList, place: Int) {
   prove if after.is_in_order { after.is_sorted_up_to(after.count) }
 }
 
+proof fn age_list_ignores_new_slot(before: AgeList, after: AgeList) {
+  require before.is_valid(), before.deadlines.size == before.newer.size
+  require after
+    == AgeList { ..before, older: after.older, newer: after.newer, deadlines: after.deadlines }
+  require before.older.is_prefix_of(after.older), before.newer.is_prefix_of(after.newer)
+  require before.deadlines.is_prefix_of(after.deadlines)
+
+  claim after.is_valid()
+
+  prove every place in 0..after.count { after.deadline_of(place) == before.deadline_of(place) }
+}
+
+proof fn new_slot_is_free(before: HashTable, after: HashTable, flows: [u32?]) {
+  spec at = flows.size
+
+  require before.is_valid_for(flows), before.first_free == nowhere
+  require after == HashTable { ..before, first_free: at, free: [at], next: before.next + [nowhere] }
+
+  claim after.is_valid_for(flows + [none])
+
+  prove before.free.is_empty()
+  prove every i in 0..=at {
+    home_of(flows + [none], i, after.buckets.size) == home_of(flows, i, after.buckets.size)
+  }
+
+  prove every bucket, order in after.in_bucket {
+    links.is_list(after.buckets[bucket], after.next, order) and not order.has(at)
+  }
+
+  prove after.has_buckets_for(flows + [none])
+}
+
 proof fn flow_can_open(order: [Int], flows: [u32?], at: Int, flow: u32) {
   require lists_each_flow_once(order, flows), 0 <= at < flows.size, not flows.has(flow)
 
