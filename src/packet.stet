@@ -103,6 +103,17 @@ internal inline fn RawHeader.decoded(self) -> Header {
   }
 }
 
+// The other claims read headers as the code does, so this holds that to the table at the top.
+pub proof fn fields_are_at_their_offsets(bytes: [u8; 16]) {
+  spec raw = RawHeader.read(bytes, 0)
+  spec header = raw.decoded()
+
+  claim header.flow == bytes.load_be32(0) and header.position == bytes.load_be32(4)
+  claim header.route == bytes.load_be32(8) and header.hop_limit == bytes[12]
+  claim Int(header.priority) * 4 + Int(header.is_urgent) * 2 + Int(header.ends_message) == bytes[13]
+  claim raw.payload_size() == bytes.load_be16(14)
+}
+
 // One packet, which borrows its payload.
 pub data Packet { header: Header, payload: [u8] } where payload.size <= max_payload_size
 
