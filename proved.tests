@@ -28,3 +28,27 @@ test "no run of damaged batches crashes or hangs a gateway" (seed: Int, link_siz
     handle(edit joiner, event, now, link_size, edit sent) catch coalesce.Truncated(_) {}
   }
 }
+
+// `relay`'s claims only cover the calls that return.
+test "the proved gateway joins across a damaged batch, and cuts for its link" {
+  var first = List<u8>(), second = List<u8>(), expected = List<u8>()
+  write_packet(0, "ab", edit first)
+  write_packet(2, "cd", edit second)
+  write_packet(0, "abc", edit expected)
+  write_packet(3, "d", edit expected)
+  first.push(0xff)
+
+  events: List<Event> = [
+    :received(Frozen.of(first)),
+    :timer,
+    :received(Frozen.of(second)),
+    :shutdown,
+  ]
+  steps = events.map(event => Step { event, now: MonotonicTime.distant_past() })
+  expect relay(steps[..3], 1, 5us, 16 + 3) == []
+  expect relay(steps, 1, 5us, 16 + 3) == expected
+}
+
+fn write_packet(position: u32, payload: [u8], edit bytes: List<u8>) {
+  coalesce.Packet { header: coalesce.Header { flow: 1, position }, payload }.write(edit bytes)
+}

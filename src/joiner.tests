@@ -113,6 +113,19 @@ test "a chain that's kept outlives its batch, and an edit to it doesn't reach th
   expect kept.map(chain => (shown(chain), chain.header.hop_limit)) == [("one.", 63), ("two.", 63)]
 }
 
+test "a chain that `deliver` swaps in is neither held nor delivered" {
+  var joiner = Joiner.new(max_flows: 1), kept = List<Chain>()
+  batch =
+    batch_of([ending(packet(9, 0, "X")), packet(1, 0, "a"), packet(2, 0, "b"), packet(1, 1, "c")])
+  joiner.push(batch, time_at(0s), (edit chain) => {
+    kept.push(chain)
+    chain = copy kept[0]
+  })
+
+  expect kept.map(shown) == ["X.", "a", "b"]
+  expect joiner.flushed() == ["c"]
+}
+
 test "a timer runs from a chain's first packet" {
   var joiner = Joiner.new(max_hold: 100us)
   expect joiner.next_deadline() is none
