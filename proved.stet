@@ -46,7 +46,6 @@ pub fn relay(
   chains = join_all(steps, max_flows, max_hold)
   var sent = List<u8>()
   for done, next in chains {
-    invariant is_whole(sent, 0)
     invariant every flow: u32 {
       seen_in_batch(sent, 0, flow) == seen_in_chains(chains[..done], flow)
     }

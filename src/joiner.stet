@@ -74,7 +74,6 @@ pub fn Joiner.open_flow_count(self) -> Size {
   claim never panics
   claim result == @open.held().size and result <= @max_flows
 
-  proof open_chains.held_chains_are_sound(@open)
   Size.of(@open.count) else panic("no chain is closed twice")
 }
 
@@ -139,7 +138,6 @@ pub fn Joiner.expire(edit self, now: MonotonicTime, deliver: fn(edit Chain)) {
   }
 
   @open.close_due(now, edit @deliveries, deliver)
-  prove identical(@ledger(), (old self).ledger().expired(now, (old @open).held().size))
 }
 
 // Delivers every open chain, oldest first. Call it before dropping a joiner, or they're lost.
@@ -169,6 +167,7 @@ inline fn Joiner.add_all(
       @taken(flow) + reader.unread(flow) == (old self).taken(flow) + (old reader).unread(flow)
     }
 
+    // What mustn't wait is delivered before the next packet is taken in.
     invariant if (old self).holds_only_what_may_wait() { @holds_only_what_may_wait() }
     invariant @ledger().adds_timers_to((old self).ledger(), deadline)
     decreases reader.batch.size - reader.offset

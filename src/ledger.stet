@@ -146,7 +146,6 @@ internal proof fn new_chain_comes_last(before: Ledger, after: Ledger, chain: Cha
 
   claim every flow: u32 { after.taken(flow) == before.taken(flow) + chain.seen(flow) } by {
     seen_in_two_runs(before.delivered, [chain], flow)
-    seen_in_two_runs(chains_of(before.held), [chain], flow)
     if chain.header.flow == flow { other_flows_are_unseen(chains_of(before.held), flow) }
   }
 }
@@ -164,7 +163,6 @@ internal proof fn held_chain_comes_last(before: Ledger, after: Ledger, place: In
     before.taken(flow) == others.taken(flow) + before.held[place].chain.seen(flow)
       and after.taken(flow) == others.taken(flow) + after.held[place].chain.seen(flow)
   } by {
-    prove identical(after.held.without(place), others.held)
     held_chain_can_move(before.held, place, flow)
     held_chain_can_move(after.held, place, flow)
   }
@@ -194,7 +192,5 @@ internal proof fn expiring_keeps_bytes_and_timers(before: Ledger, now: Monotonic
     prove identical(after, earlier.closed(place))
     closing_keeps_bytes(earlier, place)
     closing_keeps_timers(earlier, place)
-  } else {
-    prove identical(after, earlier)
   }
 }

@@ -1,4 +1,4 @@
-// What it means for links to form a list, and lemmas for each change that the table makes to one.
+// What it means for links to form a list, and lemmas for taking a slot out of one.
 // `links` has each slot's link, and `order` is the slots that the list should visit.
 
 // A slot's index, or `nowhere`. Looking that up with `get` finds nothing, which ends a list.
@@ -41,12 +41,6 @@ internal spec fn relinked(links: [Int], from: Int, to: Int) -> [Int] {
   if 0 <= from < links.size { links.with_item_at(from, to) } else { links }
 }
 
-internal proof fn list_after_push_front(first: Int, links: [Int], order: [Int], at: Int) {
-  require is_list(first, links, order), 0 <= at < links.size, not order.has(at)
-
-  claim is_list(at, relinked(links, at, first), [at] + order)
-}
-
 internal proof fn list_after_removal(first: Int, links: [Int], order: [Int], place: Int) {
   require is_list(first, links, order), 0 <= place < order.size
 
@@ -69,24 +63,4 @@ internal proof fn backward_list_after_removal(last: Int, links: [Int], order: [I
     relinked(links, link_to(order, place + 1), previous),
     order.without(place),
   )
-}
-
-internal proof fn members_after_removal(order: [Int], place: Int) {
-  require has_no_repeats(order), 0 <= place < order.size
-
-  claim every at: Int {
-    order.without(place).has(at) == (order.has(at) and at != order[place])
-  }
-}
-
-internal proof fn list_ignores_other_slots(
-  first: Int,
-  links: [Int],
-  order: [Int],
-  from: Int,
-  to: Int,
-) {
-  require is_list(first, links, order), not order.has(from)
-
-  claim is_list(first, relinked(links, from, to), order)
 }

@@ -101,7 +101,6 @@ internal inline fn OpenChains.find(self, flow: u32) -> Link? {
     invariant every passed in 0..place { @slots[order[passed]].chain.flow() != flow }
     decreases order.size - place
 
-    proof open_slot_is_held(self, at)
     if slot.chain.flow() == flow { return at }
     at = slot.next
     spec place += 1
@@ -212,7 +211,6 @@ internal inline fn OpenChains.is_complete(self, at: Link) -> Bool {
   claim never panics
   claim result == not @chain_at(at).may_wait()
 
-  proof open_slot_is_held(self, at)
   @slot(at).chain.is_complete()
 }
 
@@ -232,7 +230,6 @@ internal fn OpenChains.close(
   claim @by_age == (old @by_age).without(place)
   claim identical(delivered.chains, old delivered.chains + [(old self).held()[place].chain])
 
-  proof open_slot_is_held(self, at)
   @unlink(at)
   spec unlinked = self
   delivered.lend(edit @slot(at).chain, deliver)
@@ -256,13 +253,15 @@ internal fn OpenChains.close_due(
 
   spec var kept = 0
   spec var passed = 0
-  proof age_list_leads_to(self, 0)
   var at = @oldest, last_kept = MonotonicTime.distant_past(), is_in_order = true
   while @slots.get(at) is some(Slot { deadline, newer, .. }) {
-    invariant @is_well_formed() and @count <= old @count
     invariant 0 <= kept <= @by_age.size and at == link_to(@by_age, kept)
     invariant 0 <= passed <= all.size and kept == not_due(all[..passed], now).size
+
+    // Each chain that has been passed was kept, or else delivered.
     invariant identical(@held(), not_due(all[..passed], now) + all[passed..])
+
+    // The delivered ones are oldest first.
     invariant identical(delivered.chains, old delivered.chains + due_chains(all[..passed], now))
     invariant if kept > 0 { last_kept == @held()[kept - 1].deadline }
     invariant if is_in_order { is_sorted_up_to(@held(), kept) }
@@ -313,16 +312,13 @@ internal fn OpenChains.next_deadline(self) -> MonotonicTime? {
   if @is_in_order { return @slots.get(@oldest)?.deadline }
   var earliest: MonotonicTime? = none
   for at, slot in @slots {
-    invariant if earliest is some(next) { @deadlines().has(next) }
     invariant every seen in 0..at {
       if @slots[seen].is_open() { earliest is some(next) and next <= @slots[seen].deadline }
     }
 
-    prove if slot.is_open() { @deadlines()[@place(at)] == slot.deadline }
     if slot.is_open() { earliest = min(slot.deadline, earliest else slot.deadline) }
   }
 
-  prove every held in @held() { earliest is some(next) and next <= held.deadline }
   earliest
 }
 

@@ -84,12 +84,8 @@ internal proof fn written_packet_is_seen_last(
   }
 
   start = offset + 16
-  if offset == bytes.size {
-    prove longer[offset..start] == head and longer[start..longer.size] == payload
-    prove is_whole(longer, longer.size)
-  } else {
+  if offset < bytes.size {
     end = start + RawHeader.read(bytes[offset..start], 0).payload_size()
-    prove longer[offset..start] == bytes[offset..start] and longer[start..end] == bytes[start..end]
     written_packet_is_seen_last(bytes, end, head, payload)
   }
 }

@@ -103,7 +103,6 @@ pub Pieces is Iterator {
     header = Header { ..@header, ends_message: @header.ends_message and @is_finished }
     @header.position = @header.position +% u32(payload.size)
     proof if not @is_finished {
-      prove @header == receiver.moved(old @header, payload.size)
       receiver.parts_look_whole(old @header, payload.bytes(), @rest.bytes())
     }
 

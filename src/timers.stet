@@ -49,21 +49,6 @@ internal proof fn closing_keeps_timers(before: Ledger, place: Int) {
   require has_one_chain_per_flow(before.held), 0 <= place < before.held.size
 
   claim after.keeps_timers_of(before)
-
-  closed = before.held[place].chain.header.flow
-  prove every flow: u32 {
-    after.delivery_count(flow) == before.delivery_count(flow) + Int(flow == closed)
-  }
-
-  prove every flow: u32 {
-    after.deadline_of(flow) == if flow == closed { none } else { before.deadline_of(flow) }
-  } by {
-    deadline_is_found(before, flow)
-    deadline_is_found(after, flow)
-    if before.held.find_where(each => each.chain.header.flow == flow) is some(at) and at != place {
-      prove identical(after.held[if at < place { at } else { at - 1 }], before.held[at])
-    }
-  }
 }
 
 internal proof fn growing_keeps_timers(before: Ledger, after: Ledger) {

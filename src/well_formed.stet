@@ -226,8 +226,6 @@ internal proof fn oldest_is_first(open: OpenChains) {
 
   claim open.count == open.held().size
   claim if open.count > 0 { open.is_open(open.oldest) and open.place(open.oldest) == 0 }
-
-  age_list_leads_to(open, 0)
 }
 
 // In a sorted table, no chain is due after one that isn't. `all` ends with the same chains.
@@ -237,8 +235,6 @@ proof fn rest_are_not_due(held: [Held], kept: Int, all: [Held], passed: Int, now
 
   claim identical(due_chains(all, now), due_chains(all[..passed], now))
   claim identical(not_due(all, now), not_due(all[..passed], now) + all[passed..])
-
-  prove every i in passed..all.size { all[i].deadline == held[kept + i - passed].deadline }
 
   ledger.none_is_due_from(all, passed, now)
 }
@@ -296,7 +292,6 @@ proof fn well_formed_after_add(before: OpenChains, after: OpenChains, at: Int) {
 
   first_free_is_free(before)
   prove not before.flows().has(flow) by { held_is_open_slots(before) }
-  flow_can_open(before.by_age, before.flows(), at, flow)
   prove after.flows() == flows
   prove every i in 0..after.slots.size {
     i == at or identical(held_in(after.slots, i), held_in(before.slots, i))
@@ -352,8 +347,6 @@ proof fn age_list_ignores_new_slot(before: AgeList, after: AgeList) {
   require before.deadlines.is_prefix_of(after.deadlines)
 
   claim after.is_valid()
-
-  prove every place in 0..after.count { after.deadline_of(place) == before.deadline_of(place) }
 }
 
 proof fn new_slot_is_free(before: HashTable, after: HashTable, flows: [u32?]) {
@@ -363,23 +356,6 @@ proof fn new_slot_is_free(before: HashTable, after: HashTable, flows: [u32?]) {
   require after == HashTable { ..before, first_free: at, free: [at], next: before.next + [nowhere] }
 
   claim after.is_valid_for(flows + [none])
-
-  prove before.free.is_empty()
-  prove every i in 0..=at {
-    home_of(flows + [none], i, after.buckets.size) == home_of(flows, i, after.buckets.size)
-  }
-
-  prove every bucket, order in after.in_bucket {
-    links.is_list(after.buckets[bucket], after.next, order) and not order.has(at)
-  }
-
-  prove after.has_buckets_for(flows + [none])
-}
-
-proof fn flow_can_open(order: [Int], flows: [u32?], at: Int, flow: u32) {
-  require lists_each_flow_once(order, flows), 0 <= at < flows.size, not flows.has(flow)
-
-  claim lists_each_flow_once(order + [at], flows.with_item_at(at, flow))
 }
 
 proof fn flow_can_close(order: [Int], flows: [u32?], place: Int) {
@@ -387,6 +363,4 @@ proof fn flow_can_close(order: [Int], flows: [u32?], place: Int) {
   require 0 <= place < order.size, 0 <= order[place] < flows.size
 
   claim lists_each_flow_once(order.without(place), flows.with_item_at(order[place], none))
-
-  links.members_after_removal(order, place)
 }
