@@ -77,18 +77,33 @@ bench/main.stet times five kinds of traffic with the batches in cache, where a p
 
 ## What's proved
 
-- A chain whose header hasn't been edited accepts a packet only if its position is the next and its other fields agree, and never after the end of a message. Appending a packet puts its bytes after the chain's.
+From end to end, for any batches at any times, and any limits (`relay` in proved.stet, a gateway that edits no headers):
+- A receiver gets each flow's bytes once, in the order that they arrived, with their positions and their header fields. Each message ends at the same byte as it did, and empty packets keep their places. After `flush`, nothing is missing. Of a batch that's cut short, this covers the whole packets.
+- An urgent packet, an empty one or the end of a message is delivered before its `push` returns, after its flow's earlier bytes.
+
+Joining:
+- A packet is only added to a chain if its position is the next and its other fields agree, and never after the end of a message.
+- A chain is due `max_hold` after the `push` that started it, and its deadline never moves. No open chain is due after `push` or `expire`, and `next_deadline` is the earliest of their deadlines.
+- `expire` delivers just the chains that are due, and `flush` delivers them all. Both go oldest first.
+- `open_flow_count()` is the number of open chains, and is at most `max_flows`. A flow has at most one, and the table's links stay right (src/well_formed.stet).
+- No batch can make the package read out of bounds, panic or loop forever.
+
+Cutting:
 - The payloads of a chain's pieces, end to end, are exactly the chain's payload. Each piece fits the link and starts where the one before it ended.
 - A chain's end-of-message flag is on its last piece, and on no other.
-- Cutting a chain and reading its slices allocate nothing, and can't panic or loop forever.
-- A header reads back as it was written.
-- No batch can make the package read out of bounds.
-- Between calls, `open_flow_count()` is at most `max_flows`. That's proved for the `deliver` functions in this project, such as the one in proved.stet.
+- Cutting a chain and reading its slices allocate nothing.
+- A header reads back as it was written, and its fields are at the offsets above.
+
+Where the proofs stop:
+- The claims about the joiner are proved for the `deliver` functions in this project, some of which edit headers. That it never panics or hangs is proved for the one in proved.stet's `handle`. To cover your own, put a claim on the function that passes it.
+- They suppose that memory doesn't run out, and say nothing about speed.
+- The package reads no clock, so a chain only comes out on time if you call `expire` at `next_deadline`.
 
 ## What's only tested
 
-- That the joiner puts each packet in the right chain, gives that chain the right deadline, and delivers it once, in order and on time. So the order of a flow's bytes from end to end is tested, and not proved. Random traffic is compared with a plain gateway (tests/plain.tests), and with what a receiver would have seen with no gateway.
-- That the table of open chains stays well formed: its links and its count are right, and no chain in it has been edited.
-- These rules, which depend on that table: no chain is past its deadline after `push` or `expire`, none is open after `flush`, `next_deadline` is the earliest, and no batch can make joining panic or loop forever.
-- That joining copies no payload, and that batches are freed. These are tested under a memory limit.
-- That the header's fields are at the offsets above, and that `Truncated` has the right offset.
+- That the joiner joins whenever it can. One that ended chains too early in `push` would meet every claim above.
+- That the oldest chain is the one that makes room, that a packet which comes out at once takes no flow's place, and that a chain which is due takes no more packets.
+- That `push` fails just when a batch is cut short, and that `Truncated` has the right offset.
+- That joining copies no payload, that the table reuses its slots, and that batches are freed however their chains end. These are tested under a memory limit (tests/memory.tests).
+
+For the first three, random traffic is compared with a plain gateway (tests/plain.tests). It has truncated batches, gaps of any size, headers that differ in any one bit, and times that go backward.
