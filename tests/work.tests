@@ -1,0 +1,40 @@
+// Runs the package under a limit on CPU time, to see that a sender can't make its packets costly.
+// A test measures that time in steps, so the machine's speed doesn't matter.
+
+import coalesce { Header, Joiner, Packet }
+import tasks
+
+// Flows whose products with the golden ratio all start with the same bits. Any two of them are a
+// sum of large Fibonacci numbers apart, so a sender needs no search to find them.
+fn colliding_flows(count: Size) -> List<u32> {
+  var flows: List<u32> = [0]
+  while flows.size < count {
+    candidates = [u32(121_393), 196_418, 317_811].map(gap => flows[flows.size - 1] + gap)
+    next = candidates.first_where(flow => (u64(flow) *% 0x9e37_79b9_7f4a_7c15) >> 47 == 0)
+    flows.push(next else panic("one of the gaps always fits"))
+  }
+
+  flows
+}
+
+// Sends each flow a packet in turn, and returns how many packets were in each chain.
+fn packet_counts(flows: [u32], rounds: u32) -> List<Size> {
+  var joiner = Joiner.new(max_flows: flows.size), counts = List<Size>()
+  for position in 0..rounds {
+    var bytes = List<u8>()
+    for flow in flows {
+      Packet { header: Header { flow, position }, payload: "a" }.write(edit bytes)
+    }
+
+    joiner.push(Frozen.of(bytes), MonotonicTime.distant_past(), (edit _) => {})
+  }
+
+  joiner.flush((edit chain) => counts.push(chain.packet_count()))
+  counts
+}
+
+test "flows that were chosen to collide are joined quickly" {
+  flows = colliding_flows(16_000)
+  counts = tasks.isolated(limits: tasks.Limits { cpu: :total(1s) }, () => packet_counts(flows, 4))
+  expect counts == List.filled(flows.size, 4)
+}
