@@ -1,5 +1,5 @@
-// The chains that are waiting for more packets. A hash table finds a flow's chain, and a linked
-// list keeps them in order of age, so that nothing has to search through all of them.
+// The chains that are waiting for more packets. An index finds a flow's chain, and a linked list
+// keeps them in order of age, so that nothing has to search through all of them.
 
 part well_formed
 
@@ -12,9 +12,6 @@ import ./payload { Fragment }
 import ./receiver { seen_in_packet }
 import ./reader { Reader }
 
-// Most buckets are kept empty, since the processor can't predict a collision.
-const buckets_per_slot = 8
-
 // A chain stays in one slot until it ends. The slot is then reused, along with the chain's list, so
 // that steady traffic doesn't allocate.
 type Slot {
@@ -22,15 +19,16 @@ type Slot {
   deadline: MonotonicTime = MonotonicTime.distant_past(),
   older: Link = nowhere,
   newer: Link = nowhere,
-  // The next slot in the same bucket or, if this one isn't open, the next free slot.
-  next: Link = nowhere,
+  // The next free slot, if this one isn't open.
+  next_free: Link = nowhere,
 }
 
 fn Slot.is_open(self) -> Bool { @chain.packet_count() > 0 }
 
 internal type OpenChains {
   slots: List<Slot> = [],
-  buckets: List<Link> = [nowhere],
+  // Senders choose the flows, so a fixed hash of our own would let them choose collisions.
+  by_flow: Map<u32, Link> = Map(),
   internal readonly count: Int = 0,
   internal readonly oldest: Link = nowhere,
   newest: Link = nowhere,
@@ -40,8 +38,7 @@ internal type OpenChains {
   // The slots that each list of links should visit.
   by_age: ProofOnly<List<Link>> = proof_only([]),
   free: ProofOnly<List<Link>> = proof_only([]),
-  in_bucket: ProofOnly<List<List<Link>>> = proof_only([[]]),
-} where not buckets.is_empty()
+}
 
 internal fn OpenChains.new() -> OpenChains {
   claim result.is_well_formed() and result.held().is_empty()
@@ -92,21 +89,8 @@ internal inline fn OpenChains.find(self, flow: u32) -> Link? {
     every held in @held() { held.chain.flow() != flow }
   }
 
-  spec order = @in_bucket[@bucket_of(flow)]
-  spec var place = 0
-  proof bucket_has_flow(self, flow)
-  var at = @buckets[@bucket_of(flow)]
-  while @slots.get(at) is some(slot) {
-    invariant 0 <= place <= order.size and at == link_to(order, place)
-    invariant every passed in 0..place { @slots[order[passed]].chain.flow() != flow }
-    decreases order.size - place
-
-    if slot.chain.flow() == flow { return at }
-    at = slot.next
-    spec place += 1
-  }
-
-  none
+  proof index_has_flow(self, flow)
+  @by_flow.get(flow)
 }
 
 // Starts a chain for a flow that has none, and returns where it is.
@@ -137,7 +121,8 @@ internal inline fn OpenChains.add(
   at = @first_free
   spec before = self
   proof first_free_is_free(self)
-  @join_bucket(at, first.flow())
+  prove not @flows().has(first.flow()) by { held_is_open_slots(self) }
+  @join_index(at, first.flow())
   @join_age_list(at, deadline)
   spec linked = self
   @slot(at).chain.start(first, fragment)
@@ -322,16 +307,6 @@ internal fn OpenChains.next_deadline(self) -> MonotonicTime? {
   earliest
 }
 
-inline fn OpenChains.bucket_of(self, flow: u32) -> Size { bucket_among(@buckets.size, flow) }
-
-inline fn bucket_among(bucket_count: Size, flow: u32) -> Size {
-  claim if bucket_count > 0 { result < bucket_count }
-
-  // The top bits of a product with the golden ratio spread out flows that are numbered in turn.
-  hash = (u64(flow) *% 0x9e37_79b9_7f4a_7c15).mul_high(u64(bucket_count))
-  Size(hash)
-}
-
 inline fn OpenChains.unlink(edit self, at: Link) {
   proved require @is_well_formed(), @is_open(at)
 
@@ -343,7 +318,7 @@ inline fn OpenChains.unlink(edit self, at: Link) {
 
   proof open_slot_is_held(self, at)
   @leave_age_list(at)
-  @leave_bucket(at)
+  @leave_index(at)
 }
 
 inline fn OpenChains.join_age_list(edit self, at: Link, deadline: MonotonicTime) {
@@ -389,26 +364,25 @@ inline fn OpenChains.leave_age_list(edit self, at: Link) {
   proof age_list_after_removal((old self).age_list(), @age_list(), place_of(old @by_age, at))
 }
 
-// Moves the first free slot to the front of a flow's bucket.
-inline fn OpenChains.join_bucket(edit self, at: Link, flow: u32) {
+// Takes the first free slot, and makes it the one that's found for a flow.
+inline fn OpenChains.join_index(edit self, at: Link, flow: u32) {
   spec flows = (old self).flows()
 
   proved require @hash_table().is_valid_for(flows), at == @first_free, at != nowhere
+  proved require not flows.has(flow)
 
   claim never panics
   claim terminates
   claim @hash_table().is_valid_for(flows.with_item_at(at, flow))
   claim @age_list() == (old self).age_list() and @has_chains_of(old self)
 
-  bucket = @bucket_of(flow)
-  next = replace(edit @buckets[bucket], at)
-  @first_free = replace(edit @slot(at).next, next)
+  @by_flow[flow] = at
+  @first_free = @slot(at).next_free
   @free = proof_only(@free[1..])
-  @in_bucket = proof_only(@in_bucket.with_item_at(bucket, [at] + @in_bucket[bucket]))
 }
 
-// Moves a slot from its bucket to the front of the free list.
-inline fn OpenChains.leave_bucket(edit self, at: Link) {
+// Moves a slot from the index to the front of the free list.
+inline fn OpenChains.leave_index(edit self, at: Link) {
   spec flows = (old self).flows()
 
   proved require @hash_table().is_valid_for(flows), 0 <= at < flows.size and flows[at] is not none
@@ -418,26 +392,9 @@ inline fn OpenChains.leave_bucket(edit self, at: Link) {
   claim @hash_table().is_valid_for(flows.with_item_at(at, none))
   claim @age_list() == (old self).age_list() and @has_chains_of(old self)
 
-  bucket = @bucket_of(@slot(at).chain.flow())
-  spec order = @in_bucket[bucket]
-  next = @slot(at).next
-  var before = @buckets[bucket]
-  if before == at {
-    @buckets[bucket] = next
-  } else {
-    while @slot(before).next != at {
-      invariant place_of(order, before) < place_of(order, at)
-      decreases order.size - place_of(order, before)
-
-      before = @slot(before).next
-    }
-
-    @slot(before).next = next
-  }
-
-  @slot(at).next = replace(edit @first_free, at)
+  @by_flow.swap_remove(@slot(at).chain.flow())
+  @slot(at).next_free = replace(edit @first_free, at)
   @free = proof_only([at] + @free)
-  @in_bucket = proof_only(@in_bucket.with_item_at(bucket, order.without(place_of(order, at))))
 }
 
 // Adds a free slot, when all the others are open.
@@ -449,39 +406,12 @@ fn OpenChains.grow(edit self) {
   claim @is_well_formed() and @first_free != nowhere
   claim identical(@held(), (old self).held()) and @count == old @count
 
-  needed = (@slots.size + 1) * buckets_per_slot
-  if @buckets.size < needed { @rehash(max(needed, @buckets.size * 2)) }
-  prove @flows() == (old self).flows()
-  spec full = @hash_table()
   @first_free = @slots.size
   @free = proof_only([@first_free])
   @slots.push(Slot {})
   prove @flows() == (old self).flows() + [none]
   proof {
     age_list_ignores_new_slot((old self).age_list(), @age_list())
-    new_slot_is_free(full, @hash_table(), (old self).flows())
-  }
-}
-
-inline fn OpenChains.rehash(edit self, bucket_count: Size) {
-  require bucket_count > 0
-  proved require @hash_table().is_valid_for(@flows()), @first_free == nowhere
-
-  claim never panics
-  claim terminates
-  claim @hash_table().is_valid_for((old self).flows())
-  claim @age_list() == (old self).age_list() and @has_chains_of(old self)
-
-  spec flows = @flows()
-  prove every flow in flows { flow is not none }
-  @buckets = List.filled(bucket_count, nowhere)
-  @in_bucket = proof_only(@buckets.map(_ => List<Link>()))
-  for at in 0..@slots.size {
-    invariant @age_list() == (old self).age_list() and @has_chains_of(old self)
-    invariant @hash_table().has_buckets_for(flows[..at])
-
-    bucket = @bucket_of(@slots[at].chain.flow())
-    @slots[at].next = replace(edit @buckets[bucket], at)
-    @in_bucket = proof_only(@in_bucket.with_item_at(bucket, [at] + @in_bucket[bucket]))
+    new_slot_is_free((old self).hash_table(), @hash_table(), (old self).flows())
   }
 }

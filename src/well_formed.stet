@@ -77,49 +77,34 @@ spec fn AgeList.deadline_of(self, place: Int) -> MonotonicTime {
   @deadlines.get(links.link_to(@order, place)) else MonotonicTime.distant_future()
 }
 
-spec data HashTable {
-  in_bucket: List<List<Int>>,
-  free: List<Int>,
-  buckets: List<Int>,
-  first_free: Int,
-  next: List<Int>,
-}
+spec data HashTable { by_flow: Map<u32, Link>, free: List<Int>, first_free: Int, next: List<Int> }
 
 spec fn OpenChains.hash_table(self) -> HashTable {
   HashTable {
-    in_bucket: @in_bucket,
+    by_flow: @by_flow,
     free: @free,
-    buckets: @buckets,
     first_free: @first_free,
-    next: @slots.map(slot => slot.next),
+    next: @slots.map(slot => slot.next_free),
   }
 }
 
-// Each slot that has a flow is in that flow's bucket, and the others are in the free list.
+// The index finds just the slots that have a flow, and the others are in the free list.
 spec fn HashTable.is_valid_for(self, flows: [u32?]) -> Bool {
   opaque
 
   flows.size == @next.size
-    and @has_buckets_for(flows)
+    and @finds_just(flows)
     and links.is_list(@first_free, @next, @free)
     and every at, flow in flows { @free.has(at) == (flow is none) }
 }
 
-spec fn HashTable.has_buckets_for(self, flows: [u32?]) -> Bool {
-  @in_bucket.size == @buckets.size and every bucket, order in @in_bucket {
-    links.is_list(@buckets[bucket], @next, order) and every at in 0..@next.size {
-      order.has(at) == (home_of(flows, at, @buckets.size) == bucket)
+spec fn HashTable.finds_just(self, flows: [u32?]) -> Bool {
+  (every flow: u32 {
+    if @by_flow.get(flow) is some(at) { 0 <= at < flows.size and flows[at] == flow }
+  })
+    and every at in 0..flows.size {
+      if flows[at] is some(flow) { @by_flow.get(flow) == at }
     }
-  }
-}
-
-// The bucket that a slot belongs in, or `nowhere` if it has no flow.
-spec fn home_of(flows: [u32?], at: Int, bucket_count: Int) -> Int {
-  if 0 <= at < flows.size and flows[at] is some(flow) and 0 <= bucket_count <= 1 << 56 {
-    bucket_among(bucket_count, flow)
-  } else {
-    nowhere
-  }
 }
 
 spec fn is_sorted_up_to(held: [Held], end: Int) -> Bool {
@@ -174,22 +159,16 @@ proof fn held_is_open_slots(open: OpenChains) {
   }
 }
 
-proof fn bucket_has_flow(open: OpenChains, flow: u32) {
-  spec bucket = open.bucket_of(flow)
-  spec order = open.in_bucket[bucket]
-
+proof fn index_has_flow(open: OpenChains, flow: u32) {
   require open.is_well_formed()
 
-  claim bucket < open.in_bucket.size and open.buckets[bucket] == link_to(order, 0)
-  claim every place, at in order {
-    0 <= at < open.slots.size and open.slots[at].next == link_to(order, place + 1)
+  claim if open.by_flow.get(flow) is some(at) {
+    open.is_open(at) and open.chain_at(at).flow() == flow
+  } else {
+    every held in open.held() { held.chain.flow() != flow }
   }
 
-  claim every at in order { open.is_open(at) }
-  claim every place, held in open.held() {
-    at = open.by_age[place]
-    if held.chain.flow() == flow { order.has(at) and open.slots.get(at)?.chain.flow() == flow }
-  }
+  held_is_open_slots(open)
 }
 
 proof fn age_list_leads_to(open: OpenChains, place: Int) {
