@@ -73,7 +73,7 @@ A batch is packets end to end. Each has a header of 16 bytes, whose numbers are 
 
 Over half of that time is spent waiting for headers to come from memory. The joiner fetches them from ten places in a batch at once (src/prefetch.stet). That needs a batch as large as ten of the last batch's largest payloads, and works best when many packets have that size. Otherwise a packet that isn't in the cache takes 100 to 200 ns, so push long batches if you can.
 
-bench/main.stet times five kinds of traffic with the batches in cache, where a packet took 10 to 45 ns. Open flows are found in a Map, so `max_flows` can be large.
+bench/main.stet times five kinds of traffic with the batches in cache, where a packet took 10 to 45 ns. Open flows are found by a hash, so `max_flows` can be large, even if a sender chooses flows that collide (src/flow_index.stet).
 
 ## What's proved
 

@@ -5,6 +5,7 @@ part well_formed
 
 import ./chain { Chain, is_complete_alone }
 import ./deliveries { Deliveries }
+import ./flow_index { FlowIndex }
 import ./ledger { Held, due_chains, not_due }
 import ./links { Link, link_to, nowhere, place_of }
 import ./packet { RawHeader }
@@ -27,8 +28,7 @@ fn Slot.is_open(self) -> Bool { @chain.packet_count() > 0 }
 
 internal type OpenChains {
   slots: List<Slot> = [],
-  // Senders choose the flows, so a fixed hash of our own would let them choose collisions.
-  by_flow: Map<u32, Link> = Map(),
+  by_flow: FlowIndex = FlowIndex.new(),
   internal readonly count: Int = 0,
   internal readonly oldest: Link = nowhere,
   newest: Link = nowhere,
@@ -376,7 +376,7 @@ inline fn OpenChains.join_index(edit self, at: Link, flow: u32) {
   claim @hash_table().is_valid_for(flows.with_item_at(at, flow))
   claim @age_list() == (old self).age_list() and @has_chains_of(old self)
 
-  @by_flow[flow] = at
+  @by_flow.add(flow, at)
   @first_free = @slot(at).next_free
   @free = proof_only(@free[1..])
 }
@@ -392,7 +392,7 @@ inline fn OpenChains.leave_index(edit self, at: Link) {
   claim @hash_table().is_valid_for(flows.with_item_at(at, none))
   claim @age_list() == (old self).age_list() and @has_chains_of(old self)
 
-  @by_flow.swap_remove(@slot(at).chain.flow())
+  @by_flow.remove(@slot(at).chain.flow())
   @slot(at).next_free = replace(edit @first_free, at)
   @free = proof_only([at] + @free)
 }

@@ -77,7 +77,7 @@ spec fn AgeList.deadline_of(self, place: Int) -> MonotonicTime {
   @deadlines.get(links.link_to(@order, place)) else MonotonicTime.distant_future()
 }
 
-spec data HashTable { by_flow: Map<u32, Link>, free: List<Int>, first_free: Int, next: List<Int> }
+spec data HashTable { by_flow: FlowIndex, free: List<Int>, first_free: Int, next: List<Int> }
 
 spec fn OpenChains.hash_table(self) -> HashTable {
   HashTable {
