@@ -129,3 +129,28 @@ test "100,000 flows pass through 4 MB, since the table reuses its slots" {
 
   expect open == 3
 }
+
+fn one_byte_packets(flow: u32, count: Size) -> Batch {
+  var bytes = List<u8>()
+  for position in 0..count {
+    Packet { header: Header { flow, position: u32(position) }, payload: "a" }.write(edit bytes)
+  }
+
+  Frozen.of(bytes)
+}
+
+// Passes a chain through each of a joiner's slots in turn. A repeated packet ends the chain, and
+// stays in its slot, so that the next chain needs another.
+fn pass_through_each_slot(slot_count: Size, packet_count: Size) -> Size {
+  var joiner = Joiner.new(max_flows: slot_count)
+  for flow in 0..slot_count {
+    joiner.push(one_byte_packets(u32(flow), packet_count), start, (edit _) => {})
+    push_one(edit joiner, Header { flow: u32(flow), position: 0 })
+  }
+
+  joiner.open_flow_count()
+}
+
+test "64 chains of 10,000 tiny packets pass through 4 MB, one after another" {
+  expect tasks.isolated(limits: little_memory, () => pass_through_each_slot(64, 10_000)) == 64
+}
