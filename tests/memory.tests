@@ -1,4 +1,5 @@
-// Runs the package under a memory limit, to see that it copies no payload and keeps no batch.
+// Runs the package under a memory limit, to see that it copies no payload, and keeps little of a
+// chain that has ended.
 
 import coalesce { Batch, Chain, Header, Joiner, Packet }
 import sim
@@ -76,18 +77,18 @@ type Ending =
   | end_of_message
   | full
 
-fn end_chain(edit joiner: Joiner, flow: u32, ending: Ending) {
-  next = Header { flow, position: 1 }
+fn end_chain(edit joiner: Joiner, flow: u32, ending: Ending, chain_size: Size = 1) {
+  next = Header { flow, position: u32(chain_size) }
   match ending {
     :evicted => push_one(edit joiner, Header { ..next, flow: flow + 10 })
     :expired => joiner.expire(start + 1s, (edit _) => {})
     :due_at_push => joiner.push(Frozen.of([]), start + 1s, (edit _) => {})
     :flushed => joiner.flush((edit _) => {})
-    :gap => push_one(edit joiner, Header { ..next, position: 2 })
+    :gap => push_one(edit joiner, Header { ..next, position: next.position + 1 })
     :urgent => push_one(edit joiner, Header { ..next, is_urgent: true })
     :empty => push_one(edit joiner, next, size: 0)
     :end_of_message => push_one(edit joiner, Header { ..next, ends_message: true })
-    :full => push_one(edit joiner, next, size: 65_534)
+    :full => push_one(edit joiner, next, size: 65_535 - chain_size)
   }
 }
 
@@ -153,4 +154,22 @@ fn pass_through_each_slot(slot_count: Size, packet_count: Size) -> Size {
 
 test "64 chains of 10,000 tiny packets pass through 4 MB, one after another" {
   expect tasks.isolated(limits: little_memory, () => pass_through_each_slot(64, 10_000)) == 64
+}
+
+test "idle joiners stay small, however long their chains were and however they ended" {
+  (packet_count, ending) = (each(2000, 60_000), each(Ending.all))
+  joiner_count = 240_000 / packet_count
+  kept = tasks.isolated(limits: little_memory, () => {
+    batch = one_byte_packets(1, packet_count)
+    joiners = List.filled_by(joiner_count, _ => {
+      var joiner = Joiner.new(max_flows: 1)
+      joiner.push(batch, start, (edit _) => {})
+      end_chain(edit joiner, 1, ending, chain_size: packet_count)
+      joiner
+    })
+
+    joiners.size
+  })
+
+  expect kept == joiner_count
 }
