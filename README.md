@@ -43,7 +43,9 @@ That prints `0: Hello, |w` and `8: orld`. There's a longer demo: `stet build dem
 | `piece.header_bytes()`, `piece.payload.slices()` | Give what to send. |
 | `piece.write(edit batch)` | Copies a piece, for a link that needs a single buffer. |
 
-`deliver` can't fail, so catch a failed send inside it. To handle a chain later, store it, which copies no payload. A whole batch stays in memory while any chain refers to it.
+`deliver` can't fail, so catch a failed send inside it. To handle a chain later, store it, which copies no payload.
+
+A whole batch stays in memory while any chain refers to it, so open chains can keep all the batches of the last `max_hold`. An idle joiner takes 12 KB, and up to about 4 KB more for each flow that it has had open at the same time.
 
 ## When a chain ends
 

@@ -6,6 +6,9 @@ import ./reader { Reader }
 import ./receiver { Seen, seen_in_packet }
 import ./splitter { LinkSize, Pieces }
 
+// Enough for a full chain from a link of 576 bytes.
+const max_reused_fragments = 128
+
 // One or more consecutive packets of a flow, under one header.
 pub type Chain {
   // The first packet's header, but for `ends_message`, which is the last one's. A gateway edits
@@ -45,9 +48,10 @@ internal fn Chain.empty() -> Chain {
   Chain { header: last.decoded(), size: 0, fragments: [], last }
 }
 
-// Lets go of the batches, but keeps the list's memory for the next chain.
+// Lets go of the batches. A short list's memory is kept for the next chain, but a sender of tiny
+// packets can make one of 2 MB, which mustn't stay in its slot.
 internal fn Chain.clear(edit self) {
-  @fragments.clear()
+  if @fragments.size <= max_reused_fragments { @fragments.clear() } else { @fragments = [] }
   @size = 0
 }
 

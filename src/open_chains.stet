@@ -13,8 +13,8 @@ import ./payload { Fragment }
 import ./receiver { seen_in_packet }
 import ./reader { Reader }
 
-// A chain stays in one slot until it ends. The slot is then reused, along with the chain's list, so
-// that steady traffic doesn't allocate.
+// A chain stays in one slot until it ends. The slot is then reused, along with the chain's list if
+// that's short, so that ordinary traffic doesn't allocate.
 type Slot {
   chain: Chain = Chain.empty(),
   deadline: MonotonicTime = MonotonicTime.distant_past(),
