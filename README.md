@@ -91,10 +91,10 @@ Joining:
 - No batch can make the package read out of bounds, panic or loop forever.
 
 Cutting:
-- The payloads of a chain's pieces, end to end, are exactly the chain's payload. Each piece fits the link and starts where the one before it ended.
+- The payloads of a chain's pieces, end to end, are exactly the chain's payload. Each piece fits the link and starts where the one before it ended, and all but the last fill the link.
 - A chain's end-of-message flag is on its last piece, and on no other.
-- Cutting a chain and reading its slices allocate nothing.
-- A header reads back as it was written, and its fields are at the offsets above.
+- Cutting a chain and reading its pieces' headers and slices allocate nothing.
+- A packet reads back as it was written, and its header's fields are at the offsets above.
 
 Where the proofs stop:
 - The claims about the joiner are proved for the `deliver` functions in this project, some of which edit headers. That it never panics or hangs is proved for the one in proved.stet's `handle`. To cover your own, put a claim on the function that passes it.

@@ -1,6 +1,6 @@
 // Claims about several calls together. This file is only here for its proofs.
 
-import ./coalesce { Batch, Chain, FlowLimit, HoldTime, Joiner, LinkSize, Piece }
+import ./coalesce { Batch, Chain, FlowLimit, HoldTime, Joiner, LinkSize, Packet, Piece }
 import ./src/chain { seen_in_chains }
 import ./src/joiner { collect_batch, undelivered_bytes_may_wait }
 import ./src/receiver { Seen, is_whole, seen_in_batch }
@@ -155,10 +155,12 @@ pub fn reassemble(chain: Chain, link_size: LinkSize) -> List<u8> {
   received
 }
 
-// Every piece fits the link that the caller named, and a message ends once, on its last piece.
+// Every piece fits the link that the caller named, and all but the last fill it. A message ends
+// once, on its last piece.
 pub fn all_pieces(chain: Chain, link_size: LinkSize) -> List<Piece> {
   claim not result.is_empty()
   claim every piece in result { 16 + piece.payload.size <= link_size }
+  claim every i, piece in result { i == result.size - 1 or 16 + piece.payload.size == link_size }
   claim every i, piece in result {
     piece.header.ends_message == (chain.header.ends_message and i == result.size - 1)
   }
@@ -170,8 +172,22 @@ pub fn all_pieces(chain: Chain, link_size: LinkSize) -> List<Piece> {
         == (chain.header.ends_message and i == cut.size - 1 and pieces.max_remaining() == 0)
     }
 
+    invariant every i, piece in cut {
+      (i == cut.size - 1 and pieces.max_remaining() == 0) or 16 + piece.payload.size == link_size
+    }
+
     cut.push(next)
   }
 
   cut
+}
+
+// A packet reads back as it was written, whatever comes before and after it.
+pub fn reads_back(packet: Packet, before: [u8], after: [u8]) -> Bool {
+  claim result
+
+  var batch = copy before
+  packet.write(edit batch)
+  batch.extend(after)
+  Packet.read(batch[before.size..]) == packet
 }

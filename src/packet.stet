@@ -121,6 +121,7 @@ pub data Packet { header: Header, payload: [u8] } where payload.size <= max_payl
 pub fn Packet.read(bytes: [u8]) -> Packet? {
   claim (result is none) == (bytes.size < 16 or bytes.size < 16 + Int(bytes.load_be16(14)))
   claim if result is some(packet) { packet.payload == bytes[16..16 + Int(bytes.load_be16(14))] }
+  claim if result is some(packet) { packet.header == RawHeader.read(bytes, 0).decoded() }
 
   if bytes.size < header_size { return none }
   raw = RawHeader.read(bytes, 0)
@@ -130,6 +131,8 @@ pub fn Packet.read(bytes: [u8]) -> Packet? {
 
 // Appends the packet to a batch that's being built, which copies its payload.
 pub fn Packet.write(self, edit batch: List<u8>) {
+  claim batch == old batch + @header.encode(@payload.size) + @payload
+
   batch.extend(@header.encode(@payload.size))
   batch.extend(@payload)
 }

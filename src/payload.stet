@@ -39,7 +39,11 @@ internal fn Payload.of(fragments: [Fragment], size: Size) -> Payload {
 }
 
 // The bytes in order, as slices of the original batches. None of the slices is empty.
-pub fn Payload.slices(self) -> Slices { Slices { rest: self } }
+pub fn Payload.slices(self) -> Slices {
+  claim never allocates
+
+  Slices { rest: self }
+}
 
 pub type Slices { rest: Payload }
 

@@ -15,7 +15,11 @@ pub spec fn Piece.seen(self, flow: u32) -> [Seen] {
 }
 
 // The bytes to send before the payload's slices.
-pub fn Piece.header_bytes(self) -> [u8; header_size] { @header.encode(@payload.size) }
+pub fn Piece.header_bytes(self) -> [u8; header_size] {
+  claim never allocates
+
+  @header.encode(@payload.size)
+}
 
 // Appends the piece to a batch. That copies the payload, for a link that needs a single buffer.
 pub fn Piece.write(self, edit batch: List<u8>) {
