@@ -88,6 +88,7 @@ Joining:
 - A chain is due `max_hold` after the `push` that started it, and its deadline never moves. No open chain is due after `push` or `expire`, and `next_deadline` is the earliest of their deadlines.
 - `expire` delivers just the chains that are due, and `flush` delivers them all. Both go oldest first.
 - `open_flow_count()` is the number of open chains, and is at most `max_flows`. A flow has at most one, and the table's links stay right (src/well_formed.stet).
+- `push` fails just when a batch is cut short, and `Truncated` has the offset where its whole packets end.
 - No batch can make the package read out of bounds, panic or loop forever.
 
 Cutting:
@@ -105,7 +106,6 @@ Where the proofs stop:
 
 - That the joiner joins whenever it can. One that ended chains too early in `push` would meet every claim above.
 - That the oldest chain is the one that makes room, that a packet which comes out at once takes no flow's place, and that a chain which is due takes no more packets.
-- That `push` fails just when a batch is cut short, and that `Truncated` has the right offset.
 - That joining copies no payload, that the table reuses its slots, and that batches are freed however their chains end. These are tested under a memory limit (tests/memory.tests).
 
-For the first three, random traffic is compared with a plain gateway (tests/plain.tests). It has truncated batches, gaps of any size, headers that differ in any one bit, and times that go backward.
+For the first two, random traffic is compared with a plain gateway (tests/plain.tests). It has truncated batches, gaps of any size, headers that differ in any one bit, and times that go backward.

@@ -11,7 +11,7 @@ import ./packet { PayloadSize, RawHeader }
 import ./payload { Batch, Fragment }
 import ./prefetch { prefetch_headers }
 import ./reader { Reader }
-import ./receiver { Seen, seen_in_batch, seen_in_packet }
+import ./receiver { Seen, end_of_packets, is_whole, seen_in_batch, seen_in_packet }
 
 pub type FlowLimit = Int where it >= 1
 
@@ -92,6 +92,8 @@ pub fn Joiner.next_deadline(self) -> MonotonicTime? {
 // short, the whole packets before the damage are still taken in, and then the call fails.
 pub fn Joiner.push(edit self, batch: Batch, now: MonotonicTime, deliver: fn(edit Chain))
     fails Truncated {
+  claim fails == not is_whole(batch[..], 0)
+  claim if fails Truncated(cut) { cut.offset == end_of_packets(batch[..], 0) }
   claim every due in @open.deadlines() { due > now }
 
   // Each flow's bytes come after its earlier ones, once, and with their positions and fields.
@@ -161,6 +163,7 @@ inline fn Joiner.add_all(
 
   claim if (old self).holds_only_what_may_wait() { @holds_only_what_may_wait() }
   claim @ledger().adds_timers_to((old self).ledger(), deadline)
+  claim reader.offset == end_of_packets((old reader).batch[..], 0)
 
   while reader.peek() is some(header) {
     invariant every flow: u32 {

@@ -2,7 +2,7 @@
 
 import ./packet { PayloadSize, RawHeader, header_size }
 import ./payload { Batch, Fragment }
-import ./receiver { Seen, seen_in_batch, seen_in_packet }
+import ./receiver { Seen, end_of_packets, seen_in_batch, seen_in_packet }
 
 internal type Reader {
   internal readonly batch: read Batch,
@@ -11,6 +11,7 @@ internal type Reader {
   // The largest payload so far.
   internal readonly largest: PayloadSize = 0,
 }
+  claim end_of_packets(@batch[..], @offset) == end_of_packets(@batch[..], 0)
 
 internal fn Reader.new(batch: read Batch) -> Reader { Reader { batch } }
 
@@ -21,7 +22,7 @@ internal spec fn Reader.unread(self, flow: u32) -> [Seen] {
 // The next packet's header, or none if the batch ends before that packet does.
 internal inline fn Reader.peek(self) -> RawHeader? {
   claim if result is none {
-    every flow: u32 { @unread(flow).is_empty() }
+    @offset == end_of_packets(@batch[..], 0) and every flow: u32 { @unread(flow).is_empty() }
   }
 
   bytes = @batch[..]

@@ -48,6 +48,18 @@ pub spec fn is_whole(bytes: [u8], offset: Int) -> Bool {
   end <= bytes.size and is_whole(bytes, end)
 }
 
+// Where the whole packets that start at an offset end.
+pub spec fn end_of_packets(bytes: [u8], offset: Int) -> Int {
+  decreases bytes.size - offset
+
+  claim (result == bytes.size) == is_whole(bytes, offset)
+  claim if offset <= bytes.size { result <= bytes.size }
+
+  if not 0 <= offset <= bytes.size - 16 { return offset }
+  end = offset + 16 + RawHeader.read(bytes[offset..offset + 16], 0).payload_size()
+  if end > bytes.size { offset } else { end_of_packets(bytes, end) }
+}
+
 internal spec fn moved(header: Header, distance: Int) -> Header {
   Header { ..header, position: u32((Int(header.position) + distance).floor_mod(1 << 32)) }
 }
