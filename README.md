@@ -85,7 +85,8 @@ From end to end, for any batches at any times, and any limits (`relay` in proved
 
 Joining:
 - A packet is only added to a chain if its position is the next and its other fields agree, and never after the end of a message.
-- A chain is due `max_hold` after the `push` that started it, and its deadline never moves. No open chain is due after `push` or `expire`, and `next_deadline` is the earliest of their deadlines.
+- A packet that its flow's open chain can take is joined to it. Taking a packet in only ends another flow's chain if that's the oldest of `max_flows`, and the packet has to wait.
+- A chain is due `max_hold` after the `push` that started it, and its deadline never moves. One that's due when a `push` begins takes no more packets. No open chain is due after `push` or `expire`, and `next_deadline` is the earliest of their deadlines.
 - `expire` delivers just the chains that are due, and `flush` delivers them all. Both go oldest first.
 - `open_flow_count()` is the number of open chains, and is at most `max_flows`. A flow has at most one, and the table's links stay right (src/well_formed.stet).
 - `push` fails just when a batch is cut short, and `Truncated` has the offset where its whole packets end.
@@ -104,8 +105,9 @@ Where the proofs stop:
 
 ## What's only tested
 
-- That the joiner joins whenever it can. One that ended chains too early in `push` would meet every claim above.
-- That the oldest chain is the one that makes room, that a packet which comes out at once takes no flow's place, and that a chain which is due takes no more packets.
-- That joining copies no payload, that the table reuses its slots, and that batches are freed however their chains end. These are tested under a memory limit (tests/memory.tests).
+- That `push` ends no chain too early. The claims cover the taking in of each packet, but a `push` that also ended chains between packets, or after the last, would meet them all.
+- That none of a payload's slices is empty.
+- That joining copies no payload, that the table reuses its slots, and that batches and long chains' lists are freed however the chains end. These are tested under a memory limit (tests/memory.tests).
+- That flows which were chosen to collide are still found quickly (tests/work.tests). That relies on Stet's Map.
 
-For the first two, random traffic is compared with a plain gateway (tests/plain.tests). It has truncated batches, gaps of any size, headers that differ in any one bit, and times that go backward.
+For the first, random traffic is compared with a plain gateway (tests/plain.tests). It has truncated batches, gaps of any size, headers that differ in any one bit, and times that go backward.

@@ -104,6 +104,9 @@ pub fn Joiner.push(edit self, batch: Batch, now: MonotonicTime, deliver: fn(edit
   // A new chain is due `max_hold` from now, and more packets don't put off an older one.
   claim @ledger().adds_timers_to((old self).ledger(), now + old @max_hold)
 
+  // The chains that are due come out first, with no more packets than they had.
+  claim @ledger().has_delivered((old self).delivered() + due_chains((old @open).held(), now))
+
   // The first header can be on its way while due chains are delivered.
   batch[..].prefetch(0)
 
@@ -163,6 +166,7 @@ inline fn Joiner.add_all(
 
   claim if (old self).holds_only_what_may_wait() { @holds_only_what_may_wait() }
   claim @ledger().adds_timers_to((old self).ledger(), deadline)
+  claim @ledger().has_delivered((old self).delivered())
   claim reader.offset == end_of_packets((old reader).batch[..], 0)
 
   while reader.peek() is some(header) {
@@ -173,6 +177,7 @@ inline fn Joiner.add_all(
     // What mustn't wait is delivered before the next packet is taken in.
     invariant if (old self).holds_only_what_may_wait() { @holds_only_what_may_wait() }
     invariant @ledger().adds_timers_to((old self).ledger(), deadline)
+    invariant @ledger().has_delivered((old self).delivered())
     decreases reader.batch.size - reader.offset
 
     at = @add(header, reader.advance(header), deadline, deliver) else continue
@@ -190,6 +195,23 @@ inline fn Joiner.add(
   deliver: fn(edit Chain),
 ) -> Link? {
   require fragment.size == header.payload_size()
+
+  // A packet that can be joined to an open chain is.
+  claim every held in (old @open).held() {
+    if held.chain.accepts(header) {
+      identical(@delivered(), (old self).delivered()) and @open.count == old @open.count
+    }
+  }
+
+  // Another flow's chain only ends if it's the oldest, and this packet has to wait in its place.
+  claim @ledger().has_delivered((old self).delivered())
+  claim every ended in @delivered()[(old self).delivered().size..] {
+    if ended.header.flow != header.flow() {
+      identical(ended, (old self).waiting()[0])
+        and old @open.count == @max_flows
+        and not is_complete_alone(header)
+    }
+  }
 
   claim if result is some(at) { @open.is_open(at) }
   claim @ledger().adds_timers_to((old self).ledger(), deadline)
@@ -247,6 +269,10 @@ inline fn Joiner.add(
 inline fn Joiner.add_burst(edit self, at: Link, edit reader: Reader, deliver: fn(edit Chain)) {
   proved require @open.is_open(at)
 
+  // A chain only ends here if nothing more could be joined to it.
+  claim @ledger().has_delivered((old self).delivered())
+  claim every ended in @delivered()[(old self).delivered().size..] { not ended.may_wait() }
+
   claim reader.offset >= old reader.offset
   claim @ledger().keeps_timers_of((old self).ledger())
   claim if every place, held in (old @open).held() {
@@ -302,6 +328,9 @@ fn Joiner.deliver_alone(
   }
 
   claim @ledger().keeps_timers_of((old self).ledger())
+  claim @delivered().last() is some(added)
+    and identical(@delivered(), (old self).delivered() + [added])
+    and added.header.flow == header.flow()
 
   @lone.start(header, fragment)
   spec lone = @lone

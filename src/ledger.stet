@@ -73,6 +73,11 @@ internal spec fn Ledger.taken(self, flow: u32) -> [Seen] {
   seen_in_chains(@delivered, flow) + seen_in_chains(chains_of(@held), flow)
 }
 
+// Whether these were the first chains to be delivered.
+internal spec fn Ledger.has_delivered(self, first: [Chain]) -> Bool {
+  first.size <= @delivered.size and identical(@delivered[..first.size], first)
+}
+
 internal spec fn Ledger.closed(self, place: Int) -> Ledger {
   require 0 <= place < @held.size
 
