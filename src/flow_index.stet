@@ -10,6 +10,8 @@ import ./links { Link, nowhere }
 const cell_bits = 9
 const cell_count = 1 << cell_bits
 
+type CellIndex = Int where 0 <= it < cell_count
+
 type Cell {
   flow: u32 = 0,
   at: Link = nowhere,
@@ -78,8 +80,6 @@ internal inline fn FlowIndex.remove(edit self, flow: u32) {
 }
 
 // The top bits of a product with the golden ratio spread out flows that are numbered in turn.
-inline fn cell_of(flow: u32) -> Size {
-  claim result < cell_count
-
-  Size((u64(flow) *% 0x9e37_79b9_7f4a_7c15) >> (64 - cell_bits))
+inline fn cell_of(flow: u32) -> CellIndex {
+  CellIndex((u64(flow) *% 0x9e37_79b9_7f4a_7c15) >> (64 - cell_bits))
 }

@@ -273,7 +273,7 @@ inline fn Joiner.add_burst(edit self, at: Link, edit reader: Reader, deliver: fn
   claim @ledger().has_delivered((old self).delivered())
   claim every ended in @delivered()[(old self).delivered().size..] { not ended.may_wait() }
 
-  claim reader.offset >= old reader.offset
+  claim reader.offset >= old reader.offset and reader.batch.size == old reader.batch.size
   claim @ledger().keeps_timers_of((old self).ledger())
   claim if every place, held in (old @open).held() {
     held.chain.may_wait() or place == (old @open).place(at)

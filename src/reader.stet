@@ -37,6 +37,7 @@ internal inline fn Reader.advance(edit self, header: RawHeader) -> Fragment {
   require @offset + header_size + header.payload_size() <= @batch.size
   proved require @peek() == header
 
+  claim @offset > old @offset
   claim every flow: u32 {
     (old self).unread(flow)
       == seen_in_packet(header.decoded(), result.bytes(), flow) + @unread(flow)

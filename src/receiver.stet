@@ -50,6 +50,8 @@ pub spec fn is_whole(bytes: [u8], offset: Int) -> Bool {
 
 // Where the whole packets that start at an offset end.
 pub spec fn end_of_packets(bytes: [u8], offset: Int) -> Int {
+  opaque
+
   decreases bytes.size - offset
 
   claim (result == bytes.size) == is_whole(bytes, offset)
