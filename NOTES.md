@@ -3,6 +3,8 @@
 ## Open questions
 - SPEC.md says that an urgent flag ends a chain, but not whether the urgent packet is part of it. Here it isn't: it follows the chain at once, alone, so that no other bytes become urgent.
 - SPEC.md doesn't say how large a chain may be. It calls one a large packet, so here it holds what a packet can, which is 65,535 bytes of payload.
+- SPEC.md doesn't say what happens if the caller's time goes backward, as it may for batches from several queues. Here each chain is timed from the time that it was given, which is slow with thousands of open flows (README.md, Speed). Using the latest time so far would be quick, but would hold some chains past `max_hold`.
+- SPEC.md doesn't limit the memory that open chains keep. Here one byte keeps its whole batch, so only `max_hold` limits it, and a long hold can keep a great deal. A limit in bytes would have to end chains early.
 
 ## Rules that must always hold
 1. Each flow's payload comes out byte for byte in the order that it arrived, and each byte keeps its position and its header fields.

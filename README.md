@@ -77,6 +77,8 @@ Over half of that time is spent waiting for headers to come from memory. The joi
 
 bench/main.stet times five kinds of traffic with the batches in cache, where a packet took 10 to 45 ns. Open flows are found by a hash, so `max_flows` can be large, even if a sender chooses flows that collide (src/flow_index.stet).
 
+With many flows, don't let `now` go backward from one `push` to the next. The output is still right, but while a chain is due before an older one, `push`, `expire` and `next_deadline` each go through the whole table. A `push` and a `next_deadline` then took 0.3 µs with 64 open flows, and 7 µs with 1,024.
+
 ## What's proved
 
 From end to end, for any batches at any times, and any limits (`relay` in proved.stet, a gateway that edits no headers):
