@@ -27,7 +27,10 @@ internal type FlowIndex { cells: List<Cell>, overflow: Map<u32, Link> }
     cell.overflow_count == @overflow.keys().count(flow => cell_of(flow) == place)
   }
 
-  claim every flow, _ in @overflow { not @cells[cell_of(flow)].has(flow) }
+  // No flow is in two places.
+  claim every place, cell in @cells {
+    if cell.at != nowhere { cell_of(cell.flow) == place and not @overflow.has(cell.flow) }
+  }
 
 internal fn FlowIndex.new() -> FlowIndex {
   claim every flow: u32 { result.get(flow) is none }
