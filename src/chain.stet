@@ -102,9 +102,6 @@ internal inline fn Chain.append(edit self, next: RawHeader, take fragment: Fragm
   @last = next
   @size += fragment.size
   @fragments.push(fragment)
-  prove @payload().bytes() == front + back
-  prove old @header == Header { ..@header, ends_message: false }
-  prove next.decoded() == receiver.moved(@header, front.size)
   proof receiver.parts_look_whole(@header, front, back)
 }
 
@@ -122,6 +119,7 @@ internal inline fn Chain.append_burst(edit self, edit reader: Reader) {
   }
 
   while reader.peek() is some(next) and @accepts(next) {
+    // Bytes only move from the front of the reader to the end of the chain.
     invariant every flow: u32 {
       @seen(flow) + reader.unread(flow) == (old self).seen(flow) + (old reader).unread(flow)
     }

@@ -176,6 +176,8 @@ inline fn Joiner.add_all(
 
     // What mustn't wait is delivered before the next packet is taken in.
     invariant if (old self).holds_only_what_may_wait() { @holds_only_what_may_wait() }
+
+    // No packet moves a deadline, or changes what was delivered before it.
     invariant @ledger().adds_timers_to((old self).ledger(), deadline)
     invariant @ledger().has_delivered((old self).delivered())
     decreases reader.batch.size - reader.offset
