@@ -104,3 +104,31 @@ internal fn Payload.cut_front(edit self, size: Size) -> Payload {
   self = Payload { fragments, skipped, size: @size - size }
   front
 }
+
+// A payload that keeps its batches alive, so that it can be stored while it's sent bit by bit.
+internal type KeptPayload {
+  fragments: List<Fragment>,
+  // The fragment that the rest starts in, so that nothing goes through the earlier ones again.
+  first: Size,
+  skipped: Size,
+  internal readonly size: Size,
+} where first <= fragments.size
+  claim @skipped + @size <= @fragments[@first..].sum(fragment => fragment.size)
+  claim @first == @fragments.size or @skipped <= @fragments[@first].size
+
+// This copies the list of fragments, and none of their bytes.
+internal fn Payload.kept(self) -> KeptPayload {
+  KeptPayload { fragments: copy @fragments, first: 0, skipped: @skipped, size: @size }
+}
+
+internal fn KeptPayload.rest(self) -> Payload {
+  Payload { fragments: @fragments[@first..], skipped: @skipped, size: @size }
+}
+
+internal fn KeptPayload.drop_front(edit self, size: Size) {
+  require size <= @size
+
+  var rest = @rest()
+  _ = rest.cut_front(size)
+  (@first, @skipped, @size) = (@fragments.size - rest.fragments.size, rest.skipped, rest.size)
+}
