@@ -1,5 +1,6 @@
 // Joins consecutive packets of a flow into one large packet, so that a gateway handles one header
-// in place of many, and cuts that up again for the next link. Payloads stay where they arrived.
+// in place of many, and cuts that up again for the next link. A send queue holds the pieces while
+// that link is full or paced. Payloads stay where they arrived.
 
 pub module
 
@@ -11,6 +12,7 @@ import ./src/chain
 import ./src/joiner
 import ./src/packet
 import ./src/payload
+import ./src/send_queue
 import ./src/splitter
 import ./src/receiver
 
@@ -38,3 +40,7 @@ pub type Truncated = joiner.Truncated
 pub type LinkSize = splitter.LinkSize
 pub type Piece = splitter.Piece
 pub type Pieces = splitter.Pieces
+
+pub type Capacity = send_queue.Capacity
+pub type Refusal = send_queue.Refusal
+pub type SendQueue = send_queue.SendQueue
