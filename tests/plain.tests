@@ -14,6 +14,8 @@ pub data PlainPacket {
 
 pub fn PlainPacket.position_of(self, index: Int) -> Int { (@position + index) % (1 << 32) }
 
+pub fn PlainPacket.wire_size(self) -> Int { 16 + @payload.size }
+
 pub fn encode(packets: [PlainPacket]) -> List<u8> {
   var bytes = List<u8>()
   for packet in packets {
@@ -94,12 +96,16 @@ fn may_wait(packet: PlainPacket) -> Bool {
 
 fn PlainGateway.release(edit self, at: Int) {
   @joined.push(@held[at].sizes)
-  var rest = @held.remove(at).packet
-  room = @link_size - 16
+  @sent.extend(cut(@held.remove(at).packet, @link_size))
+}
+
+pub fn cut(packet: PlainPacket, link_size: Int) -> List<PlainPacket> {
+  var rest = packet, pieces = List<PlainPacket>()
+  room = link_size - 16
   while rest.payload.size > room {
-    @sent.push(PlainPacket { ..rest, ends_message: false, payload: rest.payload[..room] })
+    pieces.push(PlainPacket { ..rest, ends_message: false, payload: rest.payload[..room] })
     rest = PlainPacket { ..rest, position: rest.position_of(room), payload: rest.payload[room..] }
   }
 
-  @sent.push(rest)
+  pieces + [rest]
 }
