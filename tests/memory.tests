@@ -1,9 +1,10 @@
 // Runs the package under a memory limit, to see that it copies no payload, and keeps little of a
 // chain that has ended.
 
-import coalesce { Batch, Chain, Header, Joiner, Packet }
+import coalesce { Batch, Chain, Header, Joiner, Packet, SendQueue }
 import sim
 import tasks
+import ./chains { chain_of, chains_in }
 
 fn batch_of_two_large_packets() -> Batch {
   payload = List.filled(30_000, u8(0))
@@ -172,4 +173,59 @@ test "idle joiners stay small, however long their chains were and however they e
   })
 
   expect kept == joiner_count
+}
+
+fn roomy_queue() -> SendQueue { SendQueue.new(1500, capacity: Int.max_value()) }
+
+test "60 MB of chains wait in a send queue in 4 MB, since it copies no payload" {
+  waiting = tasks.isolated(limits: little_memory, () => {
+    var queue = roomy_queue()
+    chain = chains_in(batch_of_two_large_packets())[0]
+    for _ in 0..1000 { queue.add(chain) }
+    queue.waiting_bytes()
+  })
+
+  expect waiting == 1000 * (60_000 + 41 * 16)
+}
+
+// Gives each of 200 queues a chain of one piece that keeps 60 KB alive, and perhaps a small chain
+// after it. The queues are left idle after one call.
+fn keep_idle_queues(next_flow: u32?, takes_piece: Bool) -> Size {
+  queues = List.filled_by(200, _ => {
+    var queue = roomy_queue()
+    queue.add(chains_in(padded_batch([1])).min_by(chain => chain.size) else panic("there are two"))
+    if next_flow is some(flow) { queue.add(chain_of(flow, "b")) }
+    _ = queue.send(17, _ => takes_piece)
+    queue
+  })
+
+  queues.size
+}
+
+test "a send queue lets go of a batch with its chain's last piece, whatever still waits" {
+  next_flow: u32? = each(none, some(u32(1)), some(u32(2)))
+  expect tasks.isolated(limits: little_memory, () => keep_idle_queues(next_flow, true)) == 200
+}
+
+test "the same batches don't fit while that piece is declined" {
+  sim.allow_panics(1)
+  expect tasks.isolated(
+    limits: little_memory,
+    () => keep_idle_queues(none, false),
+  ) fails tasks.StopReport { reason: :memory, .. }
+}
+
+test "300,000 flows pass through a send queue that's never empty, in 1 MB" {
+  waiting = tasks.isolated(limits: tasks.Limits { memory: 1 << 20 }, () => {
+    var queue = roomy_queue(), chain = chain_of(0, "a")
+    for flow in 0..300_000 {
+      chain.header.flow = u32(flow)
+      queue.add(chain)
+      if flow >= 10 { _ = queue.send(17, _ => true) }
+    }
+
+    queue.waiting_flow_count()
+  })
+
+  expect waiting == 10
 }

@@ -1,8 +1,9 @@
 // Runs the package under a limit on CPU time, to see that a sender can't make its packets costly.
 // A test measures that time in steps, so the machine's speed doesn't matter.
 
-import coalesce { Header, Joiner, Packet }
+import coalesce { Header, Joiner, Packet, SendQueue }
 import tasks
+import ./chains { chain_of, chain_of_parts }
 
 // Flows whose products with the golden ratio all start with the same bits. Any two of them are a
 // sum of large Fibonacci numbers apart, so a sender needs no search to find them.
@@ -37,4 +38,50 @@ test "flows that were chosen to collide are joined quickly" {
   flows = colliding_flows(16_000)
   counts = tasks.isolated(limits: tasks.Limits { cpu: :total(1s) }, () => packet_counts(flows, 4))
   expect counts == List.filled(flows.size, 4)
+}
+
+const little_time = tasks.Limits { cpu: :total(1s) }
+
+// Sends one piece in each call, as a slow link would, and returns how many there were.
+fn drain(edit queue: SendQueue) -> Int {
+  var count = 0
+  while queue.next_size() is some(size) {
+    expect queue.send(size, _ => true) == size
+    count += 1
+  }
+
+  count
+}
+
+// Queues a chain of two pieces for each of the flows, at every priority in turn.
+fn pieces_sent_for(flows: [u32]) -> Int {
+  var queue = SendQueue.new(20, Int.max_value()), chain = chain_of(0, "aaaabbbb")
+  for i, flow in flows {
+    (chain.header.flow, chain.header.priority) = (flow, coalesce.Priority(i % 64))
+    queue.add(chain)
+  }
+
+  drain(edit queue)
+}
+
+test "a send queue is quick with many flows or chains, however the flows were chosen" {
+  flows = each(
+    colliding_flows(16_000),
+    List.filled_by(60_000, i => u32(i)),
+    List.filled_by(60_000, i => u32(i << 16)),
+    List.filled(60_000, u32(1)),
+  )
+
+  expect tasks.isolated(limits: little_time, () => pieces_sent_for(flows)) == 2 * flows.size
+}
+
+test "a send queue doesn't go back over the packets that it has sent" {
+  chain = chain_of_parts(Header { flow: 1, position: 0 }, List.filled(65_535, "a".bytes))
+  count = tasks.isolated(limits: little_time, () => {
+    var queue = SendQueue.new(17, Int.max_value())
+    queue.add(chain)
+    drain(edit queue)
+  })
+
+  expect count == 65_535
 }
