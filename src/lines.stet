@@ -1,12 +1,13 @@
 // Decides which flow sends next. Each priority has a line of flows, which take turns.
 
+import ./fifo { Fifo }
 import ./packet { Priority }
 import ./splitter { LinkSize }
 
 const priority_count = 64
 
 type Line {
-  flows: Deque<u32> = Deque(),
+  flows: Fifo<u32> = Fifo.new(),
   // What the front flow has sent in its turn. Each line keeps its own, so that a turn goes on
   // after a higher priority has interrupted it.
   sent_in_turn: Int = 0,
@@ -28,7 +29,7 @@ internal fn Lines.front(self) -> u32? { @lines[try @highest()].flows.first() }
 
 // Puts a flow that's in no line at the back of one.
 internal fn Lines.join(edit self, flow: u32, priority: Priority) {
-  @lines[priority].flows.push_back(flow)
+  @lines[priority].flows.push(flow)
   @occupied |= bit_of(priority)
 }
 
@@ -42,7 +43,7 @@ internal fn Lines.count_piece(edit self, size: Size, next: Priority?) {
     return
   }
 
-  flow = line.flows.pop_front() else panic("an occupied line has a flow")
+  flow = line.flows.pop() else panic("an occupied line has a flow")
   line.sent_in_turn = 0
   if line.flows.is_empty() { @occupied &= ~bit_of(priority) }
   if next is some(next_priority) { @join(flow, next_priority) }

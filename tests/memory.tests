@@ -229,3 +229,40 @@ test "300,000 flows pass through a send queue that's never empty, in 1 MB" {
 
   expect waiting == 10
 }
+
+// Each flow has 2,000 chains go ahead of the others, and is left with one that starves.
+test "flows that are still waiting don't keep the room that their backlogs once took" {
+  waiting = tasks.isolated(limits: little_memory, () => {
+    var queue = roomy_queue()
+    for flow in 0..50 {
+      early = chain_of(u32(flow), "a", priority: 1)
+      for _ in 0..2000 { queue.add(early) }
+      queue.add(chain_of(u32(flow), "b"))
+      _ = queue.send(2000 * 17, _ => true)
+    }
+
+    queue.waiting_flow_count()
+  })
+
+  expect waiting == 50
+}
+
+test "send queues are small again once a crowd of flows has gone" {
+  left = each(0, 1)
+  waiting = tasks.isolated(limits: little_memory, () => {
+    queues = List.filled_by(50, _ => {
+      var queue = roomy_queue(), chain = chain_of(0, "a")
+      for flow in 0..2000 {
+        chain.header.flow = u32(flow)
+        queue.add(chain)
+      }
+
+      _ = queue.send((2000 - left) * 17, _ => true)
+      queue
+    })
+
+    queues.sum(queue => queue.waiting_flow_count())
+  })
+
+  expect waiting == 50 * left
+}
