@@ -1,6 +1,6 @@
 # coalesce
 
-A Stet package for software gateways. It joins consecutive packets of a flow into one large packet, called a chain, so that you handle one header in place of many. Then it cuts the chain to the next link's size. Each piece is a fresh header and slices of the bytes that came in, so no payload is copied. It does no input or output, and reads no clock.
+A Stet package for software gateways. It joins consecutive packets of a flow into one large packet, called a chain, so that you handle one header in place of many. Then it cuts the chain to the next link's size. Each piece is a fresh header and slices of the bytes that came in, so no payload is copied. If the link is full or paced, a send queue holds the pieces until it has room. The package does no input or output, and reads no clock.
 
 ## Using it
 
@@ -56,6 +56,83 @@ A whole batch stays in memory while any chain refers to it, so open chains can k
 - `max_hold` has passed since its first packet.
 - It's the oldest of `max_flows` open chains, and another flow needs a place.
 
+## A link that's full or paced
+
+A `SendQueue` holds the chains for one link, and lets their flows take turns. All of its sizes count each piece's 16-byte header. This gateway's link sends 20 bytes a millisecond (demo/paced.stet):
+
+```stet
+import net/coalesce { Chain, Header, Joiner, Packet, Piece, SendQueue }
+
+const link_size = 24
+const bytes_per_tick = 20
+const max_burst = 2 * link_size  // With less than one link size, a full piece could never go.
+
+fn enqueue(edit queue: SendQueue, chain: Chain) {
+  queue.add(chain) catch refusal {
+    Console.print("flow {chain.header.flow} is dropped: {refusal}")
+  }
+}
+
+// Send piece.header_bytes(), and then each slice. Return false if the link can't take them now.
+fn transmit(piece: Piece, tick: Int) -> Bool {
+  text = piece.payload.slices().map(slice => slice.utf8_lossy()).join("|")
+  Console.print("{tick} ms: flow {piece.header.flow} at {piece.header.position}: [{text}]")
+  true
+}
+
+fn main() {
+  var bytes = List<u8>()  // A gateway would read these from the network.
+  for (flow, payload) in [(u32(1), "A long, slow message"), (2, "Hi"), (3, "One too many")] {
+    Packet { header: Header { flow, position: 0, ends_message: true }, payload }.write(edit bytes)
+  }
+
+  var joiner = Joiner.new(), queue = SendQueue.new(link_size, capacity: 100)
+  joiner.push(Frozen.of(bytes), Clock.monotonic(), (edit chain) => enqueue(edit queue, chain))
+  joiner.flush((edit chain) => enqueue(edit queue, chain))
+
+  // Room that one tick doesn't use is saved for the next.
+  var room = 0, tick = 0
+  while queue.waiting_bytes() > 0 {
+    _ = Timer.sleep(1ms)
+    tick += 1
+    room = min(room + bytes_per_tick, max_burst)
+    room -= queue.send(room, piece => transmit(piece, tick))
+  }
+}
+```
+
+That prints:
+
+```
+flow 3 is dropped: the send queue is full for now
+2 ms: flow 1 at 0: [A long, ]
+3 ms: flow 2 at 0: [Hi]
+4 ms: flow 1 at 8: [slow mes]
+5 ms: flow 1 at 16: [sage]
+```
+
+| Call | What it does |
+|-|-|
+| `SendQueue.new(link_size, capacity)` | Makes a queue in which at most `capacity` bytes wait. |
+| `queue.add(chain)` | Adds the pieces that `chain.split(link_size)` would give now, so edit the header first. If they don't all fit, it changes nothing, and fails with a `Refusal`: `:exceeds_capacity` if the chain never could fit, or else `:full`. You still have the chain. |
+| `queue.send(room, offer)` | Calls `offer` with each piece, and returns the bytes taken. `offer` returns true to take the piece, or false to leave it waiting. The call ends at a declined piece, an empty queue, or a next piece that doesn't fit what's left of `room`. No piece is shortened, or skipped for a smaller one. |
+| `queue.waiting_bytes()`, `queue.waiting_flow_count()` | Say how much is waiting. |
+| `queue.next_size()` | Gives the room that the next piece needs, or none if nothing waits. |
+
+Like `deliver`, `offer` can't fail, so catch a failed send inside it, and return false. If you keep a refused chain to add later, hold back its flow's later chains too, or a smaller one could get in ahead of it.
+
+Which piece is next:
+- A flow's pieces go in the order that they were added, whatever their priorities. Urgent pieces and ends of messages wait like any other.
+- Each priority has a line of flows. A flow stands in the line for its next piece's priority, and joins at the back. The front flow of the highest-numbered line that has any sends next.
+- Its turn ends as soon as it has sent at least one link size in that turn, has nothing left, or its next piece has another priority. If it has more, it joins the back of the proper line.
+- A turn that's interrupted, by a call's end or a higher priority, later goes on from where it stopped.
+
+When you set a queue up:
+- **A full chain needs a capacity of 65,535 bytes, and 16 more for each piece.** It has 65,535 / (`link_size` - 16) pieces, rounded up. That makes 66,255 bytes for a link of 1,500, and 1,114,095 for a link of 17. With less, such a chain is always refused.
+- **High priorities can starve low ones.** A line sends nothing while a higher one has a flow, and its chains take up capacity all that time. If you don't trust the senders' priorities, set them before you add.
+- **The capacity doesn't bound the batches that are kept in memory.** One waiting byte keeps its whole batch, and a chain keeps all of its batches until its last piece is taken.
+- The queue's own memory follows what's waiting now. It's 4 KB when it's new, and about 400 bytes for each waiting flow, 100 for each further chain and 24 for each further packet in a chain. Spare room in its tables can make that a few times as much.
+
 ## The format
 
 A batch is packets end to end. Each has a header of 16 bytes, whose numbers are big-endian, and then its payload.
@@ -78,6 +155,8 @@ Over half of that time is spent waiting for headers to come from memory. The joi
 bench/main.stet times five kinds of traffic with the batches in cache, where a packet took 10 to 45 ns. Open flows are found by a hash, so `max_flows` can be large, even if a sender chooses flows that collide (src/flow_index.stet).
 
 With many flows, don't let `now` go backward from one `push` to the next. The output is still right, but while a chain is due before an older one, `push`, `expire` and `next_deadline` each go through the whole table. A `push` and a `next_deadline` then took 0.3 µs with 64 open flows, and 7 µs with 1,024.
+
+bench/queue.stet times the send queue. With up to 1,000 waiting flows, adding and sending took 70 to 110 ns a piece in chains of eight pieces, and 130 to 230 ns in chains of one. With a million flows, which don't fit in the cache, it took 400 and 800 ns. A piece takes the same steps however many flows or chains wait. That's on average, since a table's entries are moved now and then as it grows or shrinks.
 
 ## What's proved
 
