@@ -9,6 +9,7 @@ pub module
 must only panic explicitly
 
 import ./src/chain
+import ./src/cuts
 import ./src/joiner
 import ./src/packet
 import ./src/payload
@@ -16,6 +17,7 @@ import ./src/send_queue
 import ./src/splitter
 import ./src/receiver
 
+pub type Cut = cuts.Cut
 pub type Seen = receiver.Seen
 
 // The bytes in a header, and the most that a packet or a chain can carry after it.

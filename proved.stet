@@ -159,6 +159,7 @@ pub fn reassemble(chain: Chain, link_size: LinkSize) -> List<u8> {
 // once, on its last piece.
 pub fn all_pieces(chain: Chain, link_size: LinkSize) -> List<Piece> {
   claim not result.is_empty()
+  claim result.map(piece => piece.cut()) == chain.cuts(link_size)
   claim every piece in result { 16 + piece.payload.size <= link_size }
   claim every i, piece in result { i == result.size - 1 or 16 + piece.payload.size == link_size }
   claim every i, piece in result {
@@ -167,6 +168,7 @@ pub fn all_pieces(chain: Chain, link_size: LinkSize) -> List<Piece> {
 
   var pieces = chain.split(link_size), cut = List<Piece>()
   while pieces.next() is some(next) {
+    invariant cut.map(piece => piece.cut()) + pieces.cuts() == chain.cuts(link_size)
     invariant every i, piece in cut {
       piece.header.ends_message
         == (chain.header.ends_message and i == cut.size - 1 and pieces.max_remaining() == 0)

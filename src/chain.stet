@@ -1,5 +1,6 @@
 // Chains, and the rule for which packets may share one.
 
+import ./cuts { Cut, cuts_of }
 import ./packet { Header, PayloadSize, RawHeader, max_payload_size }
 import ./payload { Fragment, Payload }
 import ./reader { Reader }
@@ -33,6 +34,10 @@ pub spec fn Chain.seen(self, flow: u32) -> [Seen] {
 
 pub spec fn seen_in_chains(chains: [Chain], flow: u32) -> [Seen] {
   chains.flat_map(chain => chain.seen(flow))
+}
+
+pub spec fn Chain.cuts(self, link_size: Int) -> [Cut] {
+  cuts_of(@header, @payload().bytes(), link_size)
 }
 
 // Cuts the chain into packets of at most `link_size` bytes, counting their headers.

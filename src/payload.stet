@@ -84,6 +84,8 @@ internal fn Payload.cut_front(edit self, size: Size) -> Payload {
   require size <= @size
 
   claim result.bytes() + @bytes() == (old self).bytes()
+  claim @fragments.size <= (old @fragments).size
+    and identical(@fragments, (old @fragments)[(old @fragments).size - @fragments.size..])
 
   // Most chains make one piece, and there's no need to look for the end of the last.
   front = Payload { ..self, size }
@@ -96,6 +98,8 @@ internal fn Payload.cut_front(edit self, size: Size) -> Payload {
   while skipped >= fragments[0].size {
     // Passing over a whole fragment doesn't move the cut.
     invariant joined(fragments)[skipped..] == joined(@fragments)[@skipped + size..]
+    invariant fragments.size <= @fragments.size
+      and identical(fragments, @fragments[@fragments.size - fragments.size..])
 
     skipped -= fragments[0].size
     fragments = fragments[1..]
@@ -118,6 +122,8 @@ internal type KeptPayload {
 
 // This copies the list of fragments, and none of their bytes.
 internal fn Payload.kept(self) -> KeptPayload {
+  claim result.size == @size and result.rest().bytes() == @bytes()
+
   KeptPayload { fragments: copy @fragments, first: 0, skipped: @skipped, size: @size }
 }
 
@@ -127,6 +133,8 @@ internal fn KeptPayload.rest(self) -> Payload {
 
 internal fn KeptPayload.drop_front(edit self, size: Size) {
   require size <= @size
+
+  claim @size == old @size - size and @rest().bytes() == (old self).rest().bytes()[size..]
 
   var rest = @rest()
   _ = rest.cut_front(size)

@@ -45,7 +45,7 @@ pub fn SendQueue.next_size(self) -> Size? { @backlogs.first(try @lines.front()).
 // Adds all of a chain's pieces, under its header as it now stands, or else fails and changes
 // nothing. The queue shares the chain's batches, and the caller still has the chain either way.
 pub fn SendQueue.add(edit self, chain: Chain) fails Refusal {
-  size = wire_size(chain.size, @link_size)
+  size = wire_size(chain, @link_size)
   if size > @capacity { fail :exceeds_capacity }
   if size > @capacity - @bytes { fail :full }
 

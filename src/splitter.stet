@@ -1,5 +1,6 @@
 // Cuts one large packet into pieces that fit a link.
 
+import ./cuts { Cut, cuts_of }
 import ./packet { Header, PayloadSize, header_size, max_payload_size }
 import ./payload { Payload }
 import ./receiver { Seen, is_whole, seen_in_batch, seen_in_packet }
@@ -13,6 +14,8 @@ pub data Piece { header: Header, payload: Payload } where payload.size <= max_pa
 pub spec fn Piece.seen(self, flow: u32) -> [Seen] {
   seen_in_packet(@header, @payload.bytes(), flow)
 }
+
+pub spec fn Piece.cut(self) -> Cut { Cut { header: @header, bytes: @payload.bytes() } }
 
 // The bytes to send before the payload's slices.
 pub fn Piece.header_bytes(self) -> [u8; header_size] {
@@ -61,6 +64,11 @@ pub spec fn Pieces.uncut_bytes(self) -> [u8] {
 // What the receiver of a flow will see in the pieces to come.
 pub spec fn Pieces.seen(self, flow: u32) -> [Seen] {
   if @is_finished { [] } else { seen_in_packet(@header, @rest.bytes(), flow) }
+}
+
+// The pieces to come.
+pub spec fn Pieces.cuts(self) -> [Cut] {
+  if @is_finished { [] } else { cuts_of(@header, @rest.bytes(), @link_size) }
 }
 
 // A bound on the number of pieces to come.

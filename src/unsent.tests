@@ -28,7 +28,7 @@ fn expect_pieces_of_split(chain: Chain, link_size: LinkSize) {
     if not unsent.is_at_last_piece() { unsent.advance() }
   }
 
-  expect total == wire_size(chain.size, link_size)
+  expect total == wire_size(chain, link_size)
 }
 
 test "a stored chain has the pieces that cutting gives, wherever the cuts fall" {
@@ -41,7 +41,8 @@ test "an empty chain has one piece, on any link" {
 }
 
 test "a full chain's size counts the header of each piece" {
-  expect wire_size(65_535, 17) == 1_114_095
-  expect wire_size(65_535, 1500) == 66_255
-  expect wire_size(65_535, 65_550) == 65_567 and wire_size(65_535, 65_551) == 65_551
+  full = chain_of([65_535])
+  expect wire_size(full, 17) == 1_114_095
+  expect wire_size(full, 1500) == 66_255
+  expect wire_size(full, 65_550) == 65_567 and wire_size(full, 65_551) == 65_551
 }
