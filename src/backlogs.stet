@@ -1,5 +1,6 @@
 // Each waiting flow's chains, in the order that they were added.
 
+import ./cuts { Cut, total_size }
 import ./fifo { Fifo, is_worth_shrinking }
 import ./packet { Priority }
 import ./unsent { Unsent }
@@ -11,16 +12,67 @@ internal type Backlogs {
   // The most flows that there have been since the Map was last shrunk.
   peak: Size = 0,
 }
+  claim every flow, backlog in @by_flow {
+    not backlog.list().is_empty() and every chain in backlog.list() { chain.header.flow == flow }
+  }
 
-internal fn Backlogs.new() -> Backlogs { Backlogs {} }
+spec fn cuts_in(chains: [Unsent]) -> [Cut] {
+  opaque
+
+  claim result.is_empty() == chains.is_empty()
+
+  chains.flat_map(chain => chain.cuts())
+}
+
+spec fn size_of(chains: [Unsent]) -> Int {
+  opaque
+
+  claim result >= 0 and (result == 0) == chains.is_empty()
+
+  total_size(cuts_in(chains))
+}
+
+// A flow's pieces, in the order that they'll go.
+internal spec fn Backlogs.cuts(self, flow: u32) -> [Cut] {
+  opaque
+
+  if @by_flow.get(flow) is some(backlog) { cuts_in(backlog.list()) } else { [] }
+}
+
+// The size of every flow's pieces together.
+internal spec fn Backlogs.size(self) -> Int {
+  opaque
+
+  claim result >= 0
+
+  @by_flow.values().sum(backlog => size_of(backlog.list()))
+}
+
+internal fn Backlogs.new() -> Backlogs {
+  claim result.size() == 0 and result.flow_count() == 0
+  claim every flow: u32 { result.cuts(flow).is_empty() }
+
+  Backlogs {}
+}
 
 internal fn Backlogs.flow_count(self) -> Size { @by_flow.size }
 
 // Puts a chain after its flow's others, and returns whether it's the only one.
 internal fn Backlogs.add(edit self, take chain: Unsent) -> Bool {
+  spec added = old chain
+
+  claim result == (old self).cuts(added.header.flow).is_empty()
+  claim @flow_count() == (old self).flow_count() + Int(result)
+  claim @size() == (old self).size() + total_size(added.cuts())
+  claim @cuts(added.header.flow) == (old self).cuts(added.header.flow) + added.cuts()
+  claim every other: u32 {
+    other == added.header.flow or @cuts(other) == (old self).cuts(other)
+  }
+
   flow = chain.header.flow
   edit backlog = @by_flow.get_or_insert(flow, Fifo.new())
   is_new_flow = backlog.is_empty()
+  proof last_chain_comes_last(backlog.list(), chain)
   backlog.push(chain)
   @peak = max(@peak, @by_flow.size)
   is_new_flow
@@ -28,15 +80,27 @@ internal fn Backlogs.add(edit self, take chain: Unsent) -> Bool {
 
 // The chain that has a waiting flow's next piece.
 internal fn Backlogs.first(self, flow: u32) -> read Unsent {
+  proved require not @cuts(flow).is_empty()
+
+  claim result.cuts()[0] == @cuts(flow)[0] and result.header.flow == flow
+
+  proof first_chain_comes_first(@by_flow[flow].list())
   @by_flow.get(flow)?.first() else panic("a flow that's waiting has a chain")
 }
 
 // Moves past a waiting flow's next piece, and returns the priority of the one after it, if any.
 internal fn Backlogs.advance(edit self, flow: u32) -> Priority? {
+  proved require not @cuts(flow).is_empty()
+
+  claim never panics
+  claim result == @cuts(flow).first()?.header.priority
+  claim @flow_count() == (old self).flow_count() - Int(result is none)
+  claim @size() == (old self).size() - (old self).cuts(flow)[0].size()
+  claim @cuts(flow) == (old self).cuts(flow)[1..]
+  claim every other: u32 { other == flow or @cuts(other) == (old self).cuts(other) }
+
   edit backlog = @by_flow.get(flow) else panic("a flow that's waiting has a backlog")
-  edit chain = backlog.first() else panic("a backlog has a chain")
-  if chain.is_at_last_piece() { _ = backlog.pop() } else { chain.advance() }
-  if backlog.first() is some(next) { return next.header.priority }
+  if advance_backlog(edit backlog) is some(priority) { return priority }
 
   @by_flow.swap_remove(flow)
   if is_worth_shrinking(@by_flow.size, @peak) {
@@ -45,4 +109,38 @@ internal fn Backlogs.advance(edit self, flow: u32) -> Priority? {
   }
 
   none
+}
+
+fn advance_backlog(edit backlog: Fifo<Unsent>) -> Priority? {
+  spec before = (old backlog).list()
+
+  proved require not backlog.list().is_empty()
+
+  claim never panics
+  claim cuts_in(backlog.list()) == cuts_in(before)[1..]
+  claim size_of(backlog.list()) == size_of(before) - cuts_in(before)[0].size()
+  claim result == cuts_in(backlog.list()).first()?.header.priority
+  claim every flow: u32 {
+    if before.all(chain => chain.header.flow == flow) {
+      backlog.list().all(chain => chain.header.flow == flow)
+    }
+  }
+
+  proof first_chain_comes_first(before)
+  edit chain = backlog.first() else panic("a backlog has a chain")
+  if chain.is_at_last_piece() { _ = backlog.pop() } else { chain.advance() }
+  proof if not backlog.list().is_empty() { first_chain_comes_first(backlog.list()) }
+  prove cuts_in(backlog.list()) == cuts_in(before)[1..]
+  backlog.first()?.header.priority
+}
+
+proof fn first_chain_comes_first(chains: [Unsent]) {
+  require not chains.is_empty()
+
+  claim cuts_in(chains) == chains[0].cuts() + cuts_in(chains[1..])
+}
+
+proof fn last_chain_comes_last(chains: [Unsent], last: Unsent) {
+  claim cuts_in(chains + [last]) == cuts_in(chains) + last.cuts()
+  claim size_of(chains + [last]) == size_of(chains) + total_size(last.cuts())
 }

@@ -12,6 +12,8 @@ internal fn is_worth_shrinking(size: Size, peak: Size) -> Bool {
 
 internal type Fifo<T: Owned> { items: Deque<T>, peak: Size }
 
+internal spec fn Fifo.list(self) -> [T] { @items.items() }
+
 internal fn Fifo.new() -> Fifo<T> { Fifo { items: Deque(), peak: 0 } }
 
 internal fn Fifo.is_empty(self) -> Bool { @items.is_empty() }
@@ -19,11 +21,16 @@ internal fn Fifo.is_empty(self) -> Bool { @items.is_empty() }
 internal fn Fifo.first(self) -> edit T? { @items.first() }
 
 internal fn Fifo.push(edit self, take item: T) {
+  claim identical(@list(), (old self).list() + [old item])
+
   @items.push_back(item)
   @peak = max(@peak, @items.size)
 }
 
 internal fn Fifo.pop(edit self) -> T? {
+  claim (result is none) == (old self).list().is_empty()
+  claim if result is some(first) { identical([first] + @list(), (old self).list()) }
+
   item = @items.pop_front()
   if is_worth_shrinking(@items.size, @peak) {
     @items.shrink_to_fit()

@@ -2,7 +2,9 @@
 
 import ./backlogs { Backlogs }
 import ./chain { Chain }
+import ./cuts { Cut, total_size }
 import ./lines { Lines }
+import ./packet { Priority }
 import ./splitter { LinkSize, Piece }
 import ./unsent { Unsent, wire_size }
 
@@ -28,7 +30,15 @@ pub type SendQueue {
   backlogs: Backlogs = Backlogs.new(),
   lines: Lines,
 }
-  claim 0 <= @bytes <= @capacity
+  claim @bytes == @backlogs.size() and @bytes <= @capacity
+  claim @lines.turn_size == @link_size
+  // A waiting flow stands once in the line for its next piece's priority, and in no other.
+  claim every priority: Priority {
+    every flow: u32 {
+      @lines.line(priority).count_of(flow)
+        == Int(@backlogs.cuts(flow).first()?.header.priority == priority)
+    }
+  }
 
 pub fn SendQueue.new(link_size: LinkSize, capacity: Capacity) -> SendQueue {
   SendQueue { link_size, capacity, lines: Lines.new(turn_size: link_size) }
@@ -64,10 +74,17 @@ pub fn SendQueue.send(edit self, room: Int, offer: fn(Piece) -> Bool) -> Int {
     size = chain.next_size()
     if size > room - taken or not offer(chain.next_piece()) { break }
 
-    @lines.count_piece(size, next: @backlogs.advance(flow))
-    @bytes -= size
+    @take_piece(flow, size)
     taken += size
   }
 
   taken
+}
+
+fn SendQueue.take_piece(edit self, flow: u32, size: Size) {
+  proved require @lines.front() == flow
+  proved require @backlogs.cuts(flow).first()?.size() == size
+
+  @lines.count_piece(size, next: @backlogs.advance(flow))
+  @bytes -= size
 }
