@@ -36,6 +36,8 @@ spec fn size_of(chains: [Unsent]) -> Int {
 internal spec fn Backlogs.cuts(self, flow: u32) -> [Cut] {
   opaque
 
+  claim every cut in result { cut.header.flow == flow }
+
   if @by_flow.get(flow) is some(backlog) { cuts_in(backlog.list()) } else { [] }
 }
 
@@ -83,6 +85,7 @@ internal fn Backlogs.first(self, flow: u32) -> read Unsent {
   proved require not @cuts(flow).is_empty()
 
   claim result.cuts()[0] == @cuts(flow)[0] and result.header.flow == flow
+  claim @cuts(flow)[0].size() <= @size()
 
   proof first_chain_comes_first(@by_flow[flow].list())
   @by_flow.get(flow)?.first() else panic("a flow that's waiting has a chain")

@@ -15,6 +15,8 @@ pub spec fn total_size(cuts: [Cut]) -> Int {
   cuts.sum(cut => cut.size())
 }
 
+pub spec fn in_flow(cuts: [Cut], flow: u32) -> [Cut] { cuts.filter(cut => cut.header.flow == flow) }
+
 pub spec fn cuts_of(header: Header, bytes: [u8], link_size: Int) -> [Cut] {
   decreases bytes.size
 

@@ -2,7 +2,7 @@
 
 import ./backlogs { Backlogs }
 import ./chain { Chain }
-import ./cuts { Cut, total_size }
+import ./cuts { Cut, in_flow, total_size }
 import ./lines { Lines }
 import ./packet { Priority }
 import ./splitter { LinkSize, Piece }
@@ -29,9 +29,11 @@ pub type SendQueue {
   bytes: Int = 0,
   backlogs: Backlogs = Backlogs.new(),
   lines: Lines,
+  sent: ProofOnly<List<Cut>> = proof_only([]),
 }
   claim @bytes == @backlogs.size() and @bytes <= @capacity
   claim @lines.turn_size == @link_size
+  claim every method { @link_size == old @link_size and @capacity == old @capacity }
   // A waiting flow stands once in the line for its next piece's priority, and in no other.
   claim every priority: Priority {
     every flow: u32 {
@@ -41,20 +43,70 @@ pub type SendQueue {
   }
 
 pub fn SendQueue.new(link_size: LinkSize, capacity: Capacity) -> SendQueue {
+  claim result.link_size == link_size and result.capacity == capacity
+  claim result.taken().is_empty() and result.waiting_bytes() == 0
+  claim every flow: u32 { result.waiting(flow).is_empty() }
+
   SendQueue { link_size, capacity, lines: Lines.new(turn_size: link_size) }
 }
 
+// For claims: the pieces that `offer` has taken so far, a flow's pieces that are still to come, and
+// the one that's next.
+pub spec fn SendQueue.taken(self) -> [Cut] { @sent }
+
+pub spec fn SendQueue.waiting(self, flow: u32) -> [Cut] { @backlogs.cuts(flow) }
+
+pub spec fn SendQueue.accepted(self, flow: u32) -> [Cut] {
+  in_flow(@taken(), flow) + @waiting(flow)
+}
+
+pub spec fn SendQueue.next(self) -> Cut? { @waiting(try @lines.front()).first() }
+
 // The size of all the pieces that haven't been taken.
-pub fn SendQueue.waiting_bytes(self) -> Int { @bytes }
+pub fn SendQueue.waiting_bytes(self) -> Int {
+  claim result == @backlogs.size() and 0 <= result <= @capacity
+
+  @bytes
+}
 
 pub fn SendQueue.waiting_flow_count(self) -> Size { @backlogs.flow_count() }
 
 // The least room in which `send` would offer a piece. It's none if nothing waits.
-pub fn SendQueue.next_size(self) -> Size? { @backlogs.first(try @lines.front()).next_size() }
+pub fn SendQueue.next_size(self) -> Size? {
+  claim never panics
+  claim result == @next()?.size()
+  claim if result is some(size) { size <= @waiting_bytes() }
+  claim if result is none {
+    every flow: u32 { @waiting(flow).is_empty() }
+  }
+
+  @backlogs.first(try @lines.front()).next_size()
+}
 
 // Adds all of a chain's pieces, under its header as it now stands, or else fails and changes
 // nothing. The queue shares the chain's batches, and the caller still has the chain either way.
 pub fn SendQueue.add(edit self, chain: Chain) fails Refusal {
+  spec pieces = chain.cuts(old @link_size)
+  spec flow = chain.header.flow
+
+  claim never panics
+  claim succeeds == (old @bytes + total_size(pieces) <= @capacity)
+  claim if fails Refusal(refusal) {
+    (refusal == :exceeds_capacity) == (total_size(pieces) > @capacity)
+  }
+
+  claim if fails { identical(self, old self) }
+  claim if succeeds {
+    @waiting_bytes() == (old self).waiting_bytes() + total_size(pieces)
+  }
+
+  claim if succeeds { @waiting(flow) == (old self).waiting(flow) + pieces }
+  claim every other: u32 {
+    other == flow or @waiting(other) == (old self).waiting(other)
+  }
+
+  claim @taken() == (old self).taken()
+
   size = wire_size(chain, @link_size)
   if size > @capacity { fail :exceeds_capacity }
   if size > @capacity - @bytes { fail :full }
@@ -68,8 +120,20 @@ pub fn SendQueue.add(edit self, chain: Chain) fails Refusal {
 // piece, or false to leave it waiting. The call ends at a piece that's declined or doesn't fit in
 // what's left of the room, or when nothing waits.
 pub fn SendQueue.send(edit self, room: Int, offer: fn(Piece) -> Bool) -> Int {
+  claim 0 <= result <= max(room, 0)
+  claim total_size(@taken()) == total_size((old self).taken()) + result
+  claim @waiting_bytes() == (old self).waiting_bytes() - result
+
+  // Pieces only move from the front of what's waiting to the end of what's taken.
+  claim every flow: u32 { @accepted(flow) == (old self).accepted(flow) }
+
   var taken = 0
   while @lines.front() is some(flow) {
+    invariant 0 <= taken <= max(room, 0) and @bytes == old @bytes - taken
+    invariant total_size(@taken()) == total_size((old self).taken()) + taken
+    invariant every any_flow: u32 { @accepted(any_flow) == (old self).accepted(any_flow) }
+    decreases @bytes
+
     chain = @backlogs.first(flow)
     size = chain.next_size()
     if size > room - taken or not offer(chain.next_piece()) { break }
@@ -85,6 +149,12 @@ fn SendQueue.take_piece(edit self, flow: u32, size: Size) {
   proved require @lines.front() == flow
   proved require @backlogs.cuts(flow).first()?.size() == size
 
+  claim never panics
+  claim @taken() == (old self).taken() + [(old self).waiting(flow)[0]]
+  claim @bytes == old @bytes - size
+  claim every any_flow: u32 { @accepted(any_flow) == (old self).accepted(any_flow) }
+
+  @sent = proof_only(@sent + [@backlogs.cuts(flow)[0]])
   @lines.count_piece(size, next: @backlogs.advance(flow))
   @bytes -= size
 }
