@@ -1,7 +1,11 @@
 // Claims about several calls together. This file is only here for its proofs.
 
-import ./coalesce { Batch, Chain, FlowLimit, HoldTime, Joiner, LinkSize, Packet, Piece }
+import ./coalesce {
+  Batch, Capacity, Chain, Cut, FlowLimit, Header, HoldTime, Joiner, LinkSize, Packet, Piece,
+  SendQueue,
+}
 import ./src/chain { seen_in_chains }
+import ./src/cuts { in_flow, total_size }
 import ./src/joiner { collect_batch, undelivered_bytes_may_wait }
 import ./src/receiver { Seen, is_whole, seen_in_batch }
 
@@ -192,4 +196,96 @@ pub fn reads_back(packet: Packet, before: [u8], after: [u8]) -> Bool {
   packet.write(edit batch)
   batch.extend(after)
   Packet.read(batch[before.size..]) == packet
+}
+
+// A call of `send` takes at most `wanted` pieces, and declines the next.
+pub type QueueEvent = add(Chain) | send(Int, Size)
+
+// A piece as the link got it.
+pub data Sent { header: Header, bytes: List<u8> }
+
+spec fn cuts_in(sent: [Sent]) -> [Cut] {
+  sent.map(piece => Cut { header: piece.header, bytes: piece.bytes })
+}
+
+// Returns the chains that a new queue accepts, and the pieces that it sends, however its link
+// stalls. In the end, the link has room for the whole capacity.
+pub fn pace(
+  events: [QueueEvent],
+  link_size: LinkSize,
+  capacity: Capacity,
+) -> (List<Chain>, List<Sent>) {
+  claim every flow: u32 {
+    in_flow(cuts_in(result.1), flow)
+      == in_flow(result.0.flat_map(chain => chain.cuts(link_size)), flow)
+  }
+
+  var queue = SendQueue.new(link_size, capacity), accepted = List<Chain>(), sent = List<Sent>()
+  for event in events {
+    invariant cuts_in(sent) == queue.taken() and queue.has_sizes(link_size, capacity)
+    invariant every flow: u32 {
+      queue.accepted(flow) == in_flow(accepted.flat_map(chain => chain.cuts(link_size)), flow)
+    }
+
+    match event {
+      :add(chain) => {
+        queue.add(chain) catch _ { continue }
+        accepted.push(chain)
+      }
+      :send(room, wanted) => _ = take_some(edit queue, room, wanted, edit sent)
+    }
+  }
+
+  take_all(edit queue, capacity, edit sent)
+  (accepted, sent)
+}
+
+// The queue's claims about `taken()` are about the pieces that `offer` really took.
+fn take_some(edit queue: SendQueue, room: Int, wanted: Size, edit sent: List<Sent>) -> Int {
+  proved require cuts_in(sent) == queue.taken()
+
+  claim never panics
+  claim terminates
+  claim cuts_in(sent) == queue.taken()
+  claim every flow: u32 { queue.accepted(flow) == (old queue).accepted(flow) }
+
+  // The call only ends at a declined piece, an empty queue or a piece that doesn't fit.
+  claim if queue.next_size() is some(size) {
+    sent.size == old sent.size + wanted or size > room - result
+  }
+
+  proof unfold SendQueue.send
+  before = sent.size
+  queue.send(room, piece => {
+    invariant cuts_in(sent) == queue.taken()
+
+    if sent.size - before == wanted { return false }
+    sent.push(copy_of(piece))
+    true
+  })
+}
+
+fn take_all(edit queue: SendQueue, room: Int, edit sent: List<Sent>) {
+  proved require cuts_in(sent) == queue.taken(), queue.waiting_bytes() <= room
+
+  claim every flow: u32 { in_flow(cuts_in(sent), flow) == (old queue).accepted(flow) }
+
+  proof unfold SendQueue.send
+  _ = queue.send(room, piece => {
+    invariant cuts_in(sent) == queue.taken()
+
+    sent.push(copy_of(piece))
+    true
+  })
+
+  prove queue.next_size() is none
+  prove every flow: u32 { queue.waiting(flow).is_empty() }
+}
+
+fn copy_of(piece: Piece) -> Sent {
+  claim result.header == piece.header and result.bytes == piece.payload.bytes()
+
+  var bytes = List<u8>()
+  piece.payload.write(edit bytes)
+  Sent { header: piece.header, bytes }
 }

@@ -62,6 +62,10 @@ pub spec fn SendQueue.accepted(self, flow: u32) -> [Cut] {
 
 pub spec fn SendQueue.next(self) -> Cut? { @waiting(try @lines.front()).first() }
 
+pub spec fn SendQueue.has_sizes(self, link_size: Int, capacity: Int) -> Bool {
+  @link_size == link_size and @capacity == capacity
+}
+
 // The size of all the pieces that haven't been taken.
 pub fn SendQueue.waiting_bytes(self) -> Int {
   claim result == @backlogs.size() and 0 <= result <= @capacity
@@ -106,6 +110,11 @@ pub fn SendQueue.add(edit self, chain: Chain) fails Refusal {
   }
 
   claim @taken() == (old self).taken()
+  claim if succeeds {
+    every any_flow: u32 {
+      @accepted(any_flow) == (old self).accepted(any_flow) + in_flow(pieces, any_flow)
+    }
+  }
 
   size = wire_size(chain, @link_size)
   if size > @capacity { fail :exceeds_capacity }
