@@ -11,6 +11,7 @@ type Line {
   // What the front flow has sent in its turn. Each line keeps its own, so that a turn goes on
   // after a higher priority has interrupted it.
   sent_in_turn: Int = 0,
+  turns: ProofOnly<List<u32>> = proof_only([]),
 } where sent_in_turn >= 0
 
 internal type Lines {
@@ -34,6 +35,20 @@ internal spec fn Lines.sent_in_turn(self, priority: Priority) -> Int {
   @lines[priority].sent_in_turn
 }
 
+// The flow of each turn that has ended in a line, oldest first.
+internal spec fn Lines.turns(self, priority: Priority) -> [u32] { @lines[priority].turns }
+
+// Whether each line's turns since `before` went to its flows in the order that they stood in, and
+// the others still stand in that order, ahead of any that have joined.
+internal spec fn Lines.follows(self, before: Lines) -> Bool {
+  every priority: Priority {
+    before.turns(priority).size <= @turns(priority).size
+      and (before.turns(priority) + before.line(priority)).is_prefix_of(
+        @turns(priority) + @line(priority)
+      )
+  }
+}
+
 internal fn Lines.new(turn_size: LinkSize) -> Lines {
   claim result.turn_size == turn_size
   claim every priority: Priority { result.line(priority).is_empty() }
@@ -52,11 +67,13 @@ internal fn Lines.front(self) -> u32? {
 // Puts a flow that's in no line at the back of one.
 internal fn Lines.join(edit self, flow: u32, priority: Priority) {
   claim @turn_size == old @turn_size
-  claim every each: Priority {
-    @line(each) == (old self).line(each) + if each == priority { [flow] } else { [] }
+  claim every at: Priority {
+    @line(at) == (old self).line(at) + if at == priority { [flow] } else { [] }
   }
 
-  claim every each: Priority { @sent_in_turn(each) == (old self).sent_in_turn(each) }
+  claim every at: Priority { @sent_in_turn(at) == (old self).sent_in_turn(at) }
+  claim every at: Priority { @turns(at) == (old self).turns(at) }
+  claim @follows(old self)
 
   @lines[priority].flows.push(flow)
   @occupied = with_bit(@occupied, priority, true)
@@ -75,15 +92,19 @@ internal fn Lines.count_piece(edit self, size: Size, next: Priority?) {
   claim never panics
   claim @turn_size == old @turn_size
   claim @sent_in_turn(top) == if ends_turn { 0 } else { sent }
-  claim every each: Priority {
-    each == top or @sent_in_turn(each) == (old self).sent_in_turn(each)
+  claim every at: Priority {
+    at == top or @sent_in_turn(at) == (old self).sent_in_turn(at)
   }
 
-  claim every each: Priority {
-    @line(each)
-      == (old self).line(each)[Int(ends_turn and each == top)..]
-        + if ends_turn and next == each { [sender] } else { [] }
+  claim every at: Priority {
+    @line(at)
+      == (old self).line(at)[Int(ends_turn and at == top)..]
+        + if ends_turn and next == at { [sender] } else { [] }
   }
+
+  claim @turns(top) == (old self).turns(top) + if ends_turn { [sender] } else { [] }
+  claim every at: Priority { at == top or @turns(at) == (old self).turns(at) }
+  claim @follows(old self)
 
   priority = @highest() else panic("a flow that sends is in a line")
   edit line = @lines[priority]
@@ -94,6 +115,7 @@ internal fn Lines.count_piece(edit self, size: Size, next: Priority?) {
 
   flow = line.flows.pop() else panic("an occupied line has a flow")
   line.sent_in_turn = 0
+  line.turns = proof_only(line.turns + [flow])
   if line.flows.is_empty() { @occupied = with_bit(@occupied, priority, false) }
   if next is some(next_priority) { @join(flow, next_priority) }
 }
@@ -115,8 +137,9 @@ spec fn has_bit(bits: u64, at: Priority) -> Bool {
 }
 
 fn with_bit(bits: u64, at: Priority, is_set: Bool) -> u64 {
-  claim every each: Priority {
-    has_bit(result, each) == if each == at { is_set } else { has_bit(bits, each) }
+  claim has_bit(result, at) == is_set
+  claim every other: Priority {
+    other == at or has_bit(result, other) == has_bit(bits, other)
   }
 
   if is_set { bits | (u64(1) << at) } else { bits & ~(u64(1) << at) }

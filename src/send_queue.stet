@@ -34,6 +34,7 @@ pub type SendQueue {
   claim @bytes == @backlogs.size() and @bytes <= @capacity
   claim @lines.turn_size == @link_size
   claim every method { @link_size == old @link_size and @capacity == old @capacity }
+  claim every method { @lines.follows((old self).lines) }
   // A waiting flow stands once in the line for its next piece's priority, and in no other.
   claim every priority: Priority {
     every flow: u32 {
@@ -141,6 +142,7 @@ pub fn SendQueue.send(edit self, room: Int, offer: fn(Piece) -> Bool) -> Int {
     invariant 0 <= taken <= max(room, 0) and @bytes == old @bytes - taken
     invariant total_size(@taken()) == total_size((old self).taken()) + taken
     invariant every any_flow: u32 { @accepted(any_flow) == (old self).accepted(any_flow) }
+    invariant @lines.follows((old self).lines)
     decreases @bytes
 
     chain = @backlogs.first(flow)
@@ -158,6 +160,16 @@ fn SendQueue.take_piece(edit self, flow: u32, size: Size) {
   proved require @lines.front() == flow
   proved require @backlogs.cuts(flow).first()?.size() == size
 
+  spec priority = (old self).waiting(flow)[0].header.priority
+  spec turn = (old self).lines.sent_in_turn(priority) + size
+  spec next_priority = (old self).waiting(flow).get(1)?.header.priority
+  spec ends_turn = turn >= old @link_size or next_priority != priority
+
+  // The piece counts toward its flow's turn, which ends as soon as it should.
+  claim @lines.sent_in_turn(priority) == if ends_turn { 0 } else { turn }
+  claim @lines.turns(priority)
+    == (old self).lines.turns(priority) + if ends_turn { [flow] } else { [] }
+
   claim never panics
   claim @taken() == (old self).taken() + [(old self).waiting(flow)[0]]
   claim @bytes == old @bytes - size
@@ -166,4 +178,47 @@ fn SendQueue.take_piece(edit self, flow: u32, size: Size) {
   @sent = proof_only(@sent + [@backlogs.cuts(flow)[0]])
   @lines.count_piece(size, next: @backlogs.advance(flow))
   @bytes -= size
+}
+
+pub proof fn highest_priority_is_next(queue: SendQueue, flow: u32) {
+  claim if queue.waiting(flow).first() is some(first) {
+    queue.next() is some(next) and next.header.priority >= first.header.priority
+  }
+
+  if queue.waiting(flow).first() is some(first) {
+    // The flow's line isn't empty, and the front of the highest line has a piece of that priority.
+    prove queue.lines.line(first.header.priority).count_of(flow) == 1
+    spec top = queue.lines.highest() else 0
+    prove top >= first.header.priority and not queue.lines.line(top).is_empty()
+    prove queue.lines.line(top).count_of(queue.lines.line(top)[0]) == 1
+  }
+}
+
+// The lines after any call follow those before it, so that's true of any run of calls too.
+pub proof fn following_carries_on(first: SendQueue, second: SendQueue, third: SendQueue) {
+  require second.lines.follows(first.lines), third.lines.follows(second.lines)
+
+  claim third.lines.follows(first.lines)
+}
+
+// Until a waiting flow has had its turn, no other flow gets two in its line.
+pub proof fn no_flow_is_passed_twice(
+  before: SendQueue,
+  after: SendQueue,
+  waiter: u32,
+  priority: Priority,
+) {
+  spec turns_since = after.lines.turns(priority)[before.lines.turns(priority).size..]
+
+  require after.lines.follows(before.lines)
+  require before.waiting(waiter).first()?.header.priority == priority
+  require not turns_since.has(waiter)
+
+  claim every other: u32 { turns_since.count_of(other) <= 1 }
+
+  spec line = before.lines.line(priority)
+  prove line.count_of(waiter) == 1
+  prove line.is_prefix_of(turns_since + after.lines.line(priority))
+  prove turns_since.size < line.size
+  prove line == turns_since + line[turns_since.size..]
 }
