@@ -179,7 +179,16 @@ Cutting:
 - Cutting a chain and reading its pieces' headers and slices allocate nothing.
 - A packet reads back as it was written, and its header's fields are at the offsets above.
 
+The send queue, for any chains, link size and capacity:
+- However the link stalls, it gets each accepted chain's pieces once, just as `split` gives them, and in order within their flow. A call with room for the whole capacity, whose pieces are all taken, leaves none behind (`pace` in proved.stet).
+- The waiting bytes are the size of the pieces that haven't been taken, and never exceed the capacity. `add` accepts a chain just when it fits. Otherwise it changes nothing, and gives the right reason.
+- `send` takes no more than its room, and reports what it took. It only ends at a declined piece, an empty queue or a piece that doesn't fit.
+- A waiting flow stands once in the line for its next piece's priority, and in no other. The next piece is from the front of the highest line, and `next_size()` is its size.
+- Taking a piece ends its flow's turn just when the rule above says. While a flow waits in a line, no other flow gets two turns in that line ahead of it.
+- No chain or room can make the queue panic, or `send` loop forever.
+
 Where the proofs stop:
+- The claims about `send` are proved for the `offer` functions in this project. That it never panics or hangs, and only ends when it should, is proved for the one in proved.stet's `take_some`.
 - The claims about the joiner are proved for the `deliver` functions in this project, some of which edit headers. That it never panics or hangs is proved for the one in proved.stet's `handle`. To cover your own, put a claim on the function that passes it.
 - They suppose that memory doesn't run out, and say nothing about speed.
 - The package reads no clock, so a chain only comes out on time if you call `expire` at `next_deadline`.
@@ -189,6 +198,8 @@ Where the proofs stop:
 - That `push` ends no chain too early. The claims cover the taking in of each packet, but a `push` that also ended chains between packets, or after the last, would meet them all.
 - That none of a payload's slices is empty.
 - That joining copies no payload, that the table reuses its slots, and that batches and long chains' lists are freed however the chains end. These are tested under a memory limit (tests/memory.tests).
-- That flows which were chosen to collide are still found quickly (tests/work.tests). That relies on Stet's Map.
+- That flows which were chosen to collide are still found quickly, and that a send queue's work for a piece doesn't grow with what's waiting (tests/work.tests). Both rely on Stet's Map.
+- That a send queue copies no payload, lets go of a chain's batches with its last piece, and gives back its own memory as it empties (tests/memory.tests).
+- `waiting_flow_count()`, and the whole order of a send queue's pieces over many calls. Random traffic on a link that stalls is compared with a plain queue (tests/stalls.tests).
 
 For the first, random traffic is compared with a plain gateway (tests/plain.tests). It has truncated batches, gaps of any size, headers that differ in any one bit, and times that go backward.
