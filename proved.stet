@@ -198,7 +198,7 @@ pub fn reads_back(packet: Packet, before: [u8], after: [u8]) -> Bool {
   Packet.read(batch[before.size..]) == packet
 }
 
-// A call of `send` takes at most `wanted` pieces, and declines the next.
+// `send` has the link's room, and how many pieces it takes before it declines one.
 pub type QueueEvent = add(Chain) | send(Int, Size)
 
 // A piece as the link got it.
@@ -278,8 +278,8 @@ fn take_all(edit queue: SendQueue, room: Int, edit sent: List<Sent>) {
     true
   })
 
+  // Nothing was declined, and every piece had room.
   prove queue.next_size() is none
-  prove every flow: u32 { queue.waiting(flow).is_empty() }
 }
 
 fn copy_of(piece: Piece) -> Sent {

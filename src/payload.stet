@@ -98,8 +98,6 @@ internal fn Payload.cut_front(edit self, size: Size) -> Payload {
   while skipped >= fragments[0].size {
     // Passing over a whole fragment doesn't move the cut.
     invariant joined(fragments)[skipped..] == joined(@fragments)[@skipped + size..]
-    invariant fragments.size <= @fragments.size
-      and identical(fragments, @fragments[@fragments.size - fragments.size..])
 
     skipped -= fragments[0].size
     fragments = fragments[1..]

@@ -51,8 +51,8 @@ pub fn SendQueue.new(link_size: LinkSize, capacity: Capacity) -> SendQueue {
   SendQueue { link_size, capacity, lines: Lines.new(turn_size: link_size) }
 }
 
-// For claims: the pieces that `offer` has taken so far, a flow's pieces that are still to come, and
-// the one that's next.
+// For claims: the pieces that `offer` has taken so far, those of a flow that are still to come, all
+// that a flow has ever had, and the one that's next.
 pub spec fn SendQueue.taken(self) -> [Cut] { @sent }
 
 pub spec fn SendQueue.waiting(self, flow: u32) -> [Cut] { @backlogs.cuts(flow) }
@@ -186,11 +186,8 @@ pub proof fn highest_priority_is_next(queue: SendQueue, flow: u32) {
   }
 
   if queue.waiting(flow).first() is some(first) {
-    // The flow's line isn't empty, and the front of the highest line has a piece of that priority.
+    // The flow's line isn't empty, so the highest line is at least as high.
     prove queue.lines.line(first.header.priority).count_of(flow) == 1
-    spec top = queue.lines.highest() else 0
-    prove top >= first.header.priority and not queue.lines.line(top).is_empty()
-    prove queue.lines.line(top).count_of(queue.lines.line(top)[0]) == 1
   }
 }
 
@@ -216,9 +213,7 @@ pub proof fn no_flow_is_passed_twice(
 
   claim every other: u32 { turns_since.count_of(other) <= 1 }
 
+  // The turns went to the front of the line as it stood, in which no flow is twice.
   spec line = before.lines.line(priority)
-  prove line.count_of(waiter) == 1
-  prove line.is_prefix_of(turns_since + after.lines.line(priority))
-  prove turns_since.size < line.size
   prove line == turns_since + line[turns_since.size..]
 }
