@@ -5,7 +5,8 @@
 pub module
 
 // Batches come from the network, so every index and sum has to be proved safe. The only explicit
-// panics are for a broken table of open chains, and proved.stet proves that no batch reaches them.
+// panics are for a broken table of open chains or a broken send queue, and proved.stet proves that
+// no input reaches them.
 must only panic explicitly
 
 import ./src/chain
