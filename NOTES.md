@@ -1,21 +1,23 @@
 # Notes
 
 ## Open questions
-None.
+1. **Should an urgent chain wait for its own flow's earlier ordinary pieces?** The ticket "Send urgent pieces first" puts urgent pieces ahead of ordinary ones, and has no case for this. Passing them would break rules 1 and 8, and taking them along would break rule 10. So it's held back while they take their usual turns, and goes right after the last of them. A "stop" on a busy flow can therefore still be late, and needs a flow of its own.
+2. **Should other flows' urgent chains wait for one that's held back?** The ticket has urgent chains go in the order that they were added, but also ahead of ordinary pieces, and here they can't do both. They pass it, since otherwise one flow's backlog could delay every alarm.
 
 ## Rules that must always hold
 1. Each flow's payload comes out byte for byte in the order that it arrived, and each byte keeps its position and its header fields.
 2. Packets are joined only when their positions are consecutive and their other header fields agree.
 3. An end-of-message flag comes out on the last piece of its message, and on no other.
 4. No piece is larger than the link that it was cut for.
-5. Nothing waits in a joiner longer than it should: an urgent packet or the end of a message comes out at once, and anything else when its timer is due. In a send queue, they wait like any other piece.
+5. Nothing waits in a joiner longer than it should: an urgent packet or the end of a message comes out at once, and anything else when its timer is due. In a send queue, no ordinary piece goes while any flow's next piece is urgent.
 6. A joiner holds no more flows open than the caller allowed.
 7. A payload is never copied, unless the caller asks for that with `write`.
 8. The pieces of every chain that a send queue accepts come out exactly once, unchanged, and in order within their flow, however the link stalls.
-9. A call of `send` never sends more than its room, and the waiting bytes never exceed the capacity.
+9. A call of `send` never sends more than its room, and the waiting bytes never exceed the capacity, even for an urgent piece.
 10. While a flow waits in a line, no other flow gets two turns in that line ahead of it.
 11. A send queue's work for a piece doesn't grow with the number of waiting flows or chains, even if a sender chooses the flow numbers.
 12. A send queue lets go of a chain's batches by the time its last piece is taken, and doesn't grow with the flows that have come and gone.
+13. Traffic with nothing urgent in it leaves a send queue by priorities and turns alone.
 
 ## Other rules
 - Every piece of an urgent packet is urgent.
@@ -31,3 +33,5 @@ None.
 - A send queue may have a capacity of 0, and then refuses every chain.
 - A room of 0 or less sends nothing, so a pacer may be in debt.
 - A flow that runs out of pieces loses the rest of its turn, even if it gets more before the next call.
+- Urgent chains that aren't held back go in the order that they were added, each with all of its pieces, and count toward no turn.
+- A flow whose next piece is urgent stands in no line, so it loses the rest of its own turn. It joins the back of a line when the urgent piece before its next ordinary one is taken.
