@@ -1,14 +1,26 @@
 // Each waiting flow's chains, in the order that they were added.
 
-import ./cuts { Cut, total_size }
+import ./cuts { Cut, line_for, total_size }
 import ./fifo { Fifo, is_worth_shrinking }
 import ./packet { Priority }
 import ./unsent { Unsent }
 
+type Backlog {
+  chains: Fifo<Unsent> = Fifo.new(),
+  // The urgent chains at the front are ready to go. Any others are held back by an ordinary chain,
+  // since a flow's pieces have to stay in order.
+  ready_count: Size = 0,
+}
+
+spec fn Backlog.list(self) -> [Unsent] { @chains.list() }
+
+// What a flow has next: an ordinary piece with a priority, some ready urgent chains, or neither.
+internal data Next { priority: Priority?, ready_count: Size }
+
 // A flow is only here while it has a chain. Senders choose the flows, but can't predict a Map's
 // hash.
 internal type Backlogs {
-  by_flow: Map<u32, Fifo<Unsent>> = Map(),
+  by_flow: Map<u32, Backlog> = Map(),
   // The most flows that there have been since the Map was last shrunk.
   peak: Size = 0,
 }
@@ -59,7 +71,7 @@ internal fn Backlogs.new() -> Backlogs {
 
 internal fn Backlogs.flow_count(self) -> Size { @by_flow.size }
 
-// Puts a chain after its flow's others, and returns whether it's the only one.
+// Puts a chain after its flow's others, and returns whether it's the only one or is ready.
 internal fn Backlogs.add(edit self, take chain: Unsent) -> Bool {
   spec added = old chain
 
@@ -72,12 +84,12 @@ internal fn Backlogs.add(edit self, take chain: Unsent) -> Bool {
   }
 
   flow = chain.header.flow
-  edit backlog = @by_flow.get_or_insert(flow, Fifo.new())
-  is_new_flow = backlog.is_empty()
+  edit backlog = @by_flow.get_or_insert(flow, Backlog {})
   proof last_chain_comes_last(backlog.list(), chain)
   backlog.push(chain)
+  is_alone_or_ready = backlog.chains.size() == 1 or backlog.chains.size() == backlog.ready_count
   @peak = max(@peak, @by_flow.size)
-  is_new_flow
+  is_alone_or_ready
 }
 
 // The chain that has a waiting flow's next piece.
@@ -88,22 +100,26 @@ internal fn Backlogs.first(self, flow: u32) -> read Unsent {
   claim @cuts(flow)[0].size() <= @size()
 
   proof first_chain_comes_first(@by_flow[flow].list())
-  @by_flow.get(flow)?.first() else panic("a flow that's waiting has a chain")
+  @by_flow.get(flow)?.chains.first() else panic("a flow that's waiting has a chain")
 }
 
-// Moves past a waiting flow's next piece, and returns the priority of the one after it, if any.
-internal fn Backlogs.advance(edit self, flow: u32) -> Priority? {
+// Moves past a waiting flow's next piece, and returns what the flow has after it.
+internal fn Backlogs.advance(edit self, flow: u32) -> Next {
   proved require not @cuts(flow).is_empty()
 
   claim never panics
-  claim result == @cuts(flow).first()?.header.priority
-  claim @flow_count() == (old self).flow_count() - Int(result is none)
+  claim result.priority == line_for(@cuts(flow).first())
+  claim @flow_count() == (old self).flow_count() - Int(@cuts(flow).is_empty())
   claim @size() == (old self).size() - (old self).cuts(flow)[0].size()
   claim @cuts(flow) == (old self).cuts(flow)[1..]
   claim every other: u32 { other == flow or @cuts(other) == (old self).cuts(other) }
 
   edit backlog = @by_flow.get(flow) else panic("a flow that's waiting has a backlog")
-  if advance_backlog(edit backlog) is some(priority) { return priority }
+  backlog.advance()
+  if backlog.chains.first()?.header is some(header) {
+    priority = if header.is_urgent { none } else { some(header.priority) }
+    return Next { priority, ready_count: backlog.ready_count }
+  }
 
   @by_flow.swap_remove(flow)
   if is_worth_shrinking(@by_flow.size, @peak) {
@@ -111,30 +127,45 @@ internal fn Backlogs.advance(edit self, flow: u32) -> Priority? {
     @peak = @by_flow.size
   }
 
-  none
+  Next { priority: none, ready_count: 0 }
 }
 
-fn advance_backlog(edit backlog: Fifo<Unsent>) -> Priority? {
-  spec before = (old backlog).list()
+fn Backlog.push(edit self, take chain: Unsent) {
+  is_ready = chain.header.is_urgent and @ready_count == @chains.size()
+  @chains.push(chain)
+  if is_ready { @ready_count = @chains.size() }
+}
 
-  proved require not backlog.list().is_empty()
+fn Backlog.advance(edit self) {
+  spec before = (old self).list()
+
+  proved require not @list().is_empty()
 
   claim never panics
-  claim cuts_in(backlog.list()) == cuts_in(before)[1..]
-  claim size_of(backlog.list()) == size_of(before) - cuts_in(before)[0].size()
-  claim result == cuts_in(backlog.list()).first()?.header.priority
+  claim cuts_in(@list()) == cuts_in(before)[1..]
+  claim size_of(@list()) == size_of(before) - cuts_in(before)[0].size()
   claim every flow: u32 {
     if before.all(chain => chain.header.flow == flow) {
-      backlog.list().all(chain => chain.header.flow == flow)
+      @list().all(chain => chain.header.flow == flow)
     }
   }
 
   proof first_chain_comes_first(before)
-  edit chain = backlog.first() else panic("a backlog has a chain")
-  if chain.is_at_last_piece() { _ = backlog.pop() } else { chain.advance() }
-  proof if not backlog.list().is_empty() { first_chain_comes_first(backlog.list()) }
-  prove cuts_in(backlog.list()) == cuts_in(before)[1..]
-  backlog.first()?.header.priority
+  edit chain = @chains.first() else panic("a backlog has a chain")
+  if chain.is_at_last_piece() { @pop() } else { chain.advance() }
+  proof if not @list().is_empty() { first_chain_comes_first(@list()) }
+  prove cuts_in(@list()) == cuts_in(before)[1..]
+}
+
+fn Backlog.pop(edit self) {
+  _ = @chains.pop()
+  if @ready_count > 0 {
+    @ready_count -= 1
+    return
+  }
+
+  // A chain only becomes ready once, so this costs one step for each.
+  while @chains.get(@ready_count) is some(chain) and chain.header.is_urgent { @ready_count += 1 }
 }
 
 proof fn first_chain_comes_first(chains: [Unsent]) {

@@ -1,7 +1,7 @@
 // The pieces that a chain should be cut into. Only claims use this. They say that `split` and a
 // send queue both give just these.
 
-import ./packet { Header }
+import ./packet { Header, Priority }
 import ./receiver { moved }
 
 // A piece, apart from where its bytes are kept.
@@ -16,6 +16,11 @@ pub spec fn total_size(cuts: [Cut]) -> Int {
 }
 
 pub spec fn in_flow(cuts: [Cut], flow: u32) -> [Cut] { cuts.filter(cut => cut.header.flow == flow) }
+
+// The line that a flow stands in, given its next piece. An urgent piece needs none.
+pub spec fn line_for(next: Cut?) -> Priority? {
+  if next is some(cut) and not cut.header.is_urgent { cut.header.priority } else { none }
+}
 
 pub spec fn cuts_of(header: Header, bytes: [u8], link_size: Int) -> [Cut] {
   decreases bytes.size

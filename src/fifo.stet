@@ -18,7 +18,11 @@ internal fn Fifo.new() -> Fifo<T> { Fifo { items: Deque(), peak: 0 } }
 
 internal fn Fifo.is_empty(self) -> Bool { @items.is_empty() }
 
+internal fn Fifo.size(self) -> Size { @items.size }
+
 internal fn Fifo.first(self) -> edit T? { @items.first() }
+
+internal fn Fifo.get(self, index: Int) -> read T? { @items.get(index) }
 
 internal fn Fifo.push(edit self, take item: T) {
   claim identical(@list(), (old self).list() + [old item])

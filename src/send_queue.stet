@@ -3,6 +3,7 @@
 import ./backlogs { Backlogs }
 import ./chain { Chain }
 import ./cuts { Cut, in_flow, total_size }
+import ./fifo { Fifo }
 import ./lines { Lines }
 import ./packet { Priority }
 import ./splitter { LinkSize, Piece }
@@ -28,6 +29,9 @@ pub type SendQueue {
   capacity: Capacity,
   bytes: Int = 0,
   backlogs: Backlogs = Backlogs.new(),
+  // The flow of each ready urgent chain, oldest first. These go ahead of all the lines. The chains
+  // stay in their backlogs, so none can pass its own flow's earlier pieces.
+  urgent: Fifo<u32> = Fifo.new(),
   lines: Lines,
   sent: ProofOnly<List<Cut>> = proof_only([]),
 }
@@ -61,7 +65,7 @@ pub spec fn SendQueue.accepted(self, flow: u32) -> [Cut] {
   in_flow(@taken(), flow) + @waiting(flow)
 }
 
-pub spec fn SendQueue.next(self) -> Cut? { @waiting(try @lines.front()).first() }
+pub spec fn SendQueue.next(self) -> Cut? { @waiting(try @next_flow()).first() }
 
 pub spec fn SendQueue.has_sizes(self, link_size: Int, capacity: Int) -> Bool {
   @link_size == link_size and @capacity == capacity
@@ -85,8 +89,10 @@ pub fn SendQueue.next_size(self) -> Size? {
     every flow: u32 { @waiting(flow).is_empty() }
   }
 
-  @backlogs.first(try @lines.front()).next_size()
+  @backlogs.first(try @next_flow()).next_size()
 }
+
+fn SendQueue.next_flow(self) -> u32? { @urgent.first() else @lines.front() }
 
 // Adds all of a chain's pieces, under its header as it now stands, or else fails and changes
 // nothing. The queue shares the chain's batches, and the caller still has the chain either way.
@@ -121,8 +127,16 @@ pub fn SendQueue.add(edit self, chain: Chain) fails Refusal {
   if size > @capacity { fail :exceeds_capacity }
   if size > @capacity - @bytes { fail :full }
 
-  is_new_flow = @backlogs.add(Unsent.of(chain, @link_size))
-  if is_new_flow { @lines.join(chain.header.flow, chain.header.priority) }
+  header = chain.header
+  needs_place = @backlogs.add(Unsent.of(chain, @link_size))
+  if needs_place {
+    if header.is_urgent {
+      @urgent.push(header.flow)
+    } else {
+      @lines.join(header.flow, header.priority)
+    }
+  }
+
   @bytes += size
 }
 
@@ -138,7 +152,7 @@ pub fn SendQueue.send(edit self, room: Int, offer: fn(Piece) -> Bool) -> Int {
   claim every flow: u32 { @accepted(flow) == (old self).accepted(flow) }
 
   var taken = 0
-  while @lines.front() is some(flow) {
+  while @next_flow() is some(flow) {
     invariant 0 <= taken <= max(room, 0) and @bytes == old @bytes - taken
     invariant total_size(@taken()) == total_size((old self).taken()) + taken
     invariant every any_flow: u32 { @accepted(any_flow) == (old self).accepted(any_flow) }
@@ -149,14 +163,14 @@ pub fn SendQueue.send(edit self, room: Int, offer: fn(Piece) -> Bool) -> Int {
     size = chain.next_size()
     if size > room - taken or not offer(chain.next_piece()) { break }
 
-    @take_piece(flow, size)
+    if @urgent.is_empty() { @take_ordinary(flow, size) } else { @take_urgent(flow, size) }
     taken += size
   }
 
   taken
 }
 
-fn SendQueue.take_piece(edit self, flow: u32, size: Size) {
+fn SendQueue.take_ordinary(edit self, flow: u32, size: Size) {
   proved require @lines.front() == flow
   proved require @backlogs.cuts(flow).first()?.size() == size
 
@@ -176,7 +190,18 @@ fn SendQueue.take_piece(edit self, flow: u32, size: Size) {
   claim every any_flow: u32 { @accepted(any_flow) == (old self).accepted(any_flow) }
 
   @sent = proof_only(@sent + [@backlogs.cuts(flow)[0]])
-  @lines.count_piece(size, next: @backlogs.advance(flow))
+  next = @backlogs.advance(flow)
+  @lines.count_piece(size, next.priority)
+  @bytes -= size
+
+  // No other urgent chain is ready, so those that this piece held back are now the oldest.
+  for _ in 0..next.ready_count { @urgent.push(flow) }
+}
+
+fn SendQueue.take_urgent(edit self, flow: u32, size: Size) {
+  @sent = proof_only(@sent + [@backlogs.cuts(flow)[0]])
+  if @backlogs.first(flow).is_at_last_piece() { _ = @urgent.pop() }
+  if @backlogs.advance(flow).priority is some(priority) { @lines.join(flow, priority) }
   @bytes -= size
 }
 

@@ -20,6 +20,10 @@ pub fn chain_of(flow: u32, payload: [u8], priority: coalesce.Priority = 0) -> Ch
   chain_of_parts(Header { flow, position: 0, priority }, [payload])
 }
 
+pub fn urgent_chain(flow: u32, payload: [u8], priority: coalesce.Priority = 0) -> Chain {
+  chain_of_parts(Header { flow, position: 0, priority, is_urgent: true }, [payload])
+}
+
 pub fn chains_in(batch: Batch) -> List<Chain> {
   var joiner = Joiner.new(max_hold: 0s), chains = List<Chain>()
   joiner.push(batch, MonotonicTime.distant_past(), (edit chain) => chains.push(chain))

@@ -28,7 +28,7 @@ pub fn PlainQueue.add(edit self, chain: PlainPacket) -> Text? {
   size = pieces.sum(piece => piece.wire_size())
   if size > @capacity { return "exceeds_capacity" }
   if @waiting_bytes() + size > @capacity { return "full" }
-  if @first_of(chain.flow) is none {
+  if @first_of(chain.flow) is none and not chain.is_urgent {
     @places.push(Place { flow: chain.flow, priority: chain.priority })
   }
 
@@ -36,7 +36,10 @@ pub fn PlainQueue.add(edit self, chain: PlainPacket) -> Text? {
   none
 }
 
-pub fn PlainQueue.next(self) -> PlainPacket? { @pieces[try @first_of(@places[try @front()].flow)] }
+pub fn PlainQueue.next(self) -> PlainPacket? {
+  if @first_urgent() is some(at) { return @pieces[at] }
+  @pieces[try @first_of(@places[try @front()].flow)]
+}
 
 // Takes at most `wanted` pieces, and declines the next. Returns those that were offered, and the
 // bytes that were taken.
@@ -46,23 +49,42 @@ pub fn PlainQueue.send(edit self, room: Int, wanted: Int) -> (List<PlainPacket>,
     offered.push(piece)
     if offered.size > wanted { break }
     taken += piece.wire_size()
-    @take_next()
+    if @first_urgent() is some(at) { @take_urgent(at) } else { @take_ordinary() }
   }
 
   (offered, taken)
 }
 
-fn PlainQueue.take_next(edit self) {
+// The oldest urgent piece that wouldn't pass a piece of its own flow.
+fn PlainQueue.first_urgent(self) -> Int? {
+  for at, piece in @pieces {
+    if piece.is_urgent and @first_of(piece.flow) == at { return at }
+  }
+
+  none
+}
+
+fn PlainQueue.take_urgent(edit self, at: Int) {
+  flow = @pieces.remove(at).flow
+  if @line_of(flow) is some(priority) { @places.push(Place { flow, priority }) }
+}
+
+fn PlainQueue.take_ordinary(edit self) {
   at = @front() else panic("a flow is waiting")
   Place { flow, priority, .. } = @places[at]
   piece = @pieces.remove(@first_of(flow) else panic("it has a piece"))
   @places[at].sent += piece.wire_size()
 
-  next_priority = @first_of(flow).map(next => @pieces[next].priority)
+  next_priority = @line_of(flow)
   if @places[at].sent >= @link_size or next_priority != priority {
     @places.remove(at)
     if next_priority is some(line) { @places.push(Place { flow, priority: line }) }
   }
+}
+
+fn PlainQueue.line_of(self, flow: Int) -> Int? {
+  next = @pieces[try @first_of(flow)]
+  if next.is_urgent { none } else { next.priority }
 }
 
 fn PlainQueue.front(self) -> Int? {

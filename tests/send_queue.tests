@@ -1,7 +1,7 @@
 // The send queue's cases, as a user would meet them.
 
 import coalesce { Chain, Header, Piece, SendQueue }
-import ./chains { chain_of, chain_of_parts }
+import ./chains { chain_of, chain_of_parts, urgent_chain }
 
 const ample: Int = Int.max_value()
 
@@ -141,10 +141,10 @@ test "100,000 flows take their turns in the order that they were added" {
   expect sent(edit queue, ample, details_of).0 == (firsts + seconds).join(" ")
 }
 
-test "an urgent piece waits like any other" {
+test "an urgent chain goes ahead of an ordinary one" {
   urgent = chain_of_parts(Header { flow: 2, position: 0, is_urgent: true }, ["stop!".bytes])
   var queue = queue_of([chain_of(1, "aaaabbbb"), urgent])
-  expect sent(edit queue).0 == "aaaa stop bbbb !"
+  expect sent(edit queue).0 == "stop ! aaaa bbbb"
 }
 
 test "a flow that runs out loses the rest of its turn" {
@@ -159,4 +159,107 @@ test "a room of 0 or less sends nothing, and a capacity of 0 accepts nothing" {
   expect sent(edit queue, each(0, -1, Int.min_value())) == ("", 0)
   expect state_of(queue) == (16, 1, 16)
   expect closed.add(chain_of(1, "")) fails :exceeds_capacity
+}
+
+fn marks_of(piece: Piece) -> Text {
+  "{details_of(piece)}/{piece.header.priority}{if piece.header.is_urgent { "/urgent" } else { "" }}"
+}
+
+test "urgent pieces go ahead of every priority, and the end of a message doesn't" {
+  var stop = urgent_chain(3, "stop!")
+  stop.header.ends_message = true
+  var queue = queue_of([chain_of(1, "aaaabbbb", priority: 63), message(2, 0, "xxxx"), stop])
+  expect sent(edit queue, ample, marks_of)
+    == ("3@0:stop/0/urgent 3@4:!./0/urgent 1@0:aaaa/63 1@4:bbbb/63 2@0:xxxx./0", 97)
+}
+
+test "urgent chains go whole, in the order that they were added" {
+  chains = [
+    urgent_chain(1, "AAAABBBB"),
+    urgent_chain(2, "xx", priority: 9),
+    urgent_chain(1, "C"),
+    urgent_chain(3, ""),
+  ]
+
+  var whole = queue_of(chains), paced = queue_of(chains)
+  expect sent(edit whole) == ("AAAA BBBB xx C ", 91)
+  expect List.filled_by(5, _ => sent(edit paced, 20))
+    == [("AAAA", 20), ("BBBB", 20), ("xx", 18), ("C", 17), ("", 16)]
+}
+
+test "a turn that an urgent piece interrupts goes on from where it stopped" {
+  messages = [message(3, 0, "p"), message(3, 1, "q"), message(3, 2, "r")]
+  var queue = queue_of(messages + [chain_of(1, "AAAA")])
+  expect sent(edit queue, 17).0 == "p"
+  queue.add(urgent_chain(2, "zzzz"))
+  expect sent(edit queue).0 == "zzzz q AAAA r"
+}
+
+test "a call ends at an urgent piece that doesn't fit or is declined" {
+  var queue = queue_of([chain_of(1, "p")]), offered = List<Text>()
+  expect queue.next_size() == 17
+  queue.add(urgent_chain(2, "stop"))
+  expect queue.next_size() == 20
+  expect sent(edit queue, 19) == ("", 0)
+  taken = queue.send(ample, piece => {
+    offered.push(text_of(piece))
+    false
+  })
+
+  expect offered == ["stop"] and taken == 0 and state_of(queue) == (37, 2, 20)
+  expect sent(edit queue).0 == "stop p"
+}
+
+test "a flow joins the back of its line when its urgent piece is taken" {
+  var queue = queue_of([urgent_chain(1, "U"), chain_of(1, "aaaa"), chain_of(2, "xxxx")])
+  expect queue.waiting_flow_count() == 2
+  expect sent(edit queue, 17).0 == "U"
+  queue.add(chain_of(3, "mmmm"))
+  expect sent(edit queue).0 == "xxxx aaaa mmmm"
+}
+
+test "an urgent chain gets no extra capacity" {
+  var queue = queue_of([chain_of(1, "aaaabbbb")], capacity: 40)
+  alarm = urgent_chain(2, "!")
+  expect queue.add(alarm) fails :full
+  expect queue.add(urgent_chain(2, "nine byte")) fails :exceeds_capacity
+  expect sent(edit queue, 20).0 == "aaaa"
+  queue.add(alarm)
+  expect queue.waiting_bytes() == 37
+  expect sent(edit queue).0 == "! bbbb"
+}
+
+test "a chain is urgent if its header says so, edits included" {
+  var first = urgent_chain(1, "aaaa"), second = chain_of(2, "xxxx")
+  (first.header.is_urgent, second.header.is_urgent) = (false, true)
+  var queue = queue_of([first, second])
+  expect sent(edit queue, ample, marks_of).0 == "2@0:xxxx/0/urgent 1@0:aaaa/0"
+}
+
+test "an urgent chain is held back by its flow's earlier pieces, which take their usual turns" {
+  var queue = queue_of([
+    chain_of(1, "aaaabbbb"),
+    chain_of(2, "xxxxyyyy"),
+    chain_of(3, "mmmm", priority: 9),
+    urgent_chain(1, "stop!"),
+  ])
+
+  expect sent(edit queue).0 == "mmmm aaaa xxxx bbbb stop ! yyyy"
+}
+
+test "an urgent chain is passed by later ones only while it's held back" {
+  held = [urgent_chain(1, "A"), urgent_chain(1, "B")]
+  var queue = queue_of([chain_of(1, "aaaa")] + held + [urgent_chain(2, "X")])
+  expect sent(edit queue, 37).0 == "X aaaa"
+  for chain in [urgent_chain(2, "Y"), urgent_chain(1, "C"), urgent_chain(2, "Z")] {
+    queue.add(chain)
+  }
+
+  expect sent(edit queue).0 == "A B Y C Z"
+}
+
+test "a flow's own urgent piece ends its turn" {
+  own = [chain_of(1, "p"), urgent_chain(1, "U"), chain_of(1, "q")]
+  var queue = queue_of(own + [chain_of(2, "xxxx")])
+  expect sent(edit queue).0 == "p U xxxx q"
 }

@@ -89,8 +89,8 @@ test "it offers and refuses what the plain queue does" (seed: Int) {
   }
 }
 
-// A flow's pieces that are still owed to it, and those of its next one's priority that have gone
-// while it waited. This knows nothing about lines.
+// A flow's pieces that are still owed to it, and the ordinary ones of its next one's priority that
+// have gone while it waited. This knows nothing about lines.
 type Waiter { owed: List<PlainPacket> = [], passed_by: List<PlainPacket> = [] }
 
 // One turn is a single run of pieces, which only goes on while it's short of the link size.
@@ -112,7 +112,7 @@ fn Watcher.see(edit self, piece: PlainPacket) {
   for flow, edit waiter in @waiters {
     if flow == piece.flow {
       waiter.passed_by.clear()
-    } else if waiter.owed.first()?.priority == piece.priority {
+    } else if not piece.is_urgent and waiter.owed.first()?.priority == piece.priority {
       waiter.passed_by.push(piece)
       expect_one_turn_each(waiter.passed_by, @link_size)
     }
