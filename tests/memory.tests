@@ -190,10 +190,13 @@ test "60 MB of chains wait in a send queue in 4 MB, since it copies no payload" 
 
 // Gives each of 200 queues a chain of one piece that keeps 60 KB alive, and perhaps a small chain
 // after it. The queues are left idle after one call.
-fn keep_idle_queues(next_flow: u32?, takes_piece: Bool) -> Size {
+fn keep_idle_queues(next_flow: u32?, takes_piece: Bool, is_urgent: Bool = false) -> Size {
   queues = List.filled_by(200, _ => {
     var queue = roomy_queue()
-    queue.add(chains_in(padded_batch([1])).min_by(chain => chain.size) else panic("there are two"))
+    chains = chains_in(padded_batch([1]))
+    var small = copy chains.min_by(chain => chain.size) else panic("there are two")
+    small.header.is_urgent = is_urgent
+    queue.add(small)
     if next_flow is some(flow) { queue.add(chain_of(flow, "b")) }
     _ = queue.send(17, _ => takes_piece)
     queue
@@ -204,7 +207,9 @@ fn keep_idle_queues(next_flow: u32?, takes_piece: Bool) -> Size {
 
 test "a send queue lets go of a batch with its chain's last piece, whatever still waits" {
   next_flow: u32? = each(none, some(u32(1)), some(u32(2)))
-  expect tasks.isolated(limits: little_memory, () => keep_idle_queues(next_flow, true)) == 200
+  is_urgent = each(false, true)
+  kept = tasks.isolated(limits: little_memory, () => keep_idle_queues(next_flow, true, is_urgent))
+  expect kept == 200
 }
 
 test "the same batches don't fit while that piece is declined" {
@@ -248,10 +253,11 @@ test "flows that are still waiting don't keep the room that their backlogs once 
 }
 
 test "send queues are small again once a crowd of flows has gone" {
-  left = each(0, 1)
+  (left, is_urgent) = (each(0, 1), each(false, true))
   waiting = tasks.isolated(limits: little_memory, () => {
     queues = List.filled_by(50, _ => {
       var queue = roomy_queue(), chain = chain_of(0, "a")
+      chain.header.is_urgent = is_urgent
       for flow in 0..2000 {
         chain.header.flow = u32(flow)
         queue.add(chain)

@@ -6,14 +6,25 @@ import ./chains { chain_of_parts }
 import ./plain { PlainPacket, cut }
 import ./plain_queue { PlainQueue }
 
-// Few flows and few priorities, so that they often meet.
-type Source { rng: random.Rng, flows: List<u32>, priorities: List<coalesce.Priority> }
+table Urgency | share: F64 {
+  absent      | 0.0
+  rare        | 0.2
+  common      | 0.7
+}
 
-fn Source.new(seed: Int) -> Source {
+// Few flows and few priorities, so that they often meet.
+type Source {
+  rng: random.Rng,
+  flows: List<u32>,
+  priorities: List<coalesce.Priority>,
+  urgent_share: F64,
+}
+
+fn Source.new(seed: Int, urgency: Urgency) -> Source {
   var rng = random.new(seed)
   flows = List.filled_by(rng.between(1, 6), _ => u32.wrap(rng.next()))
   priorities = List.filled_by(rng.between(1, 3), _ => coalesce.Priority(rng.below(64)))
-  Source { rng, flows, priorities }
+  Source { rng, flows, priorities, urgent_share: urgency.share }
 }
 
 // Every field of the header is edited after joining.
@@ -28,7 +39,7 @@ fn Source.chain(edit self) -> Chain {
     route: u32.wrap(@rng.next()),
     hop_limit: u8.wrap(@rng.next()),
     priority: @priorities[@rng.below(@priorities.size)],
-    is_urgent: @rng.chance(0.2),
+    is_urgent: @rng.chance(@urgent_share),
     ends_message: @rng.chance(0.5),
   }
 
@@ -70,7 +81,7 @@ fn send(edit queue: SendQueue, room: Int, wanted: Int) -> (List<PlainPacket>, In
 }
 
 test "it offers and refuses what the plain queue does" (seed: Int) {
-  var source = Source.new(seed)
+  var source = Source.new(seed, each(Urgency.all))
   link_size = source.rng.between(17, 70)
   capacity = source.rng.below(1 << source.rng.between(6, 12))
   var queue = SendQueue.new(link_size, capacity), model = PlainQueue.new(link_size, capacity)
@@ -108,6 +119,8 @@ fn Watcher.expect_chain(edit self, chain: Chain) {
 }
 
 fn Watcher.see(edit self, piece: PlainPacket) {
+  // No ordinary piece goes while an urgent one could.
+  expect piece.is_urgent == @waiters.any((_, waiter) => waiter.owed.first()?.is_urgent == true)
   expect @waiters[piece.flow].owed.remove(0) == piece
   for flow, edit waiter in @waiters {
     if flow == piece.flow {
@@ -127,7 +140,7 @@ fn send_and_watch(edit queue: SendQueue, edit watcher: Watcher, room: Int, wante
 }
 
 test "however the link stalls, no piece is lost and no flow is passed twice" (seed: Int) {
-  var source = Source.new(seed)
+  var source = Source.new(seed, each(Urgency.all))
   (link_size, capacity) = (source.rng.between(17, 70), 2000)
   var queue = SendQueue.new(link_size, capacity), watcher = Watcher { link_size }
   for _ in 0..120 {

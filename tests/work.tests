@@ -3,7 +3,7 @@
 
 import coalesce { Header, Joiner, Packet, SendQueue }
 import tasks
-import ./chains { chain_of, chain_of_parts }
+import ./chains { chain_of, chain_of_parts, urgent_chain }
 
 // Flows whose products with the golden ratio all start with the same bits. Any two of them are a
 // sum of large Fibonacci numbers apart, so a sender needs no search to find them.
@@ -84,4 +84,30 @@ test "a send queue doesn't go back over the packets that it has sent" {
   })
 
   expect count == 65_535
+}
+
+// Gives each of the flows an urgent chain of two pieces, perhaps after an ordinary piece each.
+fn pieces_sent_with_urgent(flows: [u32], is_held_back: Bool) -> Int {
+  var queue = SendQueue.new(20, Int.max_value())
+  var ordinary = chain_of(0, "a"), urgent = urgent_chain(0, "AAAABBBB")
+  if is_held_back {
+    for flow in flows {
+      ordinary.header.flow = flow
+      queue.add(ordinary)
+    }
+  }
+
+  for flow in flows {
+    urgent.header.flow = flow
+    queue.add(urgent)
+  }
+
+  drain(edit queue)
+}
+
+test "a send queue is quick with many urgent chains, whether or not they're held back" {
+  flows = each(List.filled_by(40_000, i => u32(i)), List.filled(40_000, u32(1)))
+  is_held_back = each(false, true)
+  count = tasks.isolated(limits: little_time, () => pieces_sent_with_urgent(flows, is_held_back))
+  expect count == (2 + Int(is_held_back)) * flows.size
 }
