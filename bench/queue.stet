@@ -6,6 +6,9 @@ import coalesce { Chain, Header, Joiner, Packet, SendQueue }
 const link_size = 1500
 const chain_count = 2_000_000
 
+// With `held_back`, each flow adds an ordinary chain and then an urgent one.
+type Traffic = ordinary | urgent | held_back
+
 // A chain of packets that each fill the link, so that it has as many pieces.
 fn chain_of(packet_count: Size) -> Chain {
   payload = List.filled(link_size - coalesce.header_size, u8(0))
@@ -20,14 +23,19 @@ fn chain_of(packet_count: Size) -> Chain {
   chains[0]
 }
 
-fn measure(flow_count: Size, pieces_in_chain: Size) {
+fn measure(traffic: Traffic, flow_count: Size, pieces_in_chain: Size) {
   var queue = SendQueue.new(link_size, Int.max_value()), chain = chain_of(pieces_in_chain)
   var hash = u64(0)
   start = Clock.monotonic()
   for _ in 0..chain_count / flow_count {
     for flow in 0..flow_count {
       (chain.header.flow, chain.header.priority) = (u32(flow), coalesce.Priority(flow % 4))
+      chain.header.is_urgent = traffic is :urgent
       queue.add(chain)
+      if traffic is :held_back {
+        chain.header.is_urgent = true
+        queue.add(chain)
+      }
     }
 
     while queue.waiting_bytes() > 0 {
@@ -40,14 +48,20 @@ fn measure(flow_count: Size, pieces_in_chain: Size) {
   }
 
   elapsed = Clock.monotonic() - start
-  nanoseconds = F64(elapsed.micros()) * 1000.0 / F64(chain_count * pieces_in_chain)
+  piece_count = chain_count * pieces_in_chain * if traffic is :held_back { 2 } else { 1 }
+  nanoseconds = F64(elapsed.micros()) * 1000.0 / F64(piece_count)
   Console.print(
     "{flow_count} flows, chains of {pieces_in_chain}: {nanoseconds.to_fixed(1)} ns a piece ({hash})"
   )
 }
 
 fn main() {
-  for pieces_in_chain in [1, 8] {
-    for flow_count in [1, 8, 64, 1000, 100_000, 1_000_000] { measure(flow_count, pieces_in_chain) }
+  for traffic in Traffic.all {
+    Console.print("{traffic.name}:")
+    for pieces_in_chain in [1, 8] {
+      for flow_count in [1, 8, 64, 1000, 100_000, 1_000_000] {
+        measure(traffic, flow_count, pieces_in_chain)
+      }
+    }
   }
 }
