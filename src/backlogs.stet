@@ -1,6 +1,6 @@
 // Each waiting flow's chains, in the order that they were added.
 
-import ./cuts { Cut, line_for, total_size }
+import ./cuts { Cut, are_all_urgent, line_for, starts_urgent, total_size }
 import ./fifo { Fifo, is_worth_shrinking }
 import ./packet { Priority }
 import ./unsent { Unsent }
@@ -11,6 +11,9 @@ type Backlog {
   // since a flow's pieces have to stay in order.
   ready_count: Size = 0,
 }
+  claim @ready_count <= @chains.list().size
+  claim every i in 0..@ready_count { @chains.list()[i].header.is_urgent }
+  claim @ready_count == @chains.list().size or not @chains.list()[@ready_count].header.is_urgent
 
 spec fn Backlog.list(self) -> [Unsent] { @chains.list() }
 
@@ -53,6 +56,16 @@ internal spec fn Backlogs.cuts(self, flow: u32) -> [Cut] {
   if @by_flow.get(flow) is some(backlog) { cuts_in(backlog.list()) } else { [] }
 }
 
+internal spec fn Backlogs.ready_count(self, flow: u32) -> Int {
+  opaque
+
+  claim result >= 0 and (result > 0) == starts_urgent(@cuts(flow))
+
+  backlog = @by_flow.get(flow) else return 0
+  proof first_chain_comes_first(backlog.list())
+  backlog.ready_count
+}
+
 // The size of every flow's pieces together.
 internal spec fn Backlogs.size(self) -> Int {
   opaque
@@ -74,9 +87,16 @@ internal fn Backlogs.flow_count(self) -> Size { @by_flow.size }
 // Puts a chain after its flow's others, and returns whether it's the only one or is ready.
 internal fn Backlogs.add(edit self, take chain: Unsent) -> Bool {
   spec added = old chain
+  spec earlier = (old self).cuts(added.header.flow)
+  spec is_ready = added.header.is_urgent and are_all_urgent(earlier)
 
-  claim result == (old self).cuts(added.header.flow).is_empty()
-  claim @flow_count() == (old self).flow_count() + Int(result)
+  claim result == (earlier.is_empty() or is_ready)
+  claim @flow_count() == (old self).flow_count() + Int(earlier.is_empty())
+  claim every any_flow: u32 {
+    @ready_count(any_flow)
+      == (old self).ready_count(any_flow) + Int(is_ready and any_flow == added.header.flow)
+  }
+
   claim @size() == (old self).size() + total_size(added.cuts())
   claim @cuts(added.header.flow) == (old self).cuts(added.header.flow) + added.cuts()
   claim every other: u32 {
@@ -109,6 +129,16 @@ internal fn Backlogs.advance(edit self, flow: u32) -> Next {
 
   claim never panics
   claim result.priority == line_for(@cuts(flow).first())
+  claim result.ready_count == @ready_count(flow)
+  claim if (old self).ready_count(flow) > 0 {
+    @ready_count(flow)
+      == (old self).ready_count(flow) - Int((old self).first(flow).cuts().size == 1)
+  }
+
+  claim every other: u32 {
+    other == flow or @ready_count(other) == (old self).ready_count(other)
+  }
+
   claim @flow_count() == (old self).flow_count() - Int(@cuts(flow).is_empty())
   claim @size() == (old self).size() - (old self).cuts(flow)[0].size()
   claim @cuts(flow) == (old self).cuts(flow)[1..]
@@ -131,6 +161,12 @@ internal fn Backlogs.advance(edit self, flow: u32) -> Next {
 }
 
 fn Backlog.push(edit self, take chain: Unsent) {
+  claim identical(@list(), (old self).list() + [old chain])
+  claim @ready_count
+    == old @ready_count
+      + Int(old chain.header.is_urgent and are_all_urgent(cuts_in((old self).list())))
+
+  proof pieces_are_as_urgent_as_chains(@list())
   is_ready = chain.header.is_urgent and @ready_count == @chains.size()
   @chains.push(chain)
   if is_ready { @ready_count = @chains.size() }
@@ -142,6 +178,10 @@ fn Backlog.advance(edit self) {
   proved require not @list().is_empty()
 
   claim never panics
+  claim if old @ready_count > 0 {
+    @ready_count == old @ready_count - Int(before[0].cuts().size == 1)
+  }
+
   claim cuts_in(@list()) == cuts_in(before)[1..]
   claim size_of(@list()) == size_of(before) - cuts_in(before)[0].size()
   claim every flow: u32 {
@@ -158,6 +198,11 @@ fn Backlog.advance(edit self) {
 }
 
 fn Backlog.pop(edit self) {
+  proved require not @list().is_empty()
+
+  claim identical(@list(), (old self).list()[1..])
+  claim if old @ready_count > 0 { @ready_count == old @ready_count - 1 }
+
   _ = @chains.pop()
   if @ready_count > 0 {
     @ready_count -= 1
@@ -165,7 +210,13 @@ fn Backlog.pop(edit self) {
   }
 
   // A chain only becomes ready once, so this costs one step for each.
-  while @chains.get(@ready_count) is some(chain) and chain.header.is_urgent { @ready_count += 1 }
+  while @chains.get(@ready_count) is some(chain) and chain.header.is_urgent {
+    invariant @ready_count <= @chains.list().size
+    invariant every i in 0..@ready_count { @chains.list()[i].header.is_urgent }
+    decreases @chains.list().size - @ready_count
+
+    @ready_count += 1
+  }
 }
 
 proof fn first_chain_comes_first(chains: [Unsent]) {
@@ -177,4 +228,13 @@ proof fn first_chain_comes_first(chains: [Unsent]) {
 proof fn last_chain_comes_last(chains: [Unsent], last: Unsent) {
   claim cuts_in(chains + [last]) == cuts_in(chains) + last.cuts()
   claim size_of(chains + [last]) == size_of(chains) + total_size(last.cuts())
+}
+
+proof fn pieces_are_as_urgent_as_chains(chains: [Unsent]) {
+  claim are_all_urgent(cuts_in(chains)) == chains.all(chain => chain.header.is_urgent)
+
+  if not chains.is_empty() {
+    first_chain_comes_first(chains)
+    pieces_are_as_urgent_as_chains(chains[1..])
+  }
 }

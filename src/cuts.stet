@@ -17,6 +17,12 @@ pub spec fn total_size(cuts: [Cut]) -> Int {
 
 pub spec fn in_flow(cuts: [Cut], flow: u32) -> [Cut] { cuts.filter(cut => cut.header.flow == flow) }
 
+pub spec fn starts_urgent(cuts: [Cut]) -> Bool { not cuts.is_empty() and cuts[0].header.is_urgent }
+
+pub spec fn are_all_urgent(cuts: [Cut]) -> Bool {
+  every cut in cuts { cut.header.is_urgent }
+}
+
 // The line that a flow stands in, given its next piece. An urgent piece needs none.
 pub spec fn line_for(next: Cut?) -> Priority? {
   if next is some(cut) and not cut.header.is_urgent { cut.header.priority } else { none }
@@ -29,6 +35,8 @@ pub spec fn cuts_of(header: Header, bytes: [u8], link_size: Int) -> [Cut] {
   claim every cut in result {
     cut.header.flow == header.flow and cut.header.priority == header.priority
   }
+
+  claim every cut in result { cut.header.is_urgent == header.is_urgent }
 
   room = link_size - 16
   if not 0 < room < bytes.size { return [Cut { header, bytes }] }

@@ -2,7 +2,7 @@
 
 import ./backlogs { Backlogs }
 import ./chain { Chain }
-import ./cuts { Cut, in_flow, total_size }
+import ./cuts { Cut, are_all_urgent, in_flow, line_for, starts_urgent, total_size }
 import ./fifo { Fifo }
 import ./lines { Lines }
 import ./packet { Priority }
@@ -39,11 +39,13 @@ pub type SendQueue {
   claim @lines.turn_size == @link_size
   claim every method { @link_size == old @link_size and @capacity == old @capacity }
   claim every method { @lines.follows((old self).lines) }
-  // A waiting flow stands once in the line for its next piece's priority, and in no other.
+  claim every flow: u32 { @urgent.list().count_of(flow) == @backlogs.ready_count(flow) }
+  // A flow whose next piece is ordinary stands once in that piece's line, and no flow stands in any
+  // other.
   claim every priority: Priority {
     every flow: u32 {
       @lines.line(priority).count_of(flow)
-        == Int(@backlogs.cuts(flow).first()?.header.priority == priority)
+        == Int(line_for(@backlogs.cuts(flow).first()) == priority)
     }
   }
 
@@ -92,13 +94,21 @@ pub fn SendQueue.next_size(self) -> Size? {
   @backlogs.first(try @next_flow()).next_size()
 }
 
-fn SendQueue.next_flow(self) -> u32? { @urgent.first() else @lines.front() }
+fn SendQueue.next_flow(self) -> u32? {
+  claim result == if @urgent.list().is_empty() { @lines.front() } else { some(@urgent.list()[0]) }
+  claim if result is some(flow) {
+    not @waiting(flow).is_empty() and starts_urgent(@waiting(flow)) == not @urgent.list().is_empty()
+  }
+
+  @urgent.first() else @lines.front()
+}
 
 // Adds all of a chain's pieces, under its header as it now stands, or else fails and changes
 // nothing. The queue shares the chain's batches, and the caller still has the chain either way.
 pub fn SendQueue.add(edit self, chain: Chain) fails Refusal {
   spec pieces = chain.cuts(old @link_size)
   spec flow = chain.header.flow
+  spec is_ready = chain.header.is_urgent and are_all_urgent((old self).waiting(flow))
 
   claim never panics
   claim succeeds == (old @bytes + total_size(pieces) <= @capacity)
@@ -121,6 +131,11 @@ pub fn SendQueue.add(edit self, chain: Chain) fails Refusal {
     every any_flow: u32 {
       @accepted(any_flow) == (old self).accepted(any_flow) + in_flow(pieces, any_flow)
     }
+  }
+
+  // An urgent chain goes behind those that are ready, unless its own flow holds it back.
+  claim if succeeds {
+    @urgent.list() == (old self).urgent.list() + if is_ready { [flow] } else { [] }
   }
 
   size = wire_size(chain, @link_size)
@@ -171,12 +186,12 @@ pub fn SendQueue.send(edit self, room: Int, offer: fn(Piece) -> Bool) -> Int {
 }
 
 fn SendQueue.take_ordinary(edit self, flow: u32, size: Size) {
-  proved require @lines.front() == flow
+  proved require @urgent.list().is_empty(), @lines.front() == flow
   proved require @backlogs.cuts(flow).first()?.size() == size
 
   spec priority = (old self).waiting(flow)[0].header.priority
   spec turn = (old self).lines.sent_in_turn(priority) + size
-  spec next_priority = (old self).waiting(flow).get(1)?.header.priority
+  spec next_priority = line_for((old self).waiting(flow).get(1))
   spec ends_turn = turn >= old @link_size or next_priority != priority
 
   // The piece counts toward its flow's turn, which ends as soon as it should.
@@ -195,22 +210,66 @@ fn SendQueue.take_ordinary(edit self, flow: u32, size: Size) {
   @bytes -= size
 
   // No other urgent chain is ready, so those that this piece held back are now the oldest.
-  for _ in 0..next.ready_count { @urgent.push(flow) }
+  for done in 0..next.ready_count {
+    invariant every any_flow: u32 {
+      @urgent.list().count_of(any_flow) == if any_flow == flow { done } else { 0 }
+    }
+
+    @urgent.push(flow)
+  }
 }
 
 fn SendQueue.take_urgent(edit self, flow: u32, size: Size) {
+  proved require @urgent.list().first() == flow
+  proved require @backlogs.cuts(flow).first()?.size() == size
+
+  spec ends_chain = (old self).backlogs.first(flow).cuts().size == 1
+  spec next_priority = line_for((old self).waiting(flow).get(1))
+
+  // A chain keeps its place until its last piece is taken.
+  claim @urgent.list() == (old self).urgent.list()[Int(ends_chain)..]
+
+  // The piece counts toward no turn, and an ordinary piece after it starts from the back.
+  claim every at: Priority { @lines.sent_in_turn(at) == (old self).lines.sent_in_turn(at) }
+  claim every at: Priority { @lines.turns(at) == (old self).lines.turns(at) }
+  claim every at: Priority {
+    @lines.line(at) == (old self).lines.line(at) + if next_priority == at { [flow] } else { [] }
+  }
+
+  claim never panics
+  claim @taken() == (old self).taken() + [(old self).waiting(flow)[0]]
+  claim @bytes == old @bytes - size
+  claim every any_flow: u32 { @accepted(any_flow) == (old self).accepted(any_flow) }
+
   @sent = proof_only(@sent + [@backlogs.cuts(flow)[0]])
   if @backlogs.first(flow).is_at_last_piece() { _ = @urgent.pop() }
   if @backlogs.advance(flow).priority is some(priority) { @lines.join(flow, priority) }
   @bytes -= size
 }
 
-pub proof fn highest_priority_is_next(queue: SendQueue, flow: u32) {
-  claim if queue.waiting(flow).first() is some(first) {
-    queue.next() is some(next) and next.header.priority >= first.header.priority
+// No ordinary piece goes while an urgent one could.
+pub proof fn urgent_piece_is_next(queue: SendQueue, flow: u32) {
+  claim if starts_urgent(queue.waiting(flow)) {
+    queue.next() is some(next) and next.header.is_urgent
   }
 
-  if queue.waiting(flow).first() is some(first) {
+  prove queue.urgent.list().count_of(flow) == queue.backlogs.ready_count(flow)
+}
+
+pub proof fn lines_decide_if_nothing_is_urgent(queue: SendQueue) {
+  require every flow: u32 { not starts_urgent(queue.waiting(flow)) }
+
+  claim queue.next_flow() == queue.lines.front()
+}
+
+pub proof fn highest_priority_is_next(queue: SendQueue, flow: u32) {
+  claim if queue.waiting(flow).first() is some(first) {
+    queue.next() is some(next)
+      and (next.header.is_urgent or next.header.priority >= first.header.priority)
+  }
+
+  urgent_piece_is_next(queue, flow)
+  if queue.waiting(flow).first() is some(first) and not first.header.is_urgent {
     // The flow's line isn't empty, so the highest line is at least as high.
     prove queue.lines.line(first.header.priority).count_of(flow) == 1
   }
@@ -233,7 +292,7 @@ pub proof fn no_flow_is_passed_twice(
   spec turns_since = after.lines.turns(priority)[before.lines.turns(priority).size..]
 
   require after.lines.follows(before.lines)
-  require before.waiting(waiter).first()?.header.priority == priority
+  require line_for(before.waiting(waiter).first()) == priority
   require not turns_since.has(waiter)
 
   claim every other: u32 { turns_since.count_of(other) <= 1 }

@@ -18,6 +18,8 @@ internal spec fn Unsent.cuts(self) -> [Cut] {
     cut.header.flow == @header.flow and cut.header.priority == @header.priority
   }
 
+  claim every cut in result { cut.header.is_urgent == @header.is_urgent }
+
   cuts_of(@header, @payload.rest().bytes(), @link_size)
 }
 
@@ -60,6 +62,7 @@ internal fn Unsent.advance(edit self) {
   require not @is_at_last_piece()
 
   claim @cuts() == (old self).cuts()[1..] and @header.flow == old @header.flow
+  claim @header.is_urgent == old @header.is_urgent
 
   size = @link_size - header_size
   @payload.drop_front(size)
