@@ -252,8 +252,6 @@ pub proof fn urgent_piece_is_next(queue: SendQueue, flow: u32) {
   claim if starts_urgent(queue.waiting(flow)) {
     queue.next() is some(next) and next.header.is_urgent
   }
-
-  prove queue.urgent.list().count_of(flow) == queue.backlogs.ready_count(flow)
 }
 
 pub proof fn lines_decide_if_nothing_is_urgent(queue: SendQueue) {
@@ -268,7 +266,6 @@ pub proof fn highest_priority_is_next(queue: SendQueue, flow: u32) {
       and (next.header.is_urgent or next.header.priority >= first.header.priority)
   }
 
-  urgent_piece_is_next(queue, flow)
   if queue.waiting(flow).first() is some(first) and not first.header.is_urgent {
     // The flow's line isn't empty, so the highest line is at least as high.
     prove queue.lines.line(first.header.priority).count_of(flow) == 1
