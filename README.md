@@ -58,7 +58,7 @@ A whole batch stays in memory while any chain refers to it, so open chains can k
 
 ## A link that's full or paced
 
-A `SendQueue` holds the chains for one link, and lets their flows take turns. All of its sizes count each piece's 16-byte header. This gateway's link sends 20 bytes a millisecond (demo/paced.stet):
+A `SendQueue` holds the chains for one link. It sends urgent pieces first, and lets flows take turns with the rest. All of its sizes count each piece's 16-byte header. This gateway's link sends 20 bytes a millisecond (demo/paced.stet):
 
 ```stet
 import net/coalesce { Chain, Header, Joiner, Packet, Piece, SendQueue }
@@ -122,14 +122,20 @@ flow 3 is dropped: the send queue is full for now
 Like `deliver`, `offer` can't fail, so catch a failed send inside it, and return false. If you keep a refused chain to add later, hold back its flow's later chains too, or a smaller one could get in ahead of it.
 
 Which piece is next:
-- A flow's pieces go in the order that they were added, whatever their priorities. Urgent pieces and ends of messages wait like any other.
-- Each priority has a line of flows. A flow stands in the line for its next piece's priority, and joins at the back. The front flow of the highest-numbered line that has any sends next.
-- Its turn ends as soon as it has sent at least one link size in that turn, has nothing left, or its next piece has another priority. If it has more, it joins the back of the proper line.
-- A turn that's interrupted, by a call's end or a higher priority, later goes on from where it stopped.
+- A flow's pieces go in the order that they were added, whatever their priorities or flags.
+- A chain is urgent if `chain.header.is_urgent` is set when it's added. The end of a message doesn't make it so. An urgent chain is *held back* while an earlier ordinary piece of its own flow waits, and is *ready* otherwise.
+- Ready urgent chains go ahead of every ordinary piece. They go in the order that they were added, each with all of its pieces, whatever their flows and priorities. If the next such piece doesn't fit or is declined, the call ends.
+- Each priority has a line of flows. A flow whose next piece is ordinary stands in the line for that piece's priority, and joins at the back. If no urgent chain is ready, the front flow of the highest-numbered line that has any sends next.
+- Its turn ends as soon as it has sent at least one link size in that turn, has nothing left, or its next piece is urgent or has another priority. If its next piece is ordinary, it joins the back of the proper line.
+- Urgent pieces count toward no turn. Ordinary pieces behind them gain nothing, since their flow joins the back of their line when the urgent piece before them is taken.
+- A turn that's interrupted, by a call's end, a higher priority or another flow's urgent piece, later goes on from where it stopped.
 
 When you set a queue up:
 - **A full chain needs a capacity of 65,535 bytes, and 16 more for each piece.** It has 65,535 / (`link_size` - 16) pieces, rounded up. That makes 66,255 bytes for a link of 1,500, and 1,114,095 for a link of 17. With less, such a chain is always refused.
 - **High priorities can starve low ones.** A line sends nothing while a higher one has a flow, and its chains take up capacity all that time. If you don't trust the senders' priorities, set them before you add.
+- **Urgent traffic can starve every priority.** No line sends while an urgent chain is ready. If you don't trust your senders, set `chain.header.is_urgent = false` before you add.
+- **An urgent chain doesn't pass its own flow's earlier pieces.** They take their usual turns, however long that is, and it goes right after the last of them. Other flows' urgent chains don't wait for it. Give a cancel or an alarm a flow of its own if it mustn't wait.
+- **Urgent chains get no extra capacity.** They count in the waiting bytes and flows, and a full queue refuses them like any other.
 - **The capacity doesn't bound the batches that are kept in memory.** One waiting byte keeps its whole batch, and a chain keeps all of its batches until its last piece is taken.
 - The queue's own memory follows what's waiting now. It's 4 KB when it's new, and about 400 bytes for each waiting flow, 100 for each further chain and 24 for each further packet in a chain. Spare room in its tables can make that a few times as much.
 
@@ -156,7 +162,7 @@ bench/main.stet times five kinds of traffic with the batches in cache, where a p
 
 With many flows, don't let `now` go backward from one `push` to the next. The output is still right, but while a chain is due before an older one, `push`, `expire` and `next_deadline` each go through the whole table. A `push` and a `next_deadline` then took 0.3 µs with 64 open flows, and 7 µs with 1,024.
 
-bench/queue.stet times the send queue. With up to 1,000 waiting flows, adding and sending took 70 to 110 ns a piece in chains of eight pieces, and 130 to 230 ns in chains of one. With a million flows, which don't fit in the cache, it took 400 and 800 ns. A piece takes the same steps however many flows or chains wait. That's on average, since a table's entries are moved now and then as it grows or shrinks.
+bench/queue.stet times the send queue. With up to 1,000 waiting flows, adding and sending took 70 to 110 ns a piece in chains of eight pieces, and 130 to 230 ns in chains of one. With a million flows, which don't fit in the cache, it took 400 and 800 ns. Urgent pieces took about as long, or less. A piece takes the same steps however many flows or chains wait. That's on average, since a table's entries are moved now and then as it grows or shrinks, and the urgent chains that a piece held back are all made ready when it's taken, at about 16 ns each.
 
 ## What's proved
 
@@ -179,12 +185,14 @@ Cutting:
 - Cutting a chain and reading its pieces' headers and slices allocate nothing.
 - A packet reads back as it was written, and its header's fields are at the offsets above.
 
-The send queue, for any chains, link size and capacity:
+The send queue, for any chains, urgent or not, and any link size and capacity:
 - However the link stalls, it gets each accepted chain's pieces once, just as `split` gives them, and in order within their flow. A call with room for the whole capacity, whose pieces are all taken, leaves none behind (`pace` in proved.stet).
 - The waiting bytes are the size of the pieces that haven't been taken, and never exceed the capacity. `add` accepts a chain just when it fits. Otherwise it changes nothing, and gives the right reason.
 - `send` takes no more than its room, and reports what it took. It only ends at a declined piece, an empty queue or a piece that doesn't fit.
-- A waiting flow stands once in the line for its next piece's priority, and in no other. The next piece is from the front of the highest line, and `next_size()` is its size.
-- Taking a piece ends its flow's turn just when the rule above says. While a flow waits in a line, no other flow gets two turns in that line ahead of it.
+- If any flow's next piece is urgent, so is the queue's. Otherwise the next piece is from the front of the highest line. `next_size()` is its size.
+- An urgent chain that's ready when it's added gets a place behind the other ready ones, and keeps it until its last piece is taken. One that's held back gets its place as soon as it's ready.
+- A flow whose next piece is ordinary stands once in the line for that piece's priority, and no flow stands in any other. Taking an urgent piece changes no turn and no line, except that its flow joins the back of one if its next piece is ordinary.
+- Taking an ordinary piece ends its flow's turn just when the rule above says. While a flow waits in a line, no other flow gets two turns in that line ahead of it.
 - No chain or room can make the queue panic, or `send` loop forever.
 
 Where the proofs stop:
@@ -200,6 +208,6 @@ Where the proofs stop:
 - That joining copies no payload, that the table reuses its slots, and that batches and long chains' lists are freed however the chains end. These are tested under a memory limit (tests/memory.tests).
 - That flows which were chosen to collide are still found quickly, and that a send queue's work for a piece doesn't grow with what's waiting (tests/work.tests). Both rely on Stet's Map.
 - That a send queue copies no payload, lets go of a chain's batches with its last piece, and gives back its own memory as it empties (tests/memory.tests).
-- `waiting_flow_count()`, and the whole order of a send queue's pieces over many calls. Random traffic on a link that stalls is compared with a plain queue (tests/stalls.tests).
+- `waiting_flow_count()`, and the whole order of a send queue's pieces over many calls. Random traffic on a link that stalls, with no urgent chains, a few or many, is compared with a plain queue (tests/stalls.tests).
 
 For the first, random traffic is compared with a plain gateway (tests/plain.tests). It has truncated batches, gaps of any size, headers that differ in any one bit, and times that go backward.
