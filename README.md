@@ -166,16 +166,16 @@ bench/queue.stet times the send queue. With up to 1,000 waiting flows, adding an
 
 ## What's proved
 
-From end to end, for any batches at any times, and any limits (`relay` in proved.stet, a gateway that edits no headers):
-- A receiver gets each flow's bytes once, in the order that they arrived, with their positions and their header fields. Each message ends at the same byte as it did, and empty packets keep their places. After `flush`, nothing is missing. Of a batch that's cut short, this covers the whole packets.
+From end to end, for any batches at any times, and any limits (`relay` in proved.stet, a gateway that edits no headers and has no send queue):
+- A receiver gets each flow's bytes once, in the order that they arrived, with their positions and their header fields. Each message ends at the same byte as it did, and empty packets keep their places. After `flush`, nothing is missing. If a batch is cut short, this covers the packets before the cut.
 - An urgent packet, an empty one or the end of a message is delivered before its `push` returns, after its flow's earlier bytes.
 
 Joining:
 - A packet is only added to a chain if its position is the next and its other fields agree, and never after the end of a message.
-- A packet that its flow's open chain can take is joined to it. Taking a packet in only ends another flow's chain if that's the oldest of `max_flows`, and the packet has to wait.
+- A packet is joined to its flow's open chain whenever it can be. It only ends another flow's chain if it needs a place and `max_flows` are open, and then it ends the oldest.
 - A chain is due `max_hold` after the `push` that started it, and its deadline never moves. One that's due when a `push` begins takes no more packets. No open chain is due after `push` or `expire`, and `next_deadline` is the earliest of their deadlines.
 - `expire` delivers just the chains that are due, and `flush` delivers them all. Both go oldest first.
-- `open_flow_count()` is the number of open chains, and is at most `max_flows`. A flow has at most one, and the table's links stay right (src/well_formed.stet).
+- `open_flow_count()` is the number of open chains, and is at most `max_flows`. A flow has at most one.
 - `push` fails just when a batch is cut short, and `Truncated` has the offset where its whole packets end.
 - No batch can make the package read out of bounds, panic or loop forever.
 
@@ -189,25 +189,26 @@ The send queue, for any chains, urgent or not, and any link size and capacity:
 - However the link stalls, it gets each accepted chain's pieces once, just as `split` gives them, and in order within their flow. A call with room for the whole capacity, whose pieces are all taken, leaves none behind (`pace` in proved.stet).
 - The waiting bytes are the size of the pieces that haven't been taken, and never exceed the capacity. `add` accepts a chain just when it fits. Otherwise it changes nothing, and gives the right reason.
 - `send` takes no more than its room, and reports what it took. It only ends at a declined piece, an empty queue or a piece that doesn't fit.
-- If any flow's next piece is urgent, so is the queue's. Otherwise the next piece is from the front of the highest line. `next_size()` is its size.
-- An urgent chain that's ready when it's added gets a place behind the other ready ones, and keeps it until its last piece is taken. One that's held back gets its place as soon as it's ready.
-- A flow whose next piece is ordinary stands once in the line for that piece's priority, and no flow stands in any other. Taking an urgent piece changes no turn and no line, except that its flow joins the back of one if its next piece is ordinary.
-- Taking an ordinary piece ends its flow's turn just when the rule above says. While a flow waits in a line, no other flow gets two turns in that line ahead of it.
+- If any flow's next piece is urgent, an urgent piece goes next. Otherwise the front flow of the highest line sends. `next_size()` is that piece's size.
+- An urgent chain that's ready when it's added is put behind the other ready ones. Taking an urgent piece doesn't change their order, and counts toward no turn.
+- A flow whose next piece is ordinary stands once in that priority's line, and in no other. It joins at the back, and while it waits, no other flow gets two turns in that line.
+- Taking an ordinary piece adds its size to the turn's count. The turn ends just when that count reaches the link size, the flow has nothing left, or its next piece is urgent or has another priority.
 - No chain or room can make the queue panic, or `send` loop forever.
 
 Where the proofs stop:
-- The claims about `send` are proved for the `offer` functions in this project. That it never panics or hangs, and only ends when it should, is proved for the one in proved.stet's `take_some`.
-- The claims about the joiner are proved for the `deliver` functions in this project, some of which edit headers. That it never panics or hangs is proved for the one in proved.stet's `handle`. To cover your own, put a claim on the function that passes it.
-- They suppose that memory doesn't run out, and say nothing about speed.
+- Three rules are proved for each packet or piece, but not for what happens between one and the next. So over whole calls, it's only tested that:
+  - `push` ends no chain too early.
+  - Ready urgent chains go in the order that they were added, each with all of its pieces.
+  - An interrupted turn keeps its count, so that a flow of short pieces can't keep a slow link to itself.
+- The proofs cover the `deliver` and `offer` functions in this project. That nothing panics or hangs, and that `send` only ends when it should, is proved for one of each (`handle` and `take_some` in proved.stet). To cover your own, put a claim on the function that passes it.
+- The proofs suppose that memory doesn't run out, and say nothing about speed.
 - The package reads no clock, so a chain only comes out on time if you call `expire` at `next_deadline`.
 
 ## What's only tested
 
-- That `push` ends no chain too early. The claims cover the taking in of each packet, but a `push` that also ended chains between packets, or after the last, would meet them all.
+- That `push` ends no chain too early. Random traffic is compared with a plain gateway (tests/gateway.tests). It has truncated batches, gaps of any size, headers that differ in any one bit, and times that go backward.
 - That none of a payload's slices is empty.
 - That joining copies no payload, that the table reuses its slots, and that batches and long chains' lists are freed however the chains end. These are tested under a memory limit (tests/memory.tests).
 - That flows which were chosen to collide are still found quickly, and that a send queue's work for a piece doesn't grow with what's waiting (tests/work.tests). Both rely on Stet's Map.
 - That a send queue copies no payload, lets go of a chain's batches with its last piece, and gives back its own memory as it empties (tests/memory.tests).
-- `waiting_flow_count()`, and the whole order of a send queue's pieces over many calls. Random traffic on a link that stalls, with no urgent chains, a few or many, is compared with a plain queue (tests/stalls.tests).
-
-For the first, random traffic is compared with a plain gateway (tests/plain.tests). It has truncated batches, gaps of any size, headers that differ in any one bit, and times that go backward.
+- `waiting_flow_count()`, and the whole order of a send queue's pieces, including the order of urgent chains and the length of turns. Random traffic on a link that stalls, with no urgent chains, a few or many, is compared with a plain queue (tests/stalls.tests).
