@@ -1,8 +1,7 @@
 # Notes
 
 ## Open questions
-1. **Should an urgent chain wait for its own flow's earlier ordinary pieces?** The ticket "Send urgent pieces first" puts urgent pieces ahead of ordinary ones, and has no case for this. Passing them would break rules 1 and 8, and taking them along would break rule 10. So it's held back while they take their usual turns, and goes right after the last of them. A "stop" on a busy flow can therefore still be late, and needs a flow of its own.
-2. **Should other flows' urgent chains wait for one that's held back?** The ticket has urgent chains go in the order that they were added, but also ahead of ordinary pieces, and here they can't do both. They pass it, since otherwise one flow's backlog could delay every alarm.
+None.
 
 ## Rules that must always hold
 1. Each flow's payload comes out byte for byte in the order that it arrived, and each byte keeps its position and its header fields.
@@ -18,20 +17,23 @@
 11. A send queue's work for a piece doesn't grow with the number of waiting flows or chains, even if a sender chooses the flow numbers.
 12. A send queue lets go of a chain's batches by the time its last piece is taken, and doesn't grow with the flows that have come and gone.
 13. Traffic with nothing urgent in it leaves a send queue by priorities and turns alone.
+14. A chain of more than one packet never exceeds its joiner's largest size.
+15. A joiner's work doesn't grow in proportion to its open flows, whatever times it's given.
 
 ## Other rules
 - Every piece of an urgent packet is urgent.
 - An empty packet comes out as one empty piece. If it ends a message, it's that message's last piece.
 - Each piece but a chain's last fills the link, so the original packets' boundaries aren't kept.
-- Order is only kept within a flow. Chains that expire or are flushed together come out oldest first.
+- Order is only kept within a flow. Chains that expire or are flushed together come out oldest first, and the oldest is the one that started first, whatever times they were given.
 - A chain is due at its deadline exactly, and a packet that comes then starts a new one.
 - Each chain is timed from the time that it was given, even if the caller's time has gone backward.
 - Open chains have no memory limit in bytes.
-- A packet that comes out at once takes no other flow's place.
+- A packet that comes out at once takes no other flow's place. That includes one that alone has the largest size or more, which comes out whole.
 - The package compares the route, the hop limit and the priority, but never changes them or drops a packet for them.
 - A chain that alone exceeds a send queue's capacity is refused for that reason, however full the queue is.
 - A send queue may have a capacity of 0, and then refuses every chain.
 - A room of 0 or less sends nothing, so a pacer may be in debt.
 - A flow that runs out of pieces loses the rest of its turn, even if it gets more before the next call.
+- An urgent chain is held back until its own flow's earlier ordinary pieces have gone, and other flows' urgent chains pass it meanwhile.
 - Urgent chains that aren't held back go in the order that they were added, each with all of its pieces, and count toward no turn.
 - A flow whose next piece is urgent stands in no line, so it loses the rest of its own turn. It joins the back of a line when the urgent piece before its next ordinary one is taken.
