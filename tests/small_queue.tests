@@ -1,0 +1,37 @@
+// A joiner that feeds a small send queue, as on a slow link.
+
+import coalesce { Batch, Chain, Header, Joiner, Packet, SendQueue }
+
+fn bulk_flow() -> Batch {
+  payload = List.filled(1484, u8(0))
+  var bytes = List<u8>()
+  for i in 0..4400 {
+    Packet { header: Header { flow: 1, position: u32(i * 1484) }, payload }.write(edit bytes)
+  }
+
+  Frozen.of(bytes)
+}
+
+// Adds each chain to the queue, and then empties that.
+type Link { queue: SendQueue, packet_counts: List<Size> = [], refused: Int = 0, pieces: Int = 0 }
+
+fn Link.forward(edit self, chain: Chain) {
+  @packet_counts.push(chain.packet_count())
+  @queue.add(chain) catch _ { @refused += 1 }
+  _ = @queue.send(Int.max_value(), _ => {
+    @pieces += 1
+    true
+  })
+}
+
+fn send_bulk_flow(take joiner: Joiner) -> Link {
+  var link = Link { queue: SendQueue.new(1500, capacity: 65_536) }
+  joiner.push(bulk_flow(), MonotonicTime.distant_past(), (edit chain) => link.forward(chain))
+  joiner.flush((edit chain) => link.forward(chain))
+  link
+}
+
+test "a queue of 64 KB can take all of a bulk flow" {
+  link = send_bulk_flow(Joiner.new())
+  expect (link.refused, link.pieces) == (0, 4400)
+}
