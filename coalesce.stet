@@ -35,6 +35,7 @@ pub type Chain = chain.Chain
 pub type Payload = payload.Payload
 pub type Slices = payload.Slices
 
+pub type ChainSize = chain.ChainSize
 pub type FlowLimit = joiner.FlowLimit
 pub type HoldTime = joiner.HoldTime
 pub type Joiner = joiner.Joiner

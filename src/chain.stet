@@ -10,6 +10,9 @@ import ./splitter { LinkSize, Pieces }
 // Enough for a full chain from a link of 576 bytes.
 const max_reused_fragments = 128
 
+// The most payload that packets may be joined into.
+pub type ChainSize = Int where 1 <= it <= max_payload_size
+
 // One or more consecutive packets of a flow, under one header.
 pub type Chain {
   // The first packet's header, but for `ends_message`, which is the last one's. A gateway edits

@@ -2,12 +2,12 @@
 
 part joiner_proofs
 
-import ./chain { Chain, is_complete_alone, seen_in_chains }
+import ./chain { Chain, ChainSize, is_complete_alone, seen_in_chains }
 import ./deliveries { Deliveries }
 import ./ledger { Ledger, chains_of, due_chains, not_due }
 import ./links { Link }
 import ./open_chains { OpenChains }
-import ./packet { PayloadSize, RawHeader }
+import ./packet { PayloadSize, RawHeader, max_payload_size }
 import ./payload { Batch, Fragment }
 import ./prefetch { prefetch_headers }
 import ./reader { Reader }
@@ -29,6 +29,7 @@ pub Truncated is Shown {
 pub type Joiner {
   max_flows: FlowLimit,
   max_hold: HoldTime,
+  max_chain_size: ChainSize,
   open: OpenChains = OpenChains.new(),
   // For a packet that comes out at once, which takes no other flow's place.
   lone: Chain = Chain.empty(),
@@ -40,6 +41,10 @@ pub type Joiner {
   claim @open.count <= @max_flows
   claim @lone.packet_count() == 0
   claim every method { @max_flows == old @max_flows and @max_hold == old @max_hold }
+  claim every method { @max_chain_size == old @max_chain_size }
+  // Only a single packet can be larger than the caller allowed.
+  claim every chain in @delivered() { chain.size <= @max_chain_size or chain.packet_count() == 1 }
+  claim every held in @open.held() { held.chain.size <= @max_chain_size }
   // An urgent packet or the end of a message is delivered by the call that brings it.
   claim every pub method {
     if (old self).holds_only_what_may_wait() { @holds_only_what_may_wait() }
@@ -47,13 +52,19 @@ pub type Joiner {
 
 // A chain is due `max_hold` after its first packet came. Later packets don't put that off, so a
 // steady trickle can't delay a byte. With 0s, packets are only joined within a batch.
-pub fn Joiner.new(max_flows: FlowLimit = 8, max_hold: HoldTime = 100us) -> Joiner {
+// A chain has at most `max_chain_size` bytes of payload, unless it's a single packet.
+pub fn Joiner.new(
+  max_flows: FlowLimit = 8,
+  max_hold: HoldTime = 100us,
+  max_chain_size: ChainSize = max_payload_size,
+) -> Joiner {
   claim result.max_flows == max_flows and result.max_hold == max_hold
+  claim result.max_chain_size == max_chain_size
   claim result.delivered().is_empty() and result.waiting().is_empty()
   claim result.holds_only_what_may_wait()
   claim every flow: u32 { result.taken(flow).is_empty() }
 
-  Joiner { max_flows, max_hold }
+  Joiner { max_flows, max_hold, max_chain_size }
 }
 
 // For claims: the chains that `deliver` has been given so far, and the open ones, oldest first.

@@ -1,7 +1,7 @@
 // Runs random traffic through the whole package, as a user would, and looks at the bytes that
 // leave.
 
-import coalesce { Batch, Chain, Header, Joiner, LinkSize, Packet, Truncated }
+import coalesce { Batch, Chain, ChainSize, Header, Joiner, LinkSize, Packet, Truncated }
 import random
 import ./plain { PlainGateway, PlainPacket, encode }
 
@@ -120,12 +120,18 @@ fn Link.forward(edit self, edit chain: Chain) {
   chain.header = Header { flow: ~chain.header.flow, position: 0, ends_message: true }
 }
 
-fn compare_with_plain(edit source: Source, link_size: LinkSize, steps: Size) {
+fn compare_with_plain(
+  edit source: Source,
+  link_size: LinkSize,
+  steps: Size,
+  max_chain_size: ChainSize = 65_535,
+) {
   max_flows = source.rng.between(1, source.traffic.flow_count)
   max_hold = source.rng.below(8) * 1us
   start = MonotonicTime.distant_past() + 1h
-  var joiner = Joiner.new(max_flows, max_hold), link = Link { size: link_size }, elapsed = 0s
-  var model = PlainGateway.new(max_flows, max_hold, link_size)
+  var joiner = Joiner.new(max_flows, max_hold, max_chain_size)
+  var link = Link { size: link_size }, elapsed = 0s
+  var model = PlainGateway.new(max_flows, max_hold, max_chain_size, link_size)
   for _ in 0..steps {
     elapsed += source.rng.between(-1, 3) * 1us
     now = start + elapsed
@@ -162,6 +168,12 @@ test "it agrees with the plain gateway when chains fill up" (seed: Int, is_link_
   sizes: List<Size> = [1, 1, 21_845, 32_767, 32_768, 65_534, 65_535]
   var source = Source.new(seed, Traffic { sizes })
   compare_with_plain(edit source, if is_link_huge { 100_000 } else { 9000 }, steps: 3)
+}
+
+test "it agrees with the plain gateway on any largest size" (seed: Int, extra: u8) {
+  var source =
+    Source.new(seed, Traffic { sizes: [0, 1, 1, 2, 2, 3, 3, 4, 5, 8, 30], burst_chance: 0.5 })
+  compare_with_plain(edit source, 24, steps: 30, max_chain_size: 1 + extra % 40)
 }
 
 test "it agrees with the plain gateway on many flows" (seed: Int, more_flows: u8) {

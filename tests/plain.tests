@@ -35,6 +35,7 @@ type Held { packet: PlainPacket, since: Duration, sizes: List<Size> }
 pub type PlainGateway {
   max_flows: Int,
   max_hold: Duration,
+  max_chain_size: Int,
   link_size: Int,
   held: List<Held> = [],
   pub readonly sent: List<PlainPacket> = [],
@@ -42,8 +43,13 @@ pub type PlainGateway {
   pub readonly joined: List<List<Size>> = [],
 }
 
-pub fn PlainGateway.new(max_flows: Int, max_hold: Duration, link_size: Int) -> PlainGateway {
-  PlainGateway { max_flows, max_hold, link_size }
+pub fn PlainGateway.new(
+  max_flows: Int,
+  max_hold: Duration,
+  max_chain_size: Int,
+  link_size: Int,
+) -> PlainGateway {
+  PlainGateway { max_flows, max_hold, max_chain_size, link_size }
 }
 
 pub fn PlainGateway.receive(edit self, packets: [PlainPacket], now: Duration) {
@@ -67,7 +73,7 @@ pub fn PlainGateway.next_deadline(self) -> Duration? {
 }
 
 fn PlainGateway.receive_one(edit self, packet: PlainPacket, now: Duration) {
-  if @find(packet.flow) is some(at) and not follows(@held[at].packet, packet) { @release(at) }
+  if @find(packet.flow) is some(at) and not @follows(@held[at].packet, packet) { @release(at) }
 
   if @find(packet.flow) is some(at) {
     @held[at].packet.payload.extend(packet.payload)
@@ -77,21 +83,21 @@ fn PlainGateway.receive_one(edit self, packet: PlainPacket, now: Duration) {
     @held.push(Held { packet, since: now, sizes: [packet.payload.size] })
   }
 
-  if @held.find_where(held => not may_wait(held.packet)) is some(at) { @release(at) }
+  if @held.find_where(held => not @may_wait(held.packet)) is some(at) { @release(at) }
   if @held.size > @max_flows { @release(0) }
 }
 
 fn PlainGateway.find(self, flow: Int) -> Int? { @held.find_where(held => held.packet.flow == flow) }
 
-fn follows(earlier: PlainPacket, later: PlainPacket) -> Bool {
+fn PlainGateway.follows(self, earlier: PlainPacket, later: PlainPacket) -> Bool {
   later.position == earlier.position_of(earlier.payload.size)
     and (later.route, later.hop_limit) == (earlier.route, earlier.hop_limit)
     and (later.priority, later.is_urgent) == (earlier.priority, earlier.is_urgent)
-    and 0 < later.payload.size <= 65_535 - earlier.payload.size
+    and 0 < later.payload.size <= @max_chain_size - earlier.payload.size
 }
 
-fn may_wait(packet: PlainPacket) -> Bool {
-  not packet.is_urgent and not packet.ends_message and 0 < packet.payload.size < 65_535
+fn PlainGateway.may_wait(self, packet: PlainPacket) -> Bool {
+  not packet.is_urgent and not packet.ends_message and 0 < packet.payload.size < @max_chain_size
 }
 
 fn PlainGateway.release(edit self, at: Int) {

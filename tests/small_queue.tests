@@ -1,6 +1,8 @@
 // A joiner that feeds a small send queue, as on a slow link.
 
 import coalesce { Batch, Chain, Header, Joiner, Packet, SendQueue }
+import random
+import ./chains { chain_of }
 
 fn bulk_flow() -> Batch {
   payload = List.filled(1484, u8(0))
@@ -34,4 +36,20 @@ fn send_bulk_flow(take joiner: Joiner) -> Link {
 test "a queue of 64 KB can take all of a bulk flow" {
   link = send_bulk_flow(Joiner.new())
   expect (link.refused, link.pieces) == (0, 4400)
+}
+
+test "a queue that has room for the largest size is never too small for a chain" (seed: Int) {
+  var rng = random.new(seed), bytes = List<u8>(), position = u32(0)
+  (max_chain_size, link_size) = (rng.between(1, 200), rng.between(17, 80))
+  for _ in 0..50 {
+    payload = rng.bytes(rng.between(1, max_chain_size))
+    Packet { header: Header { flow: 1, position }, payload }.write(edit bytes)
+    position += u32(payload.size)
+  }
+
+  pieces = chain_of(1, rng.bytes(max_chain_size)).split(link_size).map(piece => piece.payload.size)
+  var link = Link { queue: SendQueue.new(link_size, capacity: pieces.sum(size => 16 + size)) }
+  var joiner = Joiner.new(max_hold: 0s, max_chain_size: max_chain_size)
+  joiner.push(Frozen.of(bytes), MonotonicTime.distant_past(), (edit chain) => link.forward(chain))
+  expect link.refused == 0 and link.packet_counts.sum() == 50
 }
