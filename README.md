@@ -33,7 +33,7 @@ That prints `0: Hello, |w` and `8: orld`. There's a longer demo: `stet build dem
 
 | Call | What it does |
 |-|-|
-| `Joiner.new(max_flows: 8, max_hold: 100us)` | Makes a joiner. With a hold of `0s`, it only joins within a batch. |
+| `Joiner.new(max_flows: 8, max_hold: 100us, max_chain_size: 65_535)` | Makes a joiner. With a hold of `0s`, it only joins within a batch. The largest size is from 1 to 65,535 bytes of payload. |
 | `joiner.push(batch, now, deliver)` | Takes in a batch, and calls `deliver` with each chain that ends. If the last packet is cut short, it takes the others, and then fails with `Truncated { offset }`. |
 | `joiner.next_deadline()` | Says when to call `expire`, if no batch comes first. |
 | `joiner.expire(now, deliver)` | Delivers the chains that are due. |
@@ -52,7 +52,7 @@ A whole batch stays in memory while any chain refers to it, so open chains can k
 - Its flow's next packet isn't at the next position, or has another route, hop limit or priority. Late and repeated packets are passed on as they came.
 - A packet ends a message. That packet is the chain's last.
 - An urgent or an empty packet comes. It follows the chain at once, alone.
-- It has 65,535 bytes, or the next packet would take it past that.
+- It has `max_chain_size` bytes, or the next packet would take it past that. A packet that alone has that many or more follows the chain at once, whole and alone.
 - `max_hold` has passed since its first packet.
 - It's the oldest of `max_flows` open chains, and another flow needs a place.
 
@@ -131,7 +131,7 @@ Which piece is next:
 - A turn that's interrupted, by a call's end, a higher priority or another flow's urgent piece, later goes on from where it stopped.
 
 When you set a queue up:
-- **A full chain needs a capacity of 65,535 bytes, and 16 more for each piece.** It has 65,535 / (`link_size` - 16) pieces, rounded up. That makes 66,255 bytes for a link of 1,500, and 1,114,095 for a link of 17. With less, such a chain is always refused.
+- **Give the joiner a `max_chain_size` that fits the queue,** or a bulk flow's chains may all be refused. A chain needs its own size and 16 bytes more for each piece. So the most that fits is `capacity / link_size * (link_size - 16) + max(capacity % link_size - 16, 0)`, where the division rounds down, or 65,535 if that's less. A capacity of 65,536 allows 64,832 on a link of 1,500, and one under 17 allows no payload. The default of 65,535 needs a capacity of 66,255 on that link, and 1,114,095 on a link of 17. A single packet is never made smaller, so one that's larger than the most that fits is still refused.
 - **High priorities can starve low ones.** A line sends nothing while a higher one has a flow, and its chains take up capacity all that time. If you don't trust the senders' priorities, set them before you add.
 - **Urgent traffic can starve every priority.** No line sends while an urgent chain is ready. If you don't trust your senders, set `chain.header.is_urgent = false` before you add.
 - **An urgent chain doesn't pass its own flow's earlier pieces.** They take their usual turns, however long that is, and it goes right after the last of them. Other flows' urgent chains don't wait for it. Give a cancel or an alarm a flow of its own if it mustn't wait.

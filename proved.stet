@@ -1,8 +1,8 @@
 // Claims about several calls together. This file is only here for its proofs.
 
 import ./coalesce {
-  Batch, Capacity, Chain, Cut, FlowLimit, Header, HoldTime, Joiner, LinkSize, Packet, Piece,
-  SendQueue,
+  Batch, Capacity, Chain, ChainSize, Cut, FlowLimit, Header, HoldTime, Joiner, LinkSize, Packet,
+  Piece, SendQueue,
 }
 import ./src/chain { seen_in_chains }
 import ./src/cuts { in_flow, total_size }
@@ -35,6 +35,7 @@ pub fn relay(
   steps: [Step],
   max_flows: FlowLimit,
   max_hold: HoldTime,
+  max_chain_size: ChainSize,
   link_size: LinkSize,
 ) -> List<u8> {
   claim is_whole(result, 0)
@@ -47,7 +48,7 @@ pub fn relay(
     every flow: u32 { seen_in_batch(result, 0, flow) == arrived(steps, flow) }
   }
 
-  chains = join_all(steps, max_flows, max_hold)
+  chains = join_all(steps, max_flows, max_hold, max_chain_size)
   var sent = List<u8>()
   for done, next in chains {
     invariant every flow: u32 {
@@ -60,7 +61,12 @@ pub fn relay(
   sent
 }
 
-fn join_all(steps: [Step], max_flows: FlowLimit, max_hold: HoldTime) -> List<Chain> {
+fn join_all(
+  steps: [Step],
+  max_flows: FlowLimit,
+  max_hold: HoldTime,
+  max_chain_size: ChainSize,
+) -> List<Chain> {
   claim every flow: u32 {
     is_up_to_date(seen_in_chains(result, flow), arrived(steps, flow))
   }
@@ -69,7 +75,7 @@ fn join_all(steps: [Step], max_flows: FlowLimit, max_hold: HoldTime) -> List<Cha
     every flow: u32 { seen_in_chains(result, flow) == arrived(steps, flow) }
   }
 
-  var joiner = Joiner.new(max_flows, max_hold), chains = List<Chain>()
+  var joiner = Joiner.new(max_flows, max_hold, max_chain_size), chains = List<Chain>()
   for done, step in steps {
     invariant identical(chains, joiner.delivered()) and joiner.holds_only_what_may_wait()
     invariant every flow: u32 { joiner.taken(flow) == arrived(steps[..done], flow) }

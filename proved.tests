@@ -45,8 +45,8 @@ test "the proved gateway joins across a damaged batch, and cuts for its link" {
     :shutdown,
   ]
   steps = events.map(event => Step { event, now: MonotonicTime.distant_past() })
-  expect relay(steps[..3], 1, 5us, 16 + 3) == []
-  expect relay(steps, 1, 5us, 16 + 3) == expected
+  expect relay(steps[..3], 1, 5us, 65_535, 16 + 3) == []
+  expect relay(steps, 1, 5us, 65_535, 16 + 3) == expected
 }
 
 fn write_packet(position: u32, payload: [u8], edit bytes: List<u8>) {

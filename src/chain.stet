@@ -78,7 +78,8 @@ internal spec fn Chain.is_unedited(self) -> Bool {
 internal inline fn Chain.start(edit self, first: RawHeader, take fragment: Fragment) {
   require fragment.size == first.payload_size()
 
-  claim @is_unedited() and @may_wait() == not is_complete_alone(first)
+  claim @is_unedited() and @packet_count() == 1
+  claim @header == first.decoded() and @size == first.payload_size()
   claim every flow: u32 {
     @seen(flow) == seen_in_packet(first.decoded(), (old fragment).bytes(), flow)
   }
@@ -94,7 +95,7 @@ internal inline fn Chain.start(edit self, first: RawHeader, take fragment: Fragm
 // Adds a packet. It's the only way to join two, so each caller has to prove the rule in `accepts`.
 internal inline fn Chain.append(edit self, next: RawHeader, take fragment: Fragment) {
   require fragment.size == next.payload_size(), @size + fragment.size <= max_payload_size
-  proved require @is_unedited(), @accepts(next)
+  proved require @is_unedited(), @accepts(next, max_payload_size)
 
   claim @payload().bytes() == (old self).payload().bytes() + (old fragment).bytes()
   claim @is_unedited()
@@ -114,19 +115,19 @@ internal inline fn Chain.append(edit self, next: RawHeader, take fragment: Fragm
 }
 
 // Adds the reader's packets, for as long as the chain accepts them.
-internal inline fn Chain.append_burst(edit self, edit reader: Reader) {
+internal inline fn Chain.append_burst(edit self, edit reader: Reader, max_size: ChainSize) {
   proved require @is_unedited()
 
   claim never panics
   claim terminates
   claim @is_unedited() and @flow() == (old self).flow()
-  claim @packet_count() >= (old self).packet_count()
+  claim @packet_count() >= (old self).packet_count() and @size <= max(old @size, max_size)
   claim reader.offset >= old reader.offset
   claim every flow: u32 {
     @seen(flow) + reader.unread(flow) == (old self).seen(flow) + (old reader).unread(flow)
   }
 
-  while reader.peek() is some(next) and @accepts(next) {
+  while reader.peek() is some(next) and @accepts(next, max_size) {
     // Bytes only move from the front of the reader to the end of the chain.
     invariant every flow: u32 {
       @seen(flow) + reader.unread(flow) == (old self).seen(flow) + (old reader).unread(flow)
@@ -139,11 +140,11 @@ internal inline fn Chain.append_burst(edit self, edit reader: Reader) {
 }
 
 // Whether a packet may be joined to the end of the chain.
-internal inline fn Chain.accepts(self, next: RawHeader) -> Bool {
+internal inline fn Chain.accepts(self, next: RawHeader, max_size: ChainSize) -> Bool {
   spec header = next.decoded()
   spec is_consecutive = header.position == (Int(@header.position) + @size) % (1 << 32)
   spec agrees = @header == Header { ..header, position: @header.position, ends_message: false }
-  spec fits = @size > 0 and next.payload_size() > 0 and @size + next.payload_size() <= 65_535
+  spec fits = @size > 0 and next.payload_size() > 0 and @size + next.payload_size() <= max_size
 
   claim if @is_unedited() {
     result == (is_consecutive and agrees and fits and not header.is_urgent)
@@ -158,16 +159,16 @@ internal inline fn Chain.accepts(self, next: RawHeader) -> Bool {
     and not travels_alone(next)
     and not @last.ends_message()
     and @size > 0
-    and @size + next.payload_size() <= max_payload_size
+    and @size + next.payload_size() <= max_size
 }
 
 // Only a chain like this is held for more packets.
-internal spec fn Chain.may_wait(self) -> Bool {
-  not @header.is_urgent and not @header.ends_message and 0 < @size < 65_535
+internal spec fn Chain.may_wait(self, max_size: Int) -> Bool {
+  not @header.is_urgent and not @header.ends_message and 0 < @size < max_size
 }
 
-internal proof fn bytes_may_wait(chains: [Chain], flow: u32) {
-  require every chain in chains { chain.may_wait() }
+internal proof fn bytes_may_wait(chains: [Chain], max_size: Int, flow: u32) {
+  require every chain in chains { chain.may_wait(max_size) }
 
   claim every seen in seen_in_chains(chains, flow) { seen.may_wait() }
 
@@ -177,15 +178,15 @@ internal proof fn bytes_may_wait(chains: [Chain], flow: u32) {
 }
 
 // Whether nothing could be joined to the chain, so that there's no reason to hold it.
-internal fn Chain.is_complete(self) -> Bool {
-  claim if @is_unedited() { result == not @may_wait() }
+internal fn Chain.is_complete(self, max_size: ChainSize) -> Bool {
+  claim if @is_unedited() { result == not @may_wait(max_size) }
 
-  @last.ends_message() or @size == max_payload_size or travels_alone(@last)
+  @last.ends_message() or @size >= max_size or travels_alone(@last)
 }
 
 // Whether a chain that started with this packet would be complete.
-internal fn is_complete_alone(first: RawHeader) -> Bool {
-  first.ends_message() or first.payload_size() == max_payload_size or travels_alone(first)
+internal fn is_complete_alone(first: RawHeader, max_size: ChainSize) -> Bool {
+  first.ends_message() or first.payload_size() >= max_size or travels_alone(first)
 }
 
 // An urgent packet mustn't wait or make other bytes urgent. An empty one is only sent for its

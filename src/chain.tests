@@ -18,10 +18,10 @@ fn chain_of(header: Header, bytes: [u8]) -> Chain {
 test "a chain has its first packet's header and its last one's end of message" {
   var chain = chain_of(first, "abc")
   last = Header { ..second, ends_message: true }
-  expect chain.accepts(raw(last, 2)) and not chain.is_complete()
+  expect chain.accepts(raw(last, 2), 65_535) and not chain.is_complete(65_535)
   chain.append(raw(last, 2), fragment_of("de"))
   expect chain.header == Header { ..first, ends_message: true }
-  expect chain.size == 5 and chain.packet_count() == 2 and chain.is_complete()
+  expect chain.size == 5 and chain.packet_count() == 2 and chain.is_complete(65_535)
   expect chain.payload().slices().map(slice => slice.utf8_lossy()) == ["abc", "de"]
 }
 
@@ -36,35 +36,35 @@ test "a packet that differs in any field is refused" {
     Header { ..second, is_urgent: true },
   )
 
-  expect chain_of(first, "abc").accepts(raw(second, 1))
-  expect not chain_of(first, "abc").accepts(raw(next, 1))
+  expect chain_of(first, "abc").accepts(raw(second, 1), 65_535)
+  expect not chain_of(first, "abc").accepts(raw(next, 1), 65_535)
 }
 
 test "a packet is refused for any one bit of its header, but for its size and end of message" {
   bit = each(0..14 * 8 - 1)
   var bytes = second.encode(1)
   bytes[bit / 8] ^= u8(0x80 >> (bit % 8))
-  expect not chain_of(first, "abc").accepts(RawHeader.read(bytes, 0))
+  expect not chain_of(first, "abc").accepts(RawHeader.read(bytes, 0), 65_535)
 }
 
 test "nothing is joined after the end of a message, or to an urgent or empty packet" {
-  expect not chain_of(Header { ..first, ends_message: true }, "abc").accepts(raw(second, 1))
-  expect not chain_of(Header { ..first, is_urgent: true }, "abc").accepts(raw(second, 1))
-  expect not chain_of(first, "").accepts(raw(first, 1))
-  expect not chain_of(first, "abc").accepts(raw(second, 0))
+  expect not chain_of(Header { ..first, ends_message: true }, "abc").accepts(raw(second, 1), 65_535)
+  expect not chain_of(Header { ..first, is_urgent: true }, "abc").accepts(raw(second, 1), 65_535)
+  expect not chain_of(first, "").accepts(raw(first, 1), 65_535)
+  expect not chain_of(first, "abc").accepts(raw(second, 0), 65_535)
 }
 
 test "positions wrap around" {
   chain = chain_of(Header { ..first, position: 0xffff_fffe }, "abc")
-  expect chain.accepts(raw(Header { ..first, position: 1 }, 1))
+  expect chain.accepts(raw(Header { ..first, position: 1 }, 1), 65_535)
 }
 
 test "a chain holds no more than a packet can" {
   var chain = chain_of(first, List.filled(65_534, u8(0)))
   next = Header { ..first, position: 65_634 }
-  expect chain.accepts(raw(next, 1)) and not chain.accepts(raw(next, 2))
+  expect chain.accepts(raw(next, 1), 65_535) and not chain.accepts(raw(next, 2), 65_535)
   chain.append(raw(next, 1), fragment_of("z"))
-  expect chain.is_complete()
+  expect chain.is_complete(65_535)
 }
 
 test "a chain that's reused starts afresh" {

@@ -76,7 +76,7 @@ pub spec fn Joiner.waiting(self) -> [Chain] { chains_of(@open.held()) }
 pub spec fn Joiner.taken(self, flow: u32) -> [Seen] { @ledger().taken(flow) }
 
 pub spec fn Joiner.holds_only_what_may_wait(self) -> Bool {
-  every held in @open.held() { held.chain.may_wait() }
+  every held in @open.held() { held.chain.may_wait(@max_chain_size) }
 }
 
 spec fn Joiner.ledger(self) -> Ledger { Ledger { delivered: @delivered(), held: @open.held() } }
@@ -211,7 +211,7 @@ inline fn Joiner.add(
 
   // A packet that can be joined to an open chain is.
   claim every held in (old @open).held() {
-    if held.chain.accepts(header) {
+    if held.chain.accepts(header, @max_chain_size) {
       identical(@delivered(), (old self).delivered()) and @open.count == old @open.count
     }
   }
@@ -222,7 +222,7 @@ inline fn Joiner.add(
     if ended.header.flow != header.flow() {
       identical(ended, (old self).waiting()[0])
         and old @open.count == @max_flows
-        and not is_complete_alone(header)
+        and not is_complete_alone(header, @max_chain_size)
     }
   }
 
@@ -230,7 +230,7 @@ inline fn Joiner.add(
   claim @ledger().adds_timers_to((old self).ledger(), deadline)
   claim if (old self).holds_only_what_may_wait() {
     every place, held in @open.held() {
-      held.chain.may_wait() or (result is some(at) and place == @open.place(at))
+      held.chain.may_wait(@max_chain_size) or (result is some(at) and place == @open.place(at))
     }
   }
 
@@ -241,7 +241,7 @@ inline fn Joiner.add(
 
   proof open_chains.held_chains_are_sound(@open)
   if @open.find(header.flow()) is some(at) {
-    if @open.accepts(at, header) {
+    if @open.accepts(at, header, @max_chain_size) {
       @open.append(at, header, fragment)
       proof {
         open_chains.held_chains_are_sound(@open)
@@ -257,7 +257,7 @@ inline fn Joiner.add(
   }
 
   prove every held in @open.held() { held.chain.flow() != header.flow() }
-  if is_complete_alone(header) {
+  if is_complete_alone(header, @max_chain_size) {
     @deliver_alone(header, fragment, deliver)
     return none
   }
@@ -284,12 +284,14 @@ inline fn Joiner.add_burst(edit self, at: Link, edit reader: Reader, deliver: fn
 
   // A chain only ends here if nothing more could be joined to it.
   claim @ledger().has_delivered((old self).delivered())
-  claim every ended in @delivered()[(old self).delivered().size..] { not ended.may_wait() }
+  claim every ended in @delivered()[(old self).delivered().size..] {
+    not ended.may_wait(@max_chain_size)
+  }
 
   claim reader.offset >= old reader.offset and reader.batch.size == old reader.batch.size
   claim @ledger().keeps_timers_of((old self).ledger())
   claim if every place, held in (old @open).held() {
-    held.chain.may_wait() or place == (old @open).place(at)
+    held.chain.may_wait(@max_chain_size) or place == (old @open).place(at)
   } {
     @holds_only_what_may_wait()
   }
@@ -299,14 +301,14 @@ inline fn Joiner.add_burst(edit self, at: Link, edit reader: Reader, deliver: fn
   }
 
   proof open_chains.held_chains_are_sound(@open)
-  @open.append_burst(at, edit reader)
+  @open.append_burst(at, edit reader, @max_chain_size)
   proof {
     open_chains.held_chains_are_sound(@open)
     ledger.held_chain_comes_last((old self).ledger(), @ledger(), @open.place(at))
     ledger.growing_keeps_timers((old self).ledger(), @ledger())
   }
 
-  if @open.is_complete(at) { @close(at, deliver) }
+  if @open.is_complete(at, @max_chain_size) { @close(at, deliver) }
 }
 
 inline fn Joiner.close(edit self, at: Link, deliver: fn(edit Chain)) {

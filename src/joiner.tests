@@ -91,6 +91,35 @@ test "a packet that isn't held takes no other flow's place" {
   expect joiner.flushed() == ["a"]
 }
 
+fn Joiner.pushed_with_positions(edit self, packets: [Packet]) -> List<Text> {
+  var delivered = List<Text>()
+  @push(batch_of(packets), time_at(0s), (edit chain) => {
+    delivered.push("{shown(chain)} at {chain.header.position}")
+  })
+
+  delivered
+}
+
+test "a chain ends at the largest size, or when the next packet would take it past that" {
+  var joiner = Joiner.new(max_chain_size: 8)
+  expect joiner.pushed([packet(1, 0, "abc"), packet(1, 3, "defgh")]) == ["abc|defgh"]
+  expect joiner.open_flow_count() == 0
+  expect joiner.pushed_with_positions([packet(1, 8, "ij"), packet(1, 10, "klmnopq")]) == ["ij at 8"]
+
+  var last = List<(Text, u32)>()
+  joiner.flush((edit chain) => last.push((shown(chain), chain.header.position)))
+  expect last == [("klmnopq", 10)]
+}
+
+test "a packet of the largest size or more comes out at once, and takes no other flow's place" {
+  var joiner = Joiner.new(max_flows: 1, max_chain_size: 4)
+  packets = [packet(2, 0, "x"), packet(1, 0, "abcd"), packet(1, 4, "efghij")]
+  expect joiner.pushed_with_positions(packets) == ["abcd at 0", "efghij at 4"]
+  expect joiner.open_flow_count() == 1
+  expect joiner.pushed([packet(2, 1, "yyyyy")]) == ["x", "yyyyy"]
+  expect joiner.open_flow_count() == 0
+}
+
 test "a batch that's cut short gives up its whole packets, and says where the damage starts" {
   var joiner = Joiner.new()
   whole = batch_of([packet(1, 0, "ab"), packet(1, 2, "cd")])

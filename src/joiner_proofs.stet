@@ -10,7 +10,7 @@ pub proof fn undelivered_bytes_may_wait(joiner: Joiner) {
     joiner.taken(flow) == seen_in_chains(joiner.delivered(), flow) + undelivered
       and every seen in undelivered { seen.may_wait() }
   } by {
-    chain.bytes_may_wait(joiner.waiting(), flow)
+    chain.bytes_may_wait(joiner.waiting(), joiner.max_chain_size, flow)
   }
 }
 

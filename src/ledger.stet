@@ -13,6 +13,10 @@ internal spec fn chains_of(held: [Held]) -> [Chain] { held.map(each => each.chai
 internal spec fn due_chains(held: [Held], now: MonotonicTime) -> [Chain] {
   opaque
 
+  claim every chain in result {
+    any each in held { identical(chain, each.chain) }
+  }
+
   chains_of(held.filter(each => each.deadline <= now))
 }
 
@@ -20,8 +24,8 @@ internal spec fn not_due(held: [Held], now: MonotonicTime) -> [Held] {
   opaque
 
   claim every each in result { each.deadline > now }
-  claim if every each in held { each.chain.may_wait() } {
-    every each in result { each.chain.may_wait() }
+  claim every each in result {
+    any other in held { identical(each, other) }
   }
 
   held.filter(each => each.deadline > now)

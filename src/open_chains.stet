@@ -3,12 +3,12 @@
 
 part well_formed
 
-import ./chain { Chain, is_complete_alone }
+import ./chain { Chain, ChainSize }
 import ./deliveries { Deliveries }
 import ./flow_index { FlowIndex }
 import ./ledger { Held, due_chains, not_due }
 import ./links { Link, link_to, nowhere, place_of }
-import ./packet { RawHeader }
+import ./packet { RawHeader, max_payload_size }
 import ./payload { Fragment }
 import ./receiver { seen_in_packet }
 import ./reader { Reader }
@@ -111,8 +111,8 @@ internal inline fn OpenChains.add(
   claim @held().last() is some(added)
     and identical(@held(), (old self).held() + [added])
     and added.deadline == deadline
-    and added.chain.may_wait() == not is_complete_alone(first)
-    and added.chain.header.flow == first.flow()
+    and added.chain.header == first.decoded()
+    and added.chain.size == first.payload_size()
     and every flow: u32 {
       added.chain.seen(flow) == seen_in_packet(first.decoded(), (old fragment).bytes(), flow)
     }
@@ -141,12 +141,13 @@ internal inline fn OpenChains.append(
   next: RawHeader,
   take fragment: Fragment,
 ) {
-  require fragment.size == next.payload_size(), @accepts(at, next)
+  require fragment.size == next.payload_size(), @accepts(at, next, max_payload_size)
   proved require @is_well_formed(), @is_open(at)
 
   claim never panics
   claim terminates
   claim @is_well_formed() and @changes_one_chain_of(old self, at)
+  claim @chain_at(at).size == (old self).chain_at(at).size + next.payload_size()
   claim every flow: u32 {
     @chain_at(at).seen(flow)
       == (old self).chain_at(at).seen(flow)
@@ -158,17 +159,28 @@ internal inline fn OpenChains.append(
   proof chain_can_grow(old self, self, at)
 }
 
-internal inline fn OpenChains.accepts(self, at: Link, next: RawHeader) -> Bool {
-  @slots.get(at) is some(slot) and slot.chain.accepts(next)
+internal inline fn OpenChains.accepts(
+  self,
+  at: Link,
+  next: RawHeader,
+  max_size: ChainSize,
+) -> Bool {
+  @slots.get(at) is some(slot) and slot.chain.accepts(next, max_size)
 }
 
 // Adds the reader's packets to a slot's chain, for as long as it accepts them.
-internal inline fn OpenChains.append_burst(edit self, at: Link, edit reader: Reader) {
+internal inline fn OpenChains.append_burst(
+  edit self,
+  at: Link,
+  edit reader: Reader,
+  max_size: ChainSize,
+) {
   proved require @is_well_formed(), @is_open(at)
 
   claim never panics
   claim terminates
   claim @is_well_formed() and @changes_one_chain_of(old self, at)
+  claim @chain_at(at).size <= max((old self).chain_at(at).size, max_size)
   claim reader.offset >= old reader.offset
   claim every flow: u32 {
     @chain_at(at).seen(flow) + reader.unread(flow)
@@ -176,7 +188,7 @@ internal inline fn OpenChains.append_burst(edit self, at: Link, edit reader: Rea
   }
 
   proof open_slot_is_held(self, at)
-  @slot(at).chain.append_burst(edit reader)
+  @slot(at).chain.append_burst(edit reader, max_size)
   proof chain_can_grow(old self, self, at)
 }
 
@@ -190,13 +202,13 @@ internal spec fn OpenChains.changes_one_chain_of(self, before: OpenChains, at: I
     and @held()[place].chain.flow() == before.held()[place].chain.flow()
 }
 
-internal inline fn OpenChains.is_complete(self, at: Link) -> Bool {
+internal inline fn OpenChains.is_complete(self, at: Link, max_size: ChainSize) -> Bool {
   proved require @is_well_formed(), @is_open(at)
 
   claim never panics
-  claim result == not @chain_at(at).may_wait()
+  claim result == not @chain_at(at).may_wait(max_size)
 
-  @slot(at).chain.is_complete()
+  @slot(at).chain.is_complete(max_size)
 }
 
 // Lends a slot's chain to `deliver`, and frees the slot.

@@ -34,8 +34,13 @@ fn send_bulk_flow(take joiner: Joiner) -> Link {
 }
 
 test "a queue of 64 KB can take all of a bulk flow" {
-  link = send_bulk_flow(Joiner.new())
+  link = send_bulk_flow(Joiner.new(max_chain_size: 64_832))
   expect (link.refused, link.pieces) == (0, 4400)
+  expect link.packet_counts == List.filled(102, 43) + [14]
+}
+
+test "with no largest size, a bulk flow's chains are as large as a packet can be" {
+  expect send_bulk_flow(Joiner.new()).packet_counts == List.filled(100, 44)
 }
 
 test "a queue that has room for the largest size is never too small for a chain" (seed: Int) {
