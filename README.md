@@ -4,10 +4,10 @@ A Stet package for software gateways. It joins consecutive packets of a flow int
 
 ## Using it
 
-Add it to a program with `stet add PATH net/coalesce`, where PATH is this folder.
+Add it to a program with `stet add PATH net/coalesce`, where PATH is this folder. This gateway is demo/first.stet:
 
 ```stet
-import net/coalesce { Chain, Header, Joiner, Packet }
+import net/coalesce { Batch, Chain, Header, Joiner, Packet }
 
 fn forward(edit chain: Chain) {
   chain.header.route = 7  // One edit covers every packet in the chain.
@@ -18,14 +18,17 @@ fn forward(edit chain: Chain) {
   }
 }
 
+fn relay(batch: Batch) {
+  var joiner = Joiner.new()
+  joiner.push(batch, Clock.monotonic(), forward)
+  joiner.flush(forward)
+}
+
 fn main() {
   var bytes = List<u8>()  // A gateway would read these from the network.
   Packet { header: Header { flow: 1, position: 0 }, payload: "Hello, " }.write(edit bytes)
   Packet { header: Header { flow: 1, position: 7 }, payload: "world" }.write(edit bytes)
-
-  var joiner = Joiner.new()
-  joiner.push(Frozen.of(bytes), Clock.monotonic(), forward)
-  joiner.flush(forward)
+  relay(Frozen.of(bytes))
 }
 ```
 
@@ -61,11 +64,19 @@ A whole batch stays in memory while any chain refers to it, so open chains can k
 A `SendQueue` holds the chains for one link. It sends urgent pieces first, and lets flows take turns with the rest. All of its sizes count each piece's 16-byte header. This gateway's link sends 20 bytes a millisecond (demo/paced.stet):
 
 ```stet
-import net/coalesce { Chain, Header, Joiner, Packet, Piece, SendQueue }
+import net/coalesce { Batch, Capacity, Chain, Header, Joiner, LinkSize, Packet, Piece, SendQueue }
 
-const link_size = 24
 const bytes_per_tick = 20
-const max_burst = 2 * link_size  // With less than one link size, a full piece could never go.
+
+type Gateway { joiner: Joiner, queue: SendQueue, max_burst: Int }
+
+fn Gateway.new(link_size: LinkSize, capacity: Capacity) -> Gateway {
+  Gateway {
+    joiner: Joiner.new(),
+    queue: SendQueue.new(link_size, capacity),
+    max_burst: 2 * link_size,  // With less than one link size, a full piece could never go.
+  }
+}
 
 fn enqueue(edit queue: SendQueue, chain: Chain) {
   queue.add(chain) catch refusal {
@@ -80,24 +91,31 @@ fn transmit(piece: Piece, tick: Int) -> Bool {
   true
 }
 
+fn Gateway.run(edit self, batches: [Batch]) {
+  for batch in batches {
+    @joiner.push(batch, Clock.monotonic(), (edit chain) => enqueue(edit @queue, chain))
+  }
+
+  @joiner.flush((edit chain) => enqueue(edit @queue, chain))
+
+  // Room that one tick doesn't use is saved for the next.
+  var room = 0, tick = 0
+  while @queue.waiting_bytes() > 0 {
+    _ = Timer.sleep(1ms)
+    tick += 1
+    room = min(room + bytes_per_tick, @max_burst)
+    room -= @queue.send(room, piece => transmit(piece, tick))
+  }
+}
+
 fn main() {
   var bytes = List<u8>()  // A gateway would read these from the network.
   for (flow, payload) in [(u32(1), "A long, slow message"), (2, "Hi"), (3, "One too many")] {
     Packet { header: Header { flow, position: 0, ends_message: true }, payload }.write(edit bytes)
   }
 
-  var joiner = Joiner.new(), queue = SendQueue.new(link_size, capacity: 100)
-  joiner.push(Frozen.of(bytes), Clock.monotonic(), (edit chain) => enqueue(edit queue, chain))
-  joiner.flush((edit chain) => enqueue(edit queue, chain))
-
-  // Room that one tick doesn't use is saved for the next.
-  var room = 0, tick = 0
-  while queue.waiting_bytes() > 0 {
-    _ = Timer.sleep(1ms)
-    tick += 1
-    room = min(room + bytes_per_tick, max_burst)
-    room -= queue.send(room, piece => transmit(piece, tick))
-  }
+  var gateway = Gateway.new(link_size: 24, capacity: 100)
+  gateway.run([Frozen.of(bytes)])
 }
 ```
 

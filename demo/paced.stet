@@ -1,10 +1,18 @@
 // README.md's paced gateway. Its link sends 20 bytes a millisecond.
 
-import coalesce { Chain, Header, Joiner, Packet, Piece, SendQueue }
+import coalesce { Batch, Capacity, Chain, Header, Joiner, LinkSize, Packet, Piece, SendQueue }
 
-const link_size = 24
 const bytes_per_tick = 20
-const max_burst = 2 * link_size  // With less than one link size, a full piece could never go.
+
+type Gateway { joiner: Joiner, queue: SendQueue, max_burst: Int }
+
+fn Gateway.new(link_size: LinkSize, capacity: Capacity) -> Gateway {
+  Gateway {
+    joiner: Joiner.new(),
+    queue: SendQueue.new(link_size, capacity),
+    max_burst: 2 * link_size,  // With less than one link size, a full piece could never go.
+  }
+}
 
 fn enqueue(edit queue: SendQueue, chain: Chain) {
   queue.add(chain) catch refusal {
@@ -19,22 +27,29 @@ fn transmit(piece: Piece, tick: Int) -> Bool {
   true
 }
 
+fn Gateway.run(edit self, batches: [Batch]) {
+  for batch in batches {
+    @joiner.push(batch, Clock.monotonic(), (edit chain) => enqueue(edit @queue, chain))
+  }
+
+  @joiner.flush((edit chain) => enqueue(edit @queue, chain))
+
+  // Room that one tick doesn't use is saved for the next.
+  var room = 0, tick = 0
+  while @queue.waiting_bytes() > 0 {
+    _ = Timer.sleep(1ms)
+    tick += 1
+    room = min(room + bytes_per_tick, @max_burst)
+    room -= @queue.send(room, piece => transmit(piece, tick))
+  }
+}
+
 fn main() {
   var bytes = List<u8>()  // A gateway would read these from the network.
   for (flow, payload) in [(u32(1), "A long, slow message"), (2, "Hi"), (3, "One too many")] {
     Packet { header: Header { flow, position: 0, ends_message: true }, payload }.write(edit bytes)
   }
 
-  var joiner = Joiner.new(), queue = SendQueue.new(link_size, capacity: 100)
-  joiner.push(Frozen.of(bytes), Clock.monotonic(), (edit chain) => enqueue(edit queue, chain))
-  joiner.flush((edit chain) => enqueue(edit queue, chain))
-
-  // Room that one tick doesn't use is saved for the next.
-  var room = 0, tick = 0
-  while queue.waiting_bytes() > 0 {
-    _ = Timer.sleep(1ms)
-    tick += 1
-    room = min(room + bytes_per_tick, max_burst)
-    room -= queue.send(room, piece => transmit(piece, tick))
-  }
+  var gateway = Gateway.new(link_size: 24, capacity: 100)
+  gateway.run([Frozen.of(bytes)])
 }
