@@ -13,3 +13,21 @@ test "the first gateway is the one in README.md, and prints what that says" {
   expect after_import is some(program)
     and readme.contains("```stet\nimport net/coalesce{program}```")
 }
+
+fn printed_for(bytes: [u8]) -> Text {
+  var stdout = FakeStdout.new()
+  with Console = edit stdout { relay(Frozen.of(copy bytes)) }
+  stdout.out.utf8_lossy()
+}
+
+fn greeting() -> List<u8> {
+  var bytes = List<u8>()
+  Packet { header: Header { flow: 1, position: 0 }, payload: "Hello, " }.write(edit bytes)
+  Packet { header: Header { flow: 1, position: 7 }, payload: "world" }.write(edit bytes)
+  bytes
+}
+
+test "a stray byte is reported, and the packets before it are still sent" {
+  expect printed_for(greeting() + [0])
+    == "the packet at byte 44 of the batch is cut short\n0: Hello, |w\n8: orld\n"
+}
