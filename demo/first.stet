@@ -17,7 +17,7 @@ fn relay(batch: Batch) {
   joiner.flush(forward)
 }
 
-fn main() {
+fn main() fails nothing {
   var bytes = List<u8>()  // A gateway would read these from the network.
   Packet { header: Header { flow: 1, position: 0 }, payload: "Hello, " }.write(edit bytes)
   Packet { header: Header { flow: 1, position: 7 }, payload: "world" }.write(edit bytes)

@@ -30,7 +30,7 @@ fn batch_of(packets: [Packet]) -> Batch {
   Frozen.of(bytes)
 }
 
-fn main() {
+fn main() fails nothing {
   var joiner = Joiner.new(max_flows: 4, max_hold: 100us)
   start = Clock.monotonic()
 

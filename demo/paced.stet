@@ -44,7 +44,7 @@ fn Gateway.run(edit self, batches: [Batch]) {
   }
 }
 
-fn main() {
+fn main() fails nothing {
   var bytes = List<u8>()  // A gateway would read these from the network.
   for (flow, payload) in [(u32(1), "A long, slow message"), (2, "Hi"), (3, "One too many")] {
     Packet { header: Header { flow, position: 0, ends_message: true }, payload }.write(edit bytes)

@@ -36,3 +36,22 @@ test "a stray byte is reported, and all the same pieces are sent" {
   printed.remove(report)
   expect printed == printed_by(gateway, [three_messages()])
 }
+
+test "wherever a batch is cut, the gateway says so and sends the rest, and the next batch too" {
+  kept = each(1..82)
+  whole = if kept < 36 { 0 } else if kept < 54 { 36 } else { 54 }
+  gateway = Gateway.new(link_size: 24, capacity: 1000)
+  var printed = printed_by(gateway, [three_messages()[..kept], three_messages()])
+  if kept > whole {
+    expect printed.remove(0) == "the packet at byte {whole} of the batch is cut short"
+  }
+
+  expect printed == printed_by(gateway, [three_messages()[..whole], three_messages()])
+}
+
+test "a chain goes when it's due, though no batch arrives, and not before" {
+  var bytes = List<u8>(), gateway = Gateway.new(link_size: 24, capacity: 100)
+  gateway.joiner = Joiner.new(max_hold: 4500us)
+  Packet { header: Header { flow: 1, position: 0 }, payload: "So" }.write(edit bytes)
+  expect printed_by(gateway, [bytes]) == ["6 ms: flow 1 at 0: [So]"]
+}
