@@ -13,7 +13,9 @@ fn forward(edit chain: Chain) {
 
 fn relay(batch: Batch) {
   var joiner = Joiner.new()
-  joiner.push(batch, Clock.monotonic(), forward)
+
+  // A batch may be cut short. Its whole packets are still taken in, so say so and carry on.
+  joiner.push(batch, Clock.monotonic(), forward) catch damage { Console.print("{damage}") }
   joiner.flush(forward)
 }
 

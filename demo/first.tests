@@ -5,8 +5,7 @@ const source: Str = embed "first.stet"
 
 test "the first gateway is the one in README.md, and prints what that says" {
   var stdout = FakeStdout.new()
-  code = with Console = edit stdout, Log = FakeLog.new() { main() }
-  expect code == 0
+  with Console = edit stdout, Log = FakeLog.new() { main() }
   expect stdout.out.utf8_lossy() == "0: Hello, |w\n8: orld\n"
 
   (_, after_import) = source.cut_text("import coalesce")

@@ -42,7 +42,7 @@ fn main() fails nothing {
     Packet { header: Header { flow: 2, position: 4 }, payload: "two " },
   ])
 
-  joiner.push(first, start, forward)
+  joiner.push(first, start, forward) catch damage { Console.print("  {damage}") }
 
   Console.print("The second has the end of a message, a gap and an urgent packet.")
   second = batch_of([
@@ -51,7 +51,7 @@ fn main() fails nothing {
     Packet { header: Header { flow: 3, position: 0, is_urgent: true }, payload: "stop" },
   ])
 
-  joiner.push(second, start + 20us, forward)
+  joiner.push(second, start + 20us, forward) catch damage { Console.print("  {damage}") }
 
   Console.print("Nothing more comes, so a timer ends the last chain.")
   while joiner.next_deadline() is some(deadline) { joiner.expire(deadline, forward) }

@@ -2,8 +2,7 @@ import system { FakeLog, FakeStdout }
 
 test "the demo joins, cuts and delivers all three flows" {
   var stdout = FakeStdout.new()
-  code = with Console = edit stdout, Log = FakeLog.new() { main() }
-  expect code == 0
+  with Console = edit stdout, Log = FakeLog.new() { main() }
   expect stdout.out.utf8_lossy().trim_end() == """
     The first batch is all held.
     The second has the end of a message, a gap and an urgent packet.

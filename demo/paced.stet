@@ -27,18 +27,29 @@ fn transmit(piece: Piece, tick: Int) -> Bool {
   true
 }
 
+fn Gateway.is_idle(self) -> Bool {
+  @joiner.open_flow_count() == 0 and @queue.waiting_bytes() == 0
+}
+
 fn Gateway.run(edit self, batches: [Batch]) {
-  for batch in batches {
-    @joiner.push(batch, Clock.monotonic(), (edit chain) => enqueue(edit @queue, chain))
-  }
-
-  @joiner.flush((edit chain) => enqueue(edit @queue, chain))
-
-  // Room that one tick doesn't use is saved for the next.
-  var room = 0, tick = 0
-  while @queue.waiting_bytes() > 0 {
+  var unread = batches, room = 0, tick = 0
+  while not unread.is_empty() or not @is_idle() {
     _ = Timer.sleep(1ms)
     tick += 1
+    now = Clock.monotonic()
+
+    // Due chains come out even if no batch arrives. Pieces only go on a tick, so that's soon
+    // enough.
+    @joiner.expire(now, (edit chain) => enqueue(edit @queue, chain))
+
+    while unread.first() is some(batch) {
+      unread = unread[1..]
+      @joiner.push(batch, now, (edit chain) => enqueue(edit @queue, chain)) catch damage {
+        Console.print("{damage}")  // The whole packets before the cut were still taken in.
+      }
+    }
+
+    // Room that one tick doesn't use is saved for the next.
     room = min(room + bytes_per_tick, @max_burst)
     room -= @queue.send(room, piece => transmit(piece, tick))
   }

@@ -5,8 +5,7 @@ const source: Str = embed "paced.stet"
 
 test "the paced gateway is the one in README.md, and prints what that shows" {
   var stdout = FakeStdout.new()
-  code = with Console = edit stdout, Log = FakeLog.new() { main() }
-  expect code == 0
+  with Console = edit stdout, Log = FakeLog.new() { main() }
   expect readme.contains("That prints:\n\n```\n{stdout.out.utf8_lossy()}```")
 
   (_, after_import) = source.cut_text("import coalesce")
