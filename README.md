@@ -89,7 +89,8 @@ fn enqueue(edit queue: SendQueue, chain: Chain) {
 // Send piece.header_bytes(), and then each slice. Return false if the link can't take them now.
 fn transmit(piece: Piece, tick: Int) -> Bool {
   text = piece.payload.slices().map(slice => slice.utf8_lossy()).join("|")
-  Console.print("{tick} ms: flow {piece.header.flow} at {piece.header.position}: [{text}]")
+  end = if piece.header.ends_message { " end" } else { "" }
+  Console.print("{tick} ms: flow {piece.header.flow} at {piece.header.position}: [{text}]{end}")
   true
 }
 
@@ -137,9 +138,9 @@ That prints:
 ```
 flow 3 is dropped: the send queue is full for now
 2 ms: flow 1 at 0: [A long, ]
-3 ms: flow 2 at 0: [Hi]
+3 ms: flow 2 at 0: [Hi] end
 4 ms: flow 1 at 8: [slow mes]
-5 ms: flow 1 at 16: [sage]
+5 ms: flow 1 at 16: [sage] end
 ```
 
 | Call | What it does |

@@ -23,7 +23,8 @@ fn enqueue(edit queue: SendQueue, chain: Chain) {
 // Send piece.header_bytes(), and then each slice. Return false if the link can't take them now.
 fn transmit(piece: Piece, tick: Int) -> Bool {
   text = piece.payload.slices().map(slice => slice.utf8_lossy()).join("|")
-  Console.print("{tick} ms: flow {piece.header.flow} at {piece.header.position}: [{text}]")
+  end = if piece.header.ends_message { " end" } else { "" }
+  Console.print("{tick} ms: flow {piece.header.flow} at {piece.header.position}: [{text}]{end}")
   true
 }
 

@@ -54,3 +54,32 @@ test "a chain goes when it's due, though no batch arrives, and not before" {
   Packet { header: Header { flow: 1, position: 0 }, payload: "So" }.write(edit bytes)
   expect printed_by(gateway, [bytes]) == ["6 ms: flow 1 at 0: [So]"]
 }
+
+// What was printed for a flow's pieces, without the times.
+fn pieces_of(flow: Int, printed: [Text]) -> List<Text> {
+  printed.filter_map(line => line.cut_text(" ms: flow {flow} at ").1.map(piece => copy piece))
+}
+
+test "all three messages go out whole" {
+  printed = printed_by(Gateway.new(link_size: 24, capacity: 100), [three_messages()])
+  expect pieces_of(1, printed) == ["0: [A long, ]", "8: [slow mes]", "16: [sage] end"]
+  expect pieces_of(2, printed) == ["0: [Hi] end"]
+  expect pieces_of(3, printed) == ["0: [One too ]", "8: [many] end"]
+}
+
+// The routes differ, so that each packet is a chain, and one call delivers all three.
+fn message_in_three_chains() -> List<u8> {
+  var bytes = List<u8>()
+  for i, payload in ["aaaabbbb", "ccccdddd", "e"] {
+    header = Header { flow: 1, position: u32(8 * i), route: u32(i), ends_message: i == 2 }
+    Packet { header, payload }.write(edit bytes)
+  }
+
+  bytes
+}
+
+test "a chain that's refused as full leaves no hole in its message" {
+  printed = printed_by(Gateway.new(link_size: 20, capacity: 60), [message_in_three_chains()])
+  expect pieces_of(1, printed)
+    == ["0: [aaaa]", "4: [bbbb]", "8: [cccc]", "12: [dddd]", "16: [e] end"]
+}
