@@ -1,3 +1,4 @@
+import random
 import system { FakeLog, FakeStdout }
 
 const readme: Str = embed "../README.md"
@@ -82,4 +83,70 @@ test "a chain that's refused as full leaves no hole in its message" {
   printed = printed_by(Gateway.new(link_size: 20, capacity: 60), [message_in_three_chains()])
   expect pieces_of(1, printed)
     == ["0: [aaaa]", "4: [bbbb]", "8: [cccc]", "12: [dddd]", "16: [e] end"]
+}
+
+// Reads a flow's pieces as its receiver would, with a full stop where a message ends.
+fn received_by(flow: Int, printed: [Text]) -> Text {
+  var received = ""
+  for piece in pieces_of(flow, printed) {
+    expect piece.starts_with("{received.size - received.count(".")}: [")
+    received.add(piece.cut('[').1?.cut(']').0 else panic("a piece shows its payload"))
+    received = received.replace("|", "")
+    if piece.ends_with(" end") { received.add(".") }
+  }
+
+  received
+}
+
+test "each flow's messages arrive whole and in order, if each packet fits the queue" (seed: Int) {
+  var rng = random.new(seed), sent: List<Text> = ["", "", ""], positions = [u32(0); 3]
+  (link_size, max_packet) = (rng.between(17, 30), rng.between(1, 12))
+  capacity = max_packet + 16 * max_packet.ceil_div(link_size - 16) + rng.below(60)
+  batches = List.filled_by(rng.between(1, 4), _ => {
+    var bytes = List<u8>()
+    for _ in 0..rng.below(10) {
+      flow = rng.below(3)
+      header = Header { flow: u32(flow), position: positions[flow], ends_message: rng.chance(0.3) }
+      payload = List.filled_by(rng.between(1, max_packet), _ => u8(rng.between('a', 'z')))
+      Packet { header, payload }.write(edit bytes)
+      positions[flow] += u32(payload.size)
+      sent[flow].add(payload.utf8_lossy() + if header.ends_message { "." } else { "" })
+    }
+
+    bytes
+  })
+
+  printed = printed_by(Gateway.new(link_size, capacity), batches)
+  for flow in 0..3 { expect received_by(flow, printed) == sent[flow] }
+}
+
+fn batch_of_messages(payloads: [Str]) -> List<u8> {
+  var bytes = List<u8>()
+  for flow, payload in payloads {
+    header = Header { flow: u32(flow), position: 0, ends_message: true }
+    Packet { header, payload }.write(edit bytes)
+  }
+
+  bytes
+}
+
+// Flow 2's chain would fit at once, and the second batch shows when it's taken by being cut short.
+test "later chains and batches wait behind a chain that's refused as full" {
+  first = batch_of_messages(["aaaabbbb", "ccccdddd", "e"])
+  expect printed_by(Gateway.new(link_size: 20, capacity: 60), [first, [0]]) == [
+    "1 ms: flow 0 at 0: [aaaa]",
+    "2 ms: flow 0 at 4: [bbbb] end",
+    "the packet at byte 0 of the batch is cut short",
+    "3 ms: flow 1 at 0: [cccc]",
+    "4 ms: flow 2 at 0: [e] end",
+    "5 ms: flow 1 at 4: [dddd] end",
+  ]
+}
+
+test "only a chain that can never fit is dropped, and that's reported" {
+  batch = batch_of_messages(["twelve bytes", "thirteen more", "ok"])
+  printed = printed_by(Gateway.new(link_size: 20, capacity: 60), [batch])
+  expect (received_by(0, printed), received_by(2, printed)) == ("twelve bytes.", "ok.")
+  expect printed.filter(line => line.contains("flow 1"))
+    == ["flow 1 is dropped: the chain alone exceeds the send queue's capacity"]
 }
