@@ -66,23 +66,42 @@ A whole batch stays in memory while any chain refers to it, so open chains can k
 A `SendQueue` holds the chains for one link. It sends urgent pieces first, and lets flows take turns with the rest. All of its sizes count each piece's 16-byte header. This gateway's link sends 20 bytes a millisecond (demo/paced.stet):
 
 ```stet
-import net/coalesce { Batch, Capacity, Chain, Header, Joiner, LinkSize, Packet, Piece, SendQueue }
+import net/coalesce {
+  Batch, Capacity, Chain, ChainSize, Header, Joiner, LinkSize, Packet, Piece, SendQueue,
+}
 
 const bytes_per_tick = 20
 
-type Gateway { joiner: Joiner, queue: SendQueue, max_burst: Int }
+type Gateway {
+  joiner: Joiner,
+  // Chains that the joiner has delivered, and the queue hasn't yet taken.
+  pending: Deque<Chain> = Deque(),
+  queue: SendQueue,
+  max_burst: Int,
+}
 
 fn Gateway.new(link_size: LinkSize, capacity: Capacity) -> Gateway {
   Gateway {
-    joiner: Joiner.new(),
+    joiner: Joiner.new(max_chain_size: largest_size(link_size, capacity)),
     queue: SendQueue.new(link_size, capacity),
     max_burst: 2 * link_size,  // With less than one link size, a full piece could never go.
   }
 }
 
-fn enqueue(edit queue: SendQueue, chain: Chain) {
-  queue.add(chain) catch refusal {
-    Console.print("flow {chain.header.flow} is dropped: {refusal}")
+// The most payload that an empty queue can take, since each piece has a header of 16 bytes.
+fn largest_size(link_size: LinkSize, capacity: Capacity) -> ChainSize {
+  (capacity / link_size * (link_size - 16) + max(capacity % link_size - 16, 0)).clamp(1, 65_535)
+}
+
+// A chain that's refused as full keeps its place, so that no later one gets in ahead of it.
+fn Gateway.add_pending(edit self) {
+  while @pending.first() is some(chain) {
+    @queue.add(chain) catch refusal {
+      if refusal == :full { return }
+      Console.print("flow {chain.header.flow} is dropped: {refusal}")
+    }
+
+    _ = @pending.pop_front()
   }
 }
 
@@ -95,7 +114,7 @@ fn transmit(piece: Piece, tick: Int) -> Bool {
 }
 
 fn Gateway.is_idle(self) -> Bool {
-  @joiner.open_flow_count() == 0 and @queue.waiting_bytes() == 0
+  @joiner.open_flow_count() == 0 and @pending.is_empty() and @queue.waiting_bytes() == 0
 }
 
 fn Gateway.run(edit self, batches: [Batch]) {
@@ -107,13 +126,17 @@ fn Gateway.run(edit self, batches: [Batch]) {
 
     // Due chains come out even if no batch arrives. Pieces only go on a tick, so that's soon
     // enough.
-    @joiner.expire(now, (edit chain) => enqueue(edit @queue, chain))
+    @joiner.expire(now, (edit chain) => @pending.push_back(chain))
+    @add_pending()
 
-    while unread.first() is some(batch) {
+    // No batch is taken while a chain is pending, so those can't pile up.
+    while @pending.is_empty() and unread.first() is some(batch) {
       unread = unread[1..]
-      @joiner.push(batch, now, (edit chain) => enqueue(edit @queue, chain)) catch damage {
+      @joiner.push(batch, now, (edit chain) => @pending.push_back(chain)) catch damage {
         Console.print("{damage}")  // The whole packets before the cut were still taken in.
       }
+
+      @add_pending()
     }
 
     // Room that one tick doesn't use is saved for the next.
@@ -136,11 +159,12 @@ fn main() fails nothing {
 That prints:
 
 ```
-flow 3 is dropped: the send queue is full for now
 2 ms: flow 1 at 0: [A long, ]
 3 ms: flow 2 at 0: [Hi] end
 4 ms: flow 1 at 8: [slow mes]
-5 ms: flow 1 at 16: [sage] end
+5 ms: flow 3 at 0: [One too ]
+6 ms: flow 1 at 16: [sage] end
+7 ms: flow 3 at 8: [many] end
 ```
 
 | Call | What it does |
@@ -151,7 +175,7 @@ flow 3 is dropped: the send queue is full for now
 | `queue.waiting_bytes()`, `queue.waiting_flow_count()` | Say how much is waiting. |
 | `queue.next_size()` | Gives the room that the next piece needs, or none if nothing waits. |
 
-Like `deliver`, `offer` can't fail, so catch a failed send inside it, and return false. If you keep a refused chain to add later, hold back its flow's later chains too, or a smaller one could get in ahead of it.
+Like `deliver`, `offer` can't fail, so catch a failed send inside it, and return false. Dropping a chain that's refused as full leaves a hole in its flow. Keep it, and hold back all later chains too, as this gateway does, or smaller ones could get in ahead of it for good. The gateway only drops a single packet that's too large for the whole queue.
 
 Which piece is next:
 - A flow's pieces go in the order that they were added, whatever their priorities or flags.

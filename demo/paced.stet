@@ -1,22 +1,41 @@
 // README.md's paced gateway. Its link sends 20 bytes a millisecond.
 
-import coalesce { Batch, Capacity, Chain, Header, Joiner, LinkSize, Packet, Piece, SendQueue }
+import coalesce {
+  Batch, Capacity, Chain, ChainSize, Header, Joiner, LinkSize, Packet, Piece, SendQueue,
+}
 
 const bytes_per_tick = 20
 
-type Gateway { joiner: Joiner, queue: SendQueue, max_burst: Int }
+type Gateway {
+  joiner: Joiner,
+  // Chains that the joiner has delivered, and the queue hasn't yet taken.
+  pending: Deque<Chain> = Deque(),
+  queue: SendQueue,
+  max_burst: Int,
+}
 
 fn Gateway.new(link_size: LinkSize, capacity: Capacity) -> Gateway {
   Gateway {
-    joiner: Joiner.new(),
+    joiner: Joiner.new(max_chain_size: largest_size(link_size, capacity)),
     queue: SendQueue.new(link_size, capacity),
     max_burst: 2 * link_size,  // With less than one link size, a full piece could never go.
   }
 }
 
-fn enqueue(edit queue: SendQueue, chain: Chain) {
-  queue.add(chain) catch refusal {
-    Console.print("flow {chain.header.flow} is dropped: {refusal}")
+// The most payload that an empty queue can take, since each piece has a header of 16 bytes.
+fn largest_size(link_size: LinkSize, capacity: Capacity) -> ChainSize {
+  (capacity / link_size * (link_size - 16) + max(capacity % link_size - 16, 0)).clamp(1, 65_535)
+}
+
+// A chain that's refused as full keeps its place, so that no later one gets in ahead of it.
+fn Gateway.add_pending(edit self) {
+  while @pending.first() is some(chain) {
+    @queue.add(chain) catch refusal {
+      if refusal == :full { return }
+      Console.print("flow {chain.header.flow} is dropped: {refusal}")
+    }
+
+    _ = @pending.pop_front()
   }
 }
 
@@ -29,7 +48,7 @@ fn transmit(piece: Piece, tick: Int) -> Bool {
 }
 
 fn Gateway.is_idle(self) -> Bool {
-  @joiner.open_flow_count() == 0 and @queue.waiting_bytes() == 0
+  @joiner.open_flow_count() == 0 and @pending.is_empty() and @queue.waiting_bytes() == 0
 }
 
 fn Gateway.run(edit self, batches: [Batch]) {
@@ -41,13 +60,17 @@ fn Gateway.run(edit self, batches: [Batch]) {
 
     // Due chains come out even if no batch arrives. Pieces only go on a tick, so that's soon
     // enough.
-    @joiner.expire(now, (edit chain) => enqueue(edit @queue, chain))
+    @joiner.expire(now, (edit chain) => @pending.push_back(chain))
+    @add_pending()
 
-    while unread.first() is some(batch) {
+    // No batch is taken while a chain is pending, so those can't pile up.
+    while @pending.is_empty() and unread.first() is some(batch) {
       unread = unread[1..]
-      @joiner.push(batch, now, (edit chain) => enqueue(edit @queue, chain)) catch damage {
+      @joiner.push(batch, now, (edit chain) => @pending.push_back(chain)) catch damage {
         Console.print("{damage}")  // The whole packets before the cut were still taken in.
       }
+
+      @add_pending()
     }
 
     // Room that one tick doesn't use is saved for the next.

@@ -150,3 +150,24 @@ test "only a chain that can never fit is dropped, and that's reported" {
   expect printed.filter(line => line.contains("flow 1"))
     == ["flow 1 is dropped: the chain alone exceeds the send queue's capacity"]
 }
+
+fn is_accepted(size: Size, link_size: LinkSize, capacity: Capacity) -> Bool {
+  var bytes = List<u8>()
+  var queue = SendQueue.new(link_size, capacity)
+  var joiner = Joiner.new(max_hold: 0s)
+  Packet { header: Header { flow: 1, position: 0 }, payload: List.filled(size, u8(0)) }.write(
+    edit bytes
+  )
+  joiner.push(Frozen.of(bytes), Clock.monotonic(), (edit chain) => queue.add(chain) catch _ {})
+  queue.waiting_bytes() > 0
+}
+
+test "the largest size is the most that the queue can take" (room: u16, spare: u16) {
+  (link_size, capacity) = (17 + Int(room) % 2000, 17 + Int(spare))
+  largest = largest_size(link_size, capacity)
+  expect is_accepted(largest, link_size, capacity)
+  expect largest == 65_535 or not is_accepted(largest + 1, link_size, capacity)
+}
+
+expect largest_size(1500, 65_536) == 64_832
+expect (largest_size(1500, 66_254), largest_size(1500, 66_255)) == (65_534, 65_535)
