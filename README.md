@@ -151,6 +151,9 @@ fn main() fails nothing {
     Packet { header: Header { flow, position: 0, ends_message: true }, payload }.write(edit bytes)
   }
 
+  // This one ends no message, so it waits in the joiner until it's due.
+  Packet { header: Header { flow: 4, position: 0 }, payload: "And" }.write(edit bytes)
+
   var gateway = Gateway.new(link_size: 24, capacity: 100)
   gateway.run([Frozen.of(bytes)])
 }
@@ -164,7 +167,8 @@ That prints:
 4 ms: flow 1 at 8: [slow mes]
 5 ms: flow 3 at 0: [One too ]
 6 ms: flow 1 at 16: [sage] end
-7 ms: flow 3 at 8: [many] end
+7 ms: flow 4 at 0: [And]
+8 ms: flow 3 at 8: [many] end
 ```
 
 | Call | What it does |

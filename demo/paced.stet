@@ -85,6 +85,9 @@ fn main() fails nothing {
     Packet { header: Header { flow, position: 0, ends_message: true }, payload }.write(edit bytes)
   }
 
+  // This one ends no message, so it waits in the joiner until it's due.
+  Packet { header: Header { flow: 4, position: 0 }, payload: "And" }.write(edit bytes)
+
   var gateway = Gateway.new(link_size: 24, capacity: 100)
   gateway.run([Frozen.of(bytes)])
 }
