@@ -185,6 +185,28 @@ test "a chain that's due isn't stuck behind one that was given a later time" {
   expect joiner.expired(100us) == ["X"]
 }
 
+// Each chain is given an earlier time than the one before it.
+fn joiner_going_backward() -> Joiner {
+  var joiner = Joiner.new(max_flows: 3, max_hold: 100us)
+  expect joiner.pushed([packet(1, 0, "one")], 50us) == []
+  expect joiner.pushed([packet(2, 0, "two")], 45us) == []
+  expect joiner.pushed([packet(3, 0, "three")], 40us) == []
+  expect joiner.next_deadline() == time_at(140us)
+  joiner
+}
+
+test "chains that are due come out in the order that they started, whatever their times" {
+  var joiner = joiner_going_backward()
+  expect joiner.expired(145us) == ["two", "three"]
+  expect joiner.next_deadline() == time_at(150us)
+}
+
+test "the chain that gives up its place is the one that started first, whatever its time" {
+  var joiner = joiner_going_backward()
+  expect joiner.pushed([packet(4, 0, "four")], 41us) == ["one"]
+  expect joiner.next_deadline() == time_at(140us)
+}
+
 test "the longest hold doesn't overflow into the past" {
   var joiner = Joiner.new(max_hold: Duration.from_seconds(Int.max_value()))
   expect joiner.pushed([packet(1, 0, "a")], 1h) == []

@@ -1,7 +1,7 @@
 // Runs the package under a limit on CPU time, to see that a sender can't make its packets costly.
 // A test measures that time in steps, so the machine's speed doesn't matter.
 
-import coalesce { Header, Joiner, Packet, SendQueue }
+import coalesce { FlowLimit, Header, HoldTime, Joiner, Packet, SendQueue }
 import tasks
 import ./chains { chain_of, chain_of_parts, urgent_chain }
 
@@ -41,6 +41,34 @@ test "flows that were chosen to collide are joined quickly" {
 }
 
 const little_time = tasks.Limits { cpu: :total(1s) }
+
+const start: MonotonicTime = MonotonicTime.distant_past() + 1000h
+
+// Pushes a batch with two new flows at each of the times, and asks for the next deadline after
+// each. Returns how many chains have been delivered or are open.
+fn chains_started_at(times: [Duration], max_flows: FlowLimit, max_hold: HoldTime) -> Int {
+  var joiner = Joiner.new(max_flows, max_hold), delivered = 0
+  for i, time in times {
+    var bytes = List<u8>()
+    for flow in [u32(2 * i), u32(2 * i + 1)] {
+      Packet { header: Header { flow, position: 0 }, payload: "a" }.write(edit bytes)
+    }
+
+    joiner.push(Frozen.of(bytes), start + time, (edit _) => { delivered += 1 })
+    expect joiner.next_deadline() is some(deadline) and deadline > start + time
+  }
+
+  delivered + joiner.open_flow_count()
+}
+
+test "a joiner with 65,536 flows is quick when its clock slips, or steps back" {
+  times = each(
+    List.filled_by(70_000, i => if i % 1000 == 999 { (i - 1) * 30us - 1us } else { i * 30us }),
+    List.filled_by(70_000, i => if i >= 35_000 { i * 30us - 500ms } else { i * 30us }),
+  )
+
+  expect tasks.isolated(limits: little_time, () => chains_started_at(times, 65_536, 1s)) == 140_000
+}
 
 // Sends one piece in each call, as a slow link would, and returns how many there were.
 fn drain(edit queue: SendQueue) -> Int {
