@@ -11,6 +11,8 @@ type Traffic {
   flow_count: Size = 4,
   burst_chance: F64 = 0.0,
   max_batch: Size = 11,
+  // How far a call's time may be from the clock's, which itself goes back now and then.
+  max_jitter: Int = 0,
 }
 
 // Makes packets that mostly follow one another, and now and then differ in just one way.
@@ -79,6 +81,10 @@ fn Source.seldom_changed(edit self, field: Int, bits: Size) -> Int {
   }
 }
 
+fn Source.jitter(edit self) -> Duration {
+  if @traffic.max_jitter == 0 { 0s } else { @rng.between(0, @traffic.max_jitter) * 1us }
+}
+
 // A batch, the whole packets in it, and where the damage starts if it's cut short.
 type Arrival { batch: Batch, packets: List<PlainPacket>, damage: Size? }
 
@@ -127,28 +133,29 @@ fn compare_with_plain(
   max_chain_size: ChainSize = 65_535,
 ) {
   max_flows = source.rng.between(1, source.traffic.flow_count)
-  max_hold = source.rng.below(8) * 1us
+  max_hold = source.rng.below(8 + 3 * source.traffic.max_jitter) * 1us
   start = MonotonicTime.distant_past() + 1h
   var joiner = Joiner.new(max_flows, max_hold, max_chain_size)
   var link = Link { size: link_size }, elapsed = 0s
   var model = PlainGateway.new(max_flows, max_hold, max_chain_size, link_size)
   for _ in 0..steps {
     elapsed += source.rng.between(-1, 3) * 1us
-    now = start + elapsed
+    time = elapsed + source.jitter()
+    now = start + time
     (already_sent, already_joined) = (model.sent.size, model.joined.size)
     match source.rng.below(10) {
-      0 => {
+      0 if source.traffic.max_jitter == 0 or source.rng.chance(0.1) => {
         joiner.flush((edit chain) => link.forward(edit chain))
         model.flush()
       }
-      1..=2 => {
+      0..=2 => {
         joiner.expire(now, (edit chain) => link.forward(edit chain))
-        model.expire(elapsed)
+        model.expire(time)
       }
       else => {
         Arrival { batch, packets, damage } = source.arrival()
         expect push(edit joiner, batch, now, edit link) == damage
-        model.receive(packets, elapsed)
+        model.receive(packets, time)
       }
     }
 
@@ -180,6 +187,12 @@ test "it agrees with the plain gateway on many flows" (seed: Int, more_flows: u8
   traffic = Traffic { sizes: [1, 2, 3], flow_count: 4 + Int(more_flows), max_batch: 150 }
   var source = Source.new(seed, traffic)
   compare_with_plain(edit source, 24, steps: 12)
+}
+
+test "it agrees with the plain gateway when times are in no order" (seed: Int, more: u8) {
+  traffic = Traffic { sizes: [1, 2], flow_count: 60, max_batch: 4, max_jitter: 1 + more % 60 }
+  var source = Source.new(seed, traffic)
+  compare_with_plain(edit source, 24, steps: 150)
 }
 
 test "it agrees with the plain gateway on bursts of full packets" (seed: Int) {

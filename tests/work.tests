@@ -2,6 +2,7 @@
 // A test measures that time in steps, so the machine's speed doesn't matter.
 
 import coalesce { FlowLimit, Header, HoldTime, Joiner, Packet, SendQueue }
+import random
 import tasks
 import ./chains { chain_of, chain_of_parts, urgent_chain }
 
@@ -68,6 +69,32 @@ test "a joiner with 65,536 flows is quick when its clock slips, or steps back" {
   )
 
   expect tasks.isolated(limits: little_time, () => chains_started_at(times, 65_536, 1s)) == 140_000
+}
+
+// What a clock does each time that it goes wrong.
+type Slip = steps_back | jumps_either_way | is_off_once
+
+fn slipping_times(count: Size, slip: Slip, distance: Duration, period: Int) -> List<Duration> {
+  var rng = random.new(period), time = 0s
+  List.filled_by(count, i => {
+    time += 30us
+    if i % period != 0 { return time }
+    error = rng.between(-distance.micros(), distance.micros()) * 1us
+    match slip {
+      :steps_back => time -= distance
+      :jumps_either_way => time += error
+      :is_off_once => return time + error
+    }
+
+    time
+  })
+}
+
+test "a joiner with many flows is quick however often or far its time goes back" {
+  (slip, distance, period) = (each(Slip.all), each(31us, 50ms, 1m), each(1, 10, 5000))
+  times = slipping_times(12_000, slip, distance, period)
+  expect tasks.isolated(limits: little_time, () => chains_started_at(times, 16_384, 200ms))
+    == 24_000
 }
 
 // Sends one piece in each call, as a slow link would, and returns how many there were.
