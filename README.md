@@ -220,7 +220,7 @@ Over half of that time is spent waiting for headers to come from memory. The joi
 
 bench/main.stet times five kinds of traffic with the batches in cache, where a packet took 10 to 45 ns. Open flows are found by a hash, so `max_flows` can be large, even if a sender chooses flows that collide (src/flow_index.stet).
 
-With many flows, don't let `now` go backward from one `push` to the next. The output is still right, but while a chain is due before an older one, `push`, `expire` and `next_deadline` each go through the whole table. A `push` and a `next_deadline` then took 0.3 µs with 64 open flows, and 7 µs with 1,024.
+`now` may go backward, however often or far. A call's work then grows with the logarithm of the open flows at most, for each chain that it starts or ends. That's on average, since the tables are moved now and then as they grow. bench/clock.stet starts a new flow with every packet, with 65,536 allowed. A packet took 200 to 300 ns, whether the time went forward, slipped now and then or stepped back half a second. It took about 750 ns when each batch's time was anywhere within half a second.
 
 bench/queue.stet times the send queue. With up to 1,000 waiting flows, adding and sending took 70 to 110 ns a piece in chains of eight pieces, and 130 to 230 ns in chains of one. With a million flows, which don't fit in the cache, it took 400 and 800 ns. Urgent pieces took about as long, or less. A piece takes the same steps however many flows or chains wait. That's on average, since a table's entries are moved now and then as it grows or shrinks, and the urgent chains that a piece held back are all made ready when it's taken, at about 16 ns each.
 

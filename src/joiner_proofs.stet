@@ -37,6 +37,7 @@ pub fn collect_batch(
     unfold Joiner.deliver_alone
     unfold OpenChains.close
     unfold OpenChains.close_due
+    unfold OpenChains.close_while_due
     unfold Deliveries.lend
   }
 

@@ -31,7 +31,7 @@ internal spec fn not_due(held: [Held], now: MonotonicTime) -> [Held] {
   held.filter(each => each.deadline > now)
 }
 
-internal proof fn next_is_due_or_not(held: [Held], place: Int, now: MonotonicTime) {
+proof fn next_is_due_or_not(held: [Held], place: Int, now: MonotonicTime) {
   spec next = held[place]
   spec before = held[..place]
   spec after = held[..place + 1]
@@ -47,17 +47,36 @@ internal proof fn next_is_due_or_not(held: [Held], place: Int, now: MonotonicTim
   }
 }
 
-internal proof fn none_is_due_from(held: [Held], place: Int, now: MonotonicTime) {
-  require 0 <= place <= held.size, every i in place..held.size { held[i].deadline > now }
-  decreases held.size - place
+// Delivering the due chains would leave two joiners with the same held and delivered ones.
+internal spec fn are_same_once_expired(
+  held: [Held],
+  delivered: [Chain],
+  other_held: [Held],
+  other_delivered: [Chain],
+  now: MonotonicTime,
+) -> Bool {
+  identical(not_due(held, now), not_due(other_held, now))
+    and identical(delivered + due_chains(held, now), other_delivered + due_chains(other_held, now))
+}
 
-  claim identical(due_chains(held, now), due_chains(held[..place], now))
-  claim identical(not_due(held, now), not_due(held[..place], now) + held[place..])
+internal proof fn none_is_due(held: [Held], now: MonotonicTime) {
+  require every each in held { each.deadline > now }
 
-  if place < held.size {
-    next_is_due_or_not(held, place, now)
-    none_is_due_from(held, place + 1, now)
-  }
+  claim due_chains(held, now).is_empty() and identical(not_due(held, now), held)
+}
+
+internal proof fn oldest_due_comes_first(held: [Held], place: Int, now: MonotonicTime) {
+  spec rest = held.without(place)
+
+  require 0 <= place < held.size, held[place].deadline <= now
+  require every i in 0..place { held[i].deadline > now }
+
+  claim identical(due_chains(held, now), [held[place].chain] + due_chains(rest, now))
+  claim identical(not_due(held, now), not_due(rest, now))
+
+  (front, back) = (held[..place], held[place + 1..])
+  prove identical(held, front + [held[place]] + back) and identical(rest, front + back)
+  none_is_due(front, now)
 }
 
 // Every packet that a joiner has taken in is in one of these chains.

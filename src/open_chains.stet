@@ -1,12 +1,17 @@
 // The chains that are waiting for more packets. An index finds a flow's chain, and a linked list
 // keeps them in order of age, so that nothing has to search through all of them.
+//
+// While the caller's time goes forward, that's also the order of their deadlines. Each time that it
+// goes back, the list starts a new run of chains that are in order. A tree has the first chain of
+// each such run, so due chains are only looked for there and at the front of the list.
 
 part well_formed
 
 import ./chain { Chain, ChainSize }
+import ./deadline_tree { DeadlineTree, no_deadline }
 import ./deliveries { Deliveries }
 import ./flow_index { FlowIndex }
-import ./ledger { Held, due_chains, not_due }
+import ./ledger { Held, are_same_once_expired, due_chains, not_due }
 import ./links { Link, link_to, nowhere, place_of }
 import ./packet { RawHeader, max_payload_size }
 import ./payload { Fragment }
@@ -18,6 +23,8 @@ import ./reader { Reader }
 type Slot {
   chain: Chain = Chain.empty(),
   deadline: MonotonicTime = MonotonicTime.distant_past(),
+  // A newer chain has a higher number.
+  number: Int = 0,
   older: Link = nowhere,
   newer: Link = nowhere,
   // The next free slot, if this one isn't open.
@@ -33,8 +40,9 @@ internal type OpenChains {
   internal readonly oldest: Link = nowhere,
   newest: Link = nowhere,
   first_free: Link = nowhere,
-  // Whether no chain is due before an older one. That's so unless the caller's times went backward.
-  is_in_order: Bool = true,
+  next_number: Int = 0,
+  // Has the deadline of each chain that's due before the next older one.
+  run_starts: DeadlineTree = DeadlineTree.new(),
   // The slots that each list of links should visit.
   by_age: ProofOnly<List<Link>> = proof_only([]),
   free: ProofOnly<List<Link>> = proof_only([]),
@@ -117,6 +125,7 @@ internal inline fn OpenChains.add(
       added.chain.seen(flow) == seen_in_packet(first.decoded(), (old fragment).bytes(), flow)
     }
 
+  if @next_number == Int.max_value() { @renumber() }
   if @first_free == nowhere { @grow() }
   at = @first_free
   spec before = self
@@ -226,6 +235,7 @@ internal fn OpenChains.close(
   claim identical(@held(), (old self).held().without(place))
   claim @by_age == (old @by_age).without(place)
   claim identical(delivered.chains, old delivered.chains + [(old self).held()[place].chain])
+  claim @age_list().keeps_runs_of((old self).age_list(), place)
 
   @unlink(at)
   spec unlinked = self
@@ -248,45 +258,114 @@ internal fn OpenChains.close_due(
   claim identical(@held(), not_due(all, now))
   claim identical(delivered.chains, old delivered.chains + due_chains(all, now))
 
-  spec var kept = 0
-  spec var passed = 0
-  var at = @oldest, last_kept = MonotonicTime.distant_past(), is_in_order = true
-  while @slots.get(at) is some(Slot { deadline, newer, .. }) {
-    invariant 0 <= kept <= @by_age.size and at == link_to(@by_age, kept)
-    invariant 0 <= passed <= all.size and kept == not_due(all[..passed], now).size
+  proof age_list_leads_to(self, 0)
+  @close_while_due(@oldest, now, edit delivered, deliver)
+  proof age_list_leads_to(self, 0)
+  if @count > 0 and @run_starts.earliest() <= now {
+    starts = @due_run_starts(now)
+    spec numbers = @age_list().numbers
+    for done, start in starts {
+      invariant @is_well_formed() and @count <= old @count and @age_list().numbers == numbers
+      invariant @held().is_empty() or @held()[0].deadline > now
+      invariant are_same_once_expired(@held(), delivered.chains, all, old delivered.chains, now)
 
-    // Each chain that has been passed was kept, or else delivered.
-    invariant identical(@held(), not_due(all[..passed], now) + all[passed..])
+      // The runs that have been passed have nothing due.
+      invariant every at: Link {
+        if @run_starts.get(at) <= now { starts[done..].has(at) }
+      }
 
-    // The delivered ones are oldest first.
-    invariant identical(delivered.chains, old delivered.chains + due_chains(all[..passed], now))
-    invariant if kept > 0 { last_kept == @held()[kept - 1].deadline }
-    invariant if is_in_order { is_sorted_up_to(@held(), kept) }
-    decreases @by_age.size - kept
-
-    proof age_list_leads_to(self, kept)
-    prove passed < all.size and identical(@held()[kept], all[passed])
-    proof ledger.next_is_due_or_not(all, passed, now)
-    if deadline <= now {
-      @close(at, edit delivered, deliver)
-    } else {
-      proof if @is_in_order { rest_are_not_due(@held(), kept, all, passed, now) }
-      if @is_in_order { return }
-      if deadline < last_kept { is_in_order = false }
-      last_kept = deadline
-      spec kept += 1
+      // It has gone already, if all of the run before it was due.
+      if @run_starts.get(start) <= now {
+        proof oldest_due_run_is_first(self, start, now)
+        @close_while_due(start, now, edit delivered, deliver)
+      }
     }
-
-    at = newer
-    spec passed += 1
   }
 
   proof {
-    age_list_leads_to(self, kept)
-    order_can_be_noted(self, is_in_order)
+    none_is_due_before(self, @by_age.size, now)
+    ledger.none_is_due(@held(), now)
+  }
+}
+
+// The first chain of each later run that has one due, oldest first.
+fn OpenChains.due_run_starts(self, now: MonotonicTime) -> List<Link> {
+  spec numbers = @age_list().numbers
+
+  proved require @is_well_formed(), now < no_deadline
+
+  claim never panics
+  claim terminates
+  claim every at: Link {
+    if @run_starts.get(at) <= now { result.has(at) }
   }
 
-  @is_in_order = is_in_order
+  claim every j, at in result {
+    0 <= at < numbers.size and every i in 0..j {
+      numbers.get(result[i]) is some(number) and number <= numbers[at]
+    }
+  }
+
+  proof run_starts_are_open(self)
+  var numbered = @run_starts.due(now).map(at => (@slot(at).number, at))
+  numbered.sort()
+  numbered.map(((_, at)) => at)
+}
+
+// Closes a chain and those after it, up to the first that isn't due.
+internal fn OpenChains.close_while_due(
+  edit self,
+  first: Link,
+  now: MonotonicTime,
+  edit delivered: Deliveries,
+  deliver: fn(edit Chain),
+) {
+  spec all = (old self).held()
+  spec place = (old self).place(first)
+
+  proved require @is_well_formed(), first == link_to(@by_age, @place(first))
+  proved require every i in 0..@place(first) { @held()[i].deadline > now }
+
+  claim @is_well_formed() and @count <= old @count
+  claim @age_list().numbers == (old self).age_list().numbers
+  claim @held().is_empty() or @held()[0].deadline > now
+  claim are_same_once_expired(@held(), delivered.chains, all, old delivered.chains, now)
+  claim every other: Link {
+    if @run_starts.get(other) <= now < no_deadline {
+      other != first and (old @run_starts).get(other) <= now
+    }
+  }
+
+  var at = first
+  while @slots.get(at) is some(Slot { deadline, newer, .. }) and deadline <= now {
+    invariant @is_well_formed() and @count <= old @count
+    invariant @age_list().numbers == (old self).age_list().numbers
+    invariant place <= @by_age.size and at == link_to(@by_age, place)
+
+    // No older chain is due, so they're delivered oldest first.
+    invariant every i in 0..place { @held()[i].deadline > now }
+    invariant are_same_once_expired(@held(), delivered.chains, all, old delivered.chains, now)
+    invariant every other: Link {
+      if other != at and @run_starts.get(other) <= now < no_deadline {
+        other != first and (old @run_starts).get(other) <= now
+      }
+    }
+
+    decreases @count
+
+    proof {
+      age_list_leads_to(self, place)
+      ledger.oldest_due_comes_first(@held(), place, now)
+    }
+
+    @close(at, edit delivered, deliver)
+    at = newer
+  }
+
+  proof {
+    age_list_leads_to(self, place)
+    run_starts_are_open(self)
+  }
 }
 
 internal fn OpenChains.next_deadline(self) -> MonotonicTime? {
@@ -303,20 +382,12 @@ internal fn OpenChains.next_deadline(self) -> MonotonicTime? {
 
   proof {
     age_list_leads_to(self, 0)
-    held_is_open_slots(self)
+    run_starts_are_open(self)
+    earliest_starts_a_run(self, @by_age.size)
   }
 
-  if @is_in_order { return @slots.get(@oldest)?.deadline }
-  var earliest: MonotonicTime? = none
-  for at, slot in @slots {
-    invariant every seen in 0..at {
-      if @slots[seen].is_open() { earliest is some(next) and next <= @slots[seen].deadline }
-    }
-
-    if slot.is_open() { earliest = min(slot.deadline, earliest else slot.deadline) }
-  }
-
-  earliest
+  oldest = try @slots.get(@oldest)
+  min(oldest.deadline, @run_starts.earliest())
 }
 
 inline fn OpenChains.unlink(edit self, at: Link) {
@@ -327,6 +398,7 @@ inline fn OpenChains.unlink(edit self, at: Link) {
   claim 0 <= at < @slots.size and @is_unlinked_from(old self, at)
   claim identical(@slots[at].chain, (old @slots)[at].chain)
   claim @by_age == (old @by_age).without((old self).place(at)) and @count == old @count - 1
+  claim @age_list().keeps_runs_of((old self).age_list(), (old self).place(at))
 
   proof open_slot_is_held(self, at)
   @leave_age_list(at)
@@ -335,7 +407,7 @@ inline fn OpenChains.unlink(edit self, at: Link) {
 
 inline fn OpenChains.join_age_list(edit self, at: Link, deadline: MonotonicTime) {
   proved require @age_list().is_valid(), 0 <= at < @slots.size, not @by_age.has(at)
-  proved require @count <= @slots.size
+  proved require @count <= @slots.size, @next_number < Int.max_value()
 
   claim never panics
   claim terminates
@@ -346,7 +418,7 @@ inline fn OpenChains.join_age_list(edit self, at: Link, deadline: MonotonicTime)
   older = replace(edit @newest, at)
   if edit @slots.get(older) is some(slot) {
     slot.newer = at
-    if slot.deadline > deadline { @is_in_order = false }
+    if slot.deadline > deadline { @run_starts.set(at, deadline) }
   } else {
     @oldest = at
   }
@@ -355,7 +427,9 @@ inline fn OpenChains.join_age_list(edit self, at: Link, deadline: MonotonicTime)
   @by_age = proof_only(@by_age + [at])
 
   edit slot = @slot(at)
-  (slot.deadline, slot.older, slot.newer) = (deadline, older, nowhere)
+  (slot.deadline, slot.number, slot.older, slot.newer) = (deadline, @next_number, older, nowhere)
+  @next_number += 1
+  proof age_list_after_adding((old self).age_list(), @age_list(), at, deadline)
 }
 
 inline fn OpenChains.leave_age_list(edit self, at: Link) {
@@ -364,13 +438,24 @@ inline fn OpenChains.leave_age_list(edit self, at: Link) {
   claim never panics
   claim terminates
   claim @age_list().is_valid() and @by_age == (old @by_age).without(place_of(old @by_age, at))
-
+  claim @age_list().keeps_runs_of((old self).age_list(), place_of(old @by_age, at))
   claim @age_list().deadlines == (old self).age_list().deadlines
   claim @hash_table() == (old self).hash_table() and @has_chains_of(old self)
 
   Slot { older, newer, .. } = @slot(at)
   if edit @slots.get(older) is some(slot) { slot.newer = newer } else { @oldest = newer }
   if edit @slots.get(newer) is some(slot) { slot.older = older } else { @newest = older }
+
+  // The next chain starts the run now, unless it's in order with the one before.
+  if @run_starts.get(at) != no_deadline {
+    @run_starts.set(at, no_deadline)
+    if @slots.get(older) is some(before)
+        and @slots.get(newer) is some(after)
+        and before.deadline > after.deadline {
+      @run_starts.set(newer, after.deadline)
+    }
+  }
+
   @count -= 1
   @by_age = proof_only(@by_age.without(place_of(@by_age, at)))
   proof age_list_after_removal((old self).age_list(), @age_list(), place_of(old @by_age, at))
@@ -407,6 +492,30 @@ inline fn OpenChains.leave_index(edit self, at: Link) {
   @by_flow.remove(@slot(at).chain.flow())
   @slot(at).next_free = replace(edit @first_free, at)
   @free = proof_only([at] + @free)
+}
+
+// Numbers the chains from 0 again. That's only needed after 2^63 of them.
+fn OpenChains.renumber(edit self) {
+  proved require @is_well_formed()
+
+  claim never panics
+  claim terminates
+  claim @is_well_formed() and @next_number < Int.max_value()
+  claim identical(@held(), (old self).held()) and @count == old @count
+
+  proof age_list_leads_to(self, 0)
+  var at = @oldest
+  for number in 0..@count {
+    invariant at == link_to(@by_age, number) and @is_renumbered_from(old self, number)
+
+    proof age_list_leads_to(old self, number)
+    @slot(at).number = number
+    at = @slot(at).newer
+  }
+
+  spec renumbered = self
+  @next_number = @count
+  proof well_formed_after_renumbering(old self, renumbered)
 }
 
 // Adds a free slot, when all the others are open.

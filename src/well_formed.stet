@@ -41,7 +41,9 @@ spec data AgeList {
   older: List<Int>,
   newer: List<Int>,
   deadlines: List<MonotonicTime>,
-  is_in_order: Bool,
+  numbers: List<Int>,
+  next_number: Int,
+  run_starts: DeadlineTree,
 }
 
 spec fn OpenChains.age_list(self) -> AgeList {
@@ -53,7 +55,9 @@ spec fn OpenChains.age_list(self) -> AgeList {
     older: @slots.map(slot => slot.older),
     newer: @slots.map(slot => slot.newer),
     deadlines: @slots.map(slot => slot.deadline),
-    is_in_order: @is_in_order,
+    numbers: @slots.map(slot => slot.number),
+    next_number: @next_number,
+    run_starts: @run_starts,
   }
 }
 
@@ -63,15 +67,48 @@ spec fn AgeList.is_valid(self) -> Bool {
   @count == @order.size
     and links.is_list(@oldest, @newer, @order)
     and links.is_backward_list(@newest, @older, @order)
-    and (not @is_in_order or @is_sorted_up_to(@count))
+    and @is_numbered()
+    and @has_run_starts()
 }
 
-// Among the first `end` chains, none is due before an older one.
-spec fn AgeList.is_sorted_up_to(self, end: Int) -> Bool {
-  every j in 0..end {
-    every i in 0..j { @deadline_of(i) <= @deadline_of(j) }
+spec fn AgeList.is_numbered(self) -> Bool {
+  opaque
+
+  every j in 0..@order.size {
+    @number_of(j) < @next_number and every i in 0..j { @number_of(i) < @number_of(j) }
   }
 }
+
+// The tree has only open chains' deadlines, and has each one that's earlier than the one before it.
+spec fn AgeList.has_run_starts(self) -> Bool {
+  opaque
+
+  (every at: Link {
+    if @run_starts.get(at) != no_deadline {
+      @order.has(at) and @deadlines.get(at) == @run_starts.get(at)
+    }
+  })
+    and every place in 1..@order.size {
+      @deadline_of(place - 1) <= @deadline_of(place) or @run_start_at(place) == @deadline_of(place)
+    }
+}
+
+// The chain at a place has left the list. No number has changed, and only the next chain can have
+// come to start a run.
+spec fn AgeList.keeps_runs_of(self, before: AgeList, place: Int) -> Bool {
+  @numbers == before.numbers and every at: Link {
+    at == link_to(before.order, place + 1)
+      or @run_starts.get(at)
+        == if at == link_to(before.order, place) { no_deadline } else { before.run_starts.get(at) }
+  }
+}
+
+spec fn AgeList.run_start_at(self, place: Int) -> MonotonicTime {
+  at = link_to(@order, place)
+  if 0 <= at < 1 << 56 { @run_starts.get(at) } else { no_deadline }
+}
+
+spec fn AgeList.number_of(self, place: Int) -> Int { @numbers.get(link_to(@order, place)) else 0 }
 
 spec fn AgeList.deadline_of(self, place: Int) -> MonotonicTime {
   @deadlines.get(links.link_to(@order, place)) else MonotonicTime.distant_future()
@@ -107,10 +144,14 @@ spec fn HashTable.finds_just(self, flows: [u32?]) -> Bool {
     }
 }
 
-spec fn is_sorted_up_to(held: [Held], end: Int) -> Bool {
-  every j in 0..min(end, held.size) {
-    every i in 0..j { held[i].deadline <= held[j].deadline }
-  }
+// The tables only differ in their numbers, and the first `end` chains have their places as those.
+spec fn OpenChains.is_renumbered_from(self, before: OpenChains, end: Int) -> Bool {
+  @slots.size == before.slots.size
+    and identical(self, OpenChains { ..before, slots: @slots })
+    and (every at, slot in @slots {
+      identical(slot, Slot { ..before.slots[at], number: slot.number })
+    })
+    and every place in 0..end { @age_list().number_of(place) == place }
 }
 
 // The tables only differ in one slot's chain.
@@ -184,10 +225,7 @@ proof fn age_list_leads_to(open: OpenChains, place: Int) {
       and slot.newer == link_to(open.by_age, place + 1)
   }
 
-  claim if open.is_in_order { is_sorted_up_to(open.held(), open.by_age.size) }
-
   held_is_open_slots(open)
-  prove every i, held in open.held() { held.deadline == open.age_list().deadline_of(i) }
 }
 
 internal proof fn held_chains_are_sound(open: OpenChains) {
@@ -207,23 +245,101 @@ internal proof fn oldest_is_first(open: OpenChains) {
   claim if open.count > 0 { open.is_open(open.oldest) and open.place(open.oldest) == 0 }
 }
 
-// In a sorted table, no chain is due after one that isn't. `all` ends with the same chains.
-proof fn rest_are_not_due(held: [Held], kept: Int, all: [Held], passed: Int, now: MonotonicTime) {
-  require 0 <= kept < held.size, 0 <= passed <= all.size, identical(held[kept..], all[passed..])
-  require is_sorted_up_to(held, held.size), held[kept].deadline > now
+proof fn run_starts_are_open(open: OpenChains) {
+  require open.is_well_formed()
 
-  claim identical(due_chains(all, now), due_chains(all[..passed], now))
-  claim identical(not_due(all, now), not_due(all[..passed], now) + all[passed..])
+  claim every at: Link {
+    if open.run_starts.get(at) != no_deadline {
+      0 <= at < open.slots.size
+        and open.is_open(at)
+        and open.run_starts.get(at) == open.slots[at].deadline
+        and open.run_starts.get(at) == open.held()[open.place(at)].deadline
+    }
+  }
 
-  ledger.none_is_due_from(all, passed, now)
+  held_is_open_slots(open)
 }
 
-proof fn order_can_be_noted(open: OpenChains, is_in_order: Bool) {
-  require open.is_well_formed()
-  require if is_in_order { is_sorted_up_to(open.held(), open.by_age.size) }
+proof fn chain_follows_or_starts_run(open: OpenChains, place: Int) {
+  require open.is_well_formed(), 0 < place < open.by_age.size
 
-  claim OpenChains { ..open, is_in_order }.is_well_formed()
-  claim identical(OpenChains { ..open, is_in_order }.held(), open.held())
+  claim open.held()[place - 1].deadline <= open.held()[place].deadline
+    or open.run_starts.get(open.by_age[place]) == open.held()[place].deadline
+
+  held_is_open_slots(open)
+  list = open.age_list()
+  prove list.has_run_starts()
+  prove list.deadline_of(place - 1) <= list.deadline_of(place)
+    or list.run_start_at(place) == list.deadline_of(place)
+  prove every i, held in open.held() { held.deadline == list.deadline_of(i) }
+}
+
+// Among the first `end` chains, none is due before the oldest and all those that start a run.
+proof fn earliest_starts_a_run(open: OpenChains, end: Int) {
+  require open.is_well_formed(), 0 <= end <= open.by_age.size
+  decreases end
+
+  claim every i in 0..end {
+    min(open.held()[0].deadline, open.run_starts.earliest()) <= open.held()[i].deadline
+  }
+
+  if end > 1 {
+    earliest_starts_a_run(open, end - 1)
+    chain_follows_or_starts_run(open, end - 1)
+  }
+}
+
+proof fn none_is_due_before(open: OpenChains, end: Int, now: MonotonicTime) {
+  require open.is_well_formed(), 0 <= end <= open.by_age.size
+  require open.held().is_empty() or open.held()[0].deadline > now
+  require every i in 0..end { open.run_starts.get(open.by_age[i]) > now }
+  decreases end
+
+  claim every i in 0..end { open.held()[i].deadline > now }
+
+  if end > 1 {
+    none_is_due_before(open, end - 1, now)
+    chain_follows_or_starts_run(open, end - 1)
+  }
+}
+
+// Of the due chains that start a run, the one with the lowest number is the oldest due chain.
+proof fn oldest_due_run_is_first(open: OpenChains, start: Link, now: MonotonicTime) {
+  spec numbers = open.age_list().numbers
+
+  require open.is_well_formed(), open.run_starts.get(start) <= now, now < no_deadline
+  require open.held().is_empty() or open.held()[0].deadline > now
+  require 0 <= start < numbers.size
+  require every at in 0..numbers.size {
+    if open.run_starts.get(at) <= now { numbers[start] <= numbers[at] }
+  }
+
+  claim start == link_to(open.by_age, open.place(start))
+  claim every i in 0..open.place(start) { open.held()[i].deadline > now }
+
+  run_starts_are_open(open)
+  held_is_open_slots(open)
+  prove open.age_list().is_numbered()
+  prove every i in 0..open.place(start) {
+    open.age_list().number_of(i) < open.age_list().number_of(open.place(start))
+  }
+
+  none_is_due_before(open, open.place(start), now)
+}
+
+proof fn well_formed_after_renumbering(before: OpenChains, renumbered: OpenChains) {
+  spec after = OpenChains { ..renumbered, next_number: before.count }
+
+  require before.is_well_formed(), renumbered.is_renumbered_from(before, before.count)
+
+  claim after.is_well_formed() and identical(after.held(), before.held())
+  claim before.count <= before.slots.size
+
+  prove after.flows() == before.flows() and after.hash_table() == before.hash_table()
+  prove after.age_list()
+    == AgeList { ..before.age_list(), numbers: after.age_list().numbers, next_number: before.count }
+  prove after.age_list().is_numbered()
+  prove after.age_list().has_run_starts()
 }
 
 proof fn links_ignore_chain(before: OpenChains, after: OpenChains, at: Int) {
@@ -309,19 +425,66 @@ proof fn age_list_after_removal(before: AgeList, after: AgeList, place: Int) {
   require after.newest == if place == after.count { older } else { before.newest }
   require after.newer == links.relinked(before.newer, older, newer)
   require after.older == links.relinked(before.older, newer, older)
-  require after.deadlines == before.deadlines, after.is_in_order == before.is_in_order
+  require after.deadlines == before.deadlines, after.next_number == before.next_number
+  require after.keeps_runs_of(before, place)
+  require if before.run_start_at(place) != no_deadline
+      and 0 < place < after.count
+      and before.deadline_of(place - 1) > before.deadline_of(place + 1) {
+    after.run_start_at(place) == before.deadline_of(place + 1)
+  } else {
+    after.run_start_at(place) == before.run_start_at(place + 1)
+  }
+
+  require after.run_starts.get(nowhere) == no_deadline
 
   claim after.is_valid()
 
   links.list_after_removal(before.oldest, before.newer, before.order, place)
   links.backward_list_after_removal(before.newest, before.older, before.order, place)
-  prove if after.is_in_order { after.is_sorted_up_to(after.count) }
+  prove every i in 0..after.order.size {
+    from = if i < place { i } else { i + 1 }
+    after.number_of(i) == before.number_of(from)
+      and after.deadline_of(i) == before.deadline_of(from)
+      and (i == place or after.run_start_at(i) == before.run_start_at(from))
+  }
+
+  prove after.is_numbered()
+  prove after.has_run_starts()
+}
+
+proof fn age_list_after_adding(
+  before: AgeList,
+  after: AgeList,
+  slot: Link,
+  deadline: MonotonicTime,
+) {
+  spec last = before.order.size - 1
+  spec starts_run = last >= 0 and before.deadline_of(last) > deadline
+
+  require before.is_valid(), after.order == before.order + [slot], not before.order.has(slot)
+  require 0 <= slot < before.deadlines.size, before.numbers.size == before.deadlines.size
+  require after.deadlines == before.deadlines.with_item_at(slot, deadline)
+  require after.numbers == before.numbers.with_item_at(slot, before.next_number)
+  require after.next_number == before.next_number + 1
+  require every at: Link {
+    after.run_starts.get(at)
+      == if at == slot and starts_run { deadline } else { before.run_starts.get(at) }
+  }
+
+  claim after.is_numbered() and after.has_run_starts()
 }
 
 proof fn age_list_ignores_new_slot(before: AgeList, after: AgeList) {
   require before.is_valid(), before.deadlines.size == before.newer.size
-  require after
-    == AgeList { ..before, older: after.older, newer: after.newer, deadlines: after.deadlines }
+  require after == AgeList {
+    ..before,
+    older: after.older,
+    newer: after.newer,
+    deadlines: after.deadlines,
+    numbers: after.numbers,
+  }
+
+  require before.numbers.size == before.newer.size, before.numbers.is_prefix_of(after.numbers)
   require before.older.is_prefix_of(after.older), before.newer.is_prefix_of(after.newer)
   require before.deadlines.is_prefix_of(after.deadlines)
 
