@@ -1,7 +1,7 @@
 // Runs the package under a limit on CPU time, to see that a sender can't make its packets costly.
 // A test measures that time in steps, so the machine's speed doesn't matter.
 
-import coalesce { FlowLimit, Header, HoldTime, Joiner, Packet, SendQueue }
+import coalesce { Batch, FlowLimit, Header, HoldTime, Joiner, Packet, SendQueue }
 import random
 import tasks
 import ./chains { chain_of, chain_of_parts, urgent_chain }
@@ -95,6 +95,36 @@ test "a joiner with many flows is quick however often or far its time goes back"
   times = slipping_times(12_000, slip, distance, period)
   expect tasks.isolated(limits: little_time, () => chains_started_at(times, 16_384, 200ms))
     == 24_000
+}
+
+fn batch_of_messages(count: Size, payload: [u8]) -> Batch {
+  var bytes = List<u8>()
+  for flow in 0..count {
+    header = Header { flow: u32(flow), position: 0, ends_message: true }
+    Packet { header, payload }.write(edit bytes)
+  }
+
+  Frozen.of(bytes)
+}
+
+// Pushes the two batches in turn, and returns how many chains were delivered.
+fn chains_from_turns(first: Batch, second: Batch, rounds: Size) -> Int {
+  var joiner = Joiner.new(), delivered = 0
+  for _ in 0..rounds {
+    for batch in [first, second] {
+      joiner.push(batch, start, (edit _) => { delivered += 1 })
+    }
+  }
+
+  delivered
+}
+
+test "large packets are quick after smaller ones" {
+  var rng = random.new(1)
+  (size_before, payload) = each((1484, rng.bytes(60_000)), (256, List.filled(60_000, u8(0))))
+  (small, large) = (batch_of_messages(1, rng.bytes(size_before)), batch_of_messages(64, payload))
+  limits = tasks.Limits { cpu: :total(100ms) }
+  expect tasks.isolated(limits: limits, () => chains_from_turns(small, large, 2000)) == 2000 * 65
 }
 
 // Sends one piece in each call, as a slow link would, and returns how many there were.
