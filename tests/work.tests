@@ -127,6 +127,33 @@ test "large packets are quick after smaller ones" {
   expect tasks.isolated(limits: limits, () => chains_from_turns(small, large, 2000)) == 2000 * 65
 }
 
+// What a large payload may hold to mislead a search for headers.
+type Filling = noise | zeros | ones | the_size_before
+
+fn filled(size: Size, filling: Filling, size_before: Size) -> List<u8> {
+  var rng = random.new(size)
+  match filling {
+    :noise => rng.bytes(size)
+    :zeros => List.filled(size, u8(0))
+    :ones => List.filled(size, u8(0xff))
+    :the_size_before => List.filled_by(size, i => u16(size_before).be_bytes()[i % 2])
+  }
+}
+
+test "the work follows the number of packets, whatever came before and whatever they hold" {
+  (size_before, size) = (each(1, 256, 1484, 10_000), each(300, 9000, 65_535))
+  (count, leading) = (each(1, 3, 64), each(0, 2))
+  payload = filled(size, each(Filling.all), size_before)
+  before = batch_of_messages(1, List.filled(size_before, u8(0)))
+  batch = Frozen.of(batch_of_messages(leading, "a")[..] + batch_of_messages(count, payload)[..])
+
+  // These are in a test's steps. A packet of an expected size may pay for fetching other headers.
+  cost = if size > size_before { 1us } else { 50us }
+  limits = tasks.Limits { cpu: :total(200 * ((1 + leading) * 50us + count * cost)) }
+  expect tasks.isolated(limits: limits, () => chains_from_turns(before, batch, 200))
+    == 200 * (1 + leading + count)
+}
+
 // Sends one piece in each call, as a slow link would, and returns how many there were.
 fn drain(edit queue: SendQueue) -> Int {
   var count = 0
