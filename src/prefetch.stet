@@ -5,6 +5,10 @@
 // at even distances, and their waits overlap. A scout lands in the middle of some payload, and
 // finds its first header by searching for the size of a full packet, which is common in bulk
 // traffic. If it's fooled, or finds none, that only costs time.
+//
+// The first scout starts at the front, so it sees the real packets. Each round has to be paid for
+// by one of those that's no larger than expected, so the work follows the packets and not their
+// bytes.
 
 import masks
 import ./packet { PayloadSize, header_size, size_offset }
@@ -38,6 +42,7 @@ internal inline fn prefetch_headers(bytes: [u8], largest: PayloadSize) {
 simd fn run_scouts(bytes: [u8], full_size: FullSize) {
   claim never panics
 
+  if not has_expected_packet(bytes, 0, full_size) { return }
   share = bytes.size / scout_count
   var scouts = [Scout.at_header(bytes, 0); scout_count]
   for i in 1..scout_count { scouts[i] = Scout { at: share * i, is_lost: true } }
@@ -49,8 +54,13 @@ simd fn run_scouts(bytes: [u8], full_size: FullSize) {
 
   for round in 0..share / header_size {
     if round >= min_rounds and scouts[0].at >= share { break }
+    if not has_expected_packet(bytes, scouts[0].at, full_size) { break }
     for edit scout in scouts { scout = scout.advanced(bytes, full_size) }
   }
+}
+
+inline fn has_expected_packet(bytes: [u8], at: Size, full_size: FullSize) -> Bool {
+  at <= bytes.size - header_size and bytes.load_be16(at + size_offset) <= full_size
 }
 
 inline fn Scout.lost_at(bytes: [u8], at: Size) -> Scout {
