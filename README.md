@@ -234,6 +234,7 @@ From end to end, for any batches at any times, and any limits (`relay` in proved
 
 Joining:
 - A packet is only added to a chain if its position is the next and its other fields agree, and never after the end of a message.
+- A chain of more than one packet never exceeds `max_chain_size`. A chain or a packet that has that many bytes or more is delivered before its `push` returns.
 - A packet is joined to its flow's open chain whenever it can be. It only ends another flow's chain if it needs a place and `max_flows` are open, and then it ends the oldest.
 - A chain is due `max_hold` after the `push` that started it, and its deadline never moves. One that's due when a `push` begins takes no more packets. No open chain is due after `push` or `expire`, and `next_deadline` is the earliest of their deadlines.
 - `expire` delivers just the chains that are due, and `flush` delivers them all. Both go oldest first.
@@ -268,7 +269,9 @@ Where the proofs stop:
 
 ## What's only tested
 
-- That `push` ends no chain too early. Random traffic is compared with a plain gateway (tests/gateway.tests). It has truncated batches, gaps of any size, headers that differ in any one bit, and times that go backward.
+- That `push` ends no chain too early. Random traffic is compared with a plain gateway (tests/gateway.tests). It has truncated batches, gaps of any size, headers that differ in any one bit, largest sizes that are small, and times that go backward or are in no order.
+- That a joiner's work doesn't follow its open flows when the time goes back, or the size and contents of its payloads (tests/work.tests).
+- The formula for the largest size that a queue allows, and the two gateways above. They're run on batches that are cut short, and the paced one on random traffic (demo/).
 - That none of a payload's slices is empty.
 - That joining copies no payload, that the table reuses its slots, and that batches and long chains' lists are freed however the chains end. These are tested under a memory limit (tests/memory.tests).
 - That flows which were chosen to collide are still found quickly, and that a send queue's work for a piece doesn't grow with what's waiting (tests/work.tests). Both rely on Stet's Map.

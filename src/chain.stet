@@ -186,6 +186,11 @@ internal fn Chain.is_complete(self, max_size: ChainSize) -> Bool {
 
 // Whether a chain that started with this packet would be complete.
 internal fn is_complete_alone(first: RawHeader, max_size: ChainSize) -> Bool {
+  spec header = first.decoded()
+
+  claim result
+    == (header.is_urgent or header.ends_message or not 0 < first.payload_size() < max_size)
+
   first.ends_message() or first.payload_size() >= max_size or travels_alone(first)
 }
 
