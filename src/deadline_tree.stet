@@ -48,7 +48,6 @@ internal fn DeadlineTree.set(edit self, slot: Link, deadline: MonotonicTime) {
   @nodes[slot].deadline = deadline
   var at = slot
   loop {
-    invariant 0 <= at < @nodes.size
     invariant every other in 0..@nodes.size { other == at or is_up_to_date(@nodes, other) }
     decreases at
 
@@ -81,7 +80,6 @@ internal fn DeadlineTree.due(self, now: MonotonicTime) -> List<Link> {
   // The root, and the other nodes that have something due at or below them, level by level.
   var found: List<Link> = [0], done = 0
   while found.get(done) is some(parent) {
-    invariant 0 <= done <= found.size and found.has(0)
     invariant every i, at in found { i <= at and (at == 0 or at < @nodes.size) }
     invariant every j in 0..found.size {
       every i in 0..j { found[i] < found[j] }

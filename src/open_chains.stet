@@ -266,8 +266,10 @@ internal fn OpenChains.close_due(
     spec numbers = @age_list().numbers
     for done, start in starts {
       invariant @is_well_formed() and @count <= old @count and @age_list().numbers == numbers
-      invariant @held().is_empty() or @held()[0].deadline > now
       invariant are_same_once_expired(@held(), delivered.chains, all, old delivered.chains, now)
+
+      // The oldest chain isn't due, so the oldest one that is starts a run.
+      invariant @held().is_empty() or @held()[0].deadline > now
 
       // The runs that have been passed have nothing due.
       invariant every at: Link {
@@ -338,12 +340,12 @@ internal fn OpenChains.close_while_due(
 
   var at = first
   while @slots.get(at) is some(Slot { deadline, newer, .. }) and deadline <= now {
-    invariant @is_well_formed() and @count <= old @count
-    invariant @age_list().numbers == (old self).age_list().numbers
     invariant place <= @by_age.size and at == link_to(@by_age, place)
 
     // No older chain is due, so they're delivered oldest first.
     invariant every i in 0..place { @held()[i].deadline > now }
+
+    // Closing a chain only does part of what expiring would.
     invariant are_same_once_expired(@held(), delivered.chains, all, old delivered.chains, now)
     invariant every other: Link {
       if other != at and @run_starts.get(other) <= now < no_deadline {

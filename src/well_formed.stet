@@ -224,8 +224,6 @@ proof fn age_list_leads_to(open: OpenChains, place: Int) {
       and slot.deadline == open.held()[place].deadline
       and slot.newer == link_to(open.by_age, place + 1)
   }
-
-  held_is_open_slots(open)
 }
 
 internal proof fn held_chains_are_sound(open: OpenChains) {
@@ -266,12 +264,7 @@ proof fn chain_follows_or_starts_run(open: OpenChains, place: Int) {
   claim open.held()[place - 1].deadline <= open.held()[place].deadline
     or open.run_starts.get(open.by_age[place]) == open.held()[place].deadline
 
-  held_is_open_slots(open)
-  list = open.age_list()
-  prove list.has_run_starts()
-  prove list.deadline_of(place - 1) <= list.deadline_of(place)
-    or list.run_start_at(place) == list.deadline_of(place)
-  prove every i, held in open.held() { held.deadline == list.deadline_of(i) }
+  prove open.age_list().has_run_starts()
 }
 
 // Among the first `end` chains, none is due before the oldest and all those that start a run.
@@ -318,7 +311,6 @@ proof fn oldest_due_run_is_first(open: OpenChains, start: Link, now: MonotonicTi
   claim every i in 0..open.place(start) { open.held()[i].deadline > now }
 
   run_starts_are_open(open)
-  held_is_open_slots(open)
   prove open.age_list().is_numbered()
   prove every i in 0..open.place(start) {
     open.age_list().number_of(i) < open.age_list().number_of(open.place(start))
