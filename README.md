@@ -218,7 +218,7 @@ A batch is packets end to end. Each has a header of 16 bytes, whose numbers are 
 
 Over half of that time is spent waiting for headers to come from memory. The joiner fetches them from ten places in a batch at once (src/prefetch.stet). That needs a batch as large as ten of the last batch's largest payloads, and works best when many packets have that size. Otherwise a packet that isn't in the cache takes 100 to 200 ns, so push long batches if you can.
 
-The fetching stops at the first packet that's larger than any in the last batch, so such a packet costs no more than that, whatever it holds. Packets that aren't larger can each start a round of fetching that finds nothing, as when a few of them lead a batch of much larger ones. That's the limit: about 100 ns a packet in the cache, and about 1 µs out of it. bench/sizes.stet times both kinds.
+The fetching stops at the first packet that's larger than any in the last batch, so such a packet takes about 200 ns at most, whatever it holds. Packets that aren't larger can each start a round of fetching that finds nothing, as when a few of them lead a batch of much larger ones. That's the limit: about 100 ns a packet in the cache, and about 1 µs out of it. bench/sizes.stet times both kinds.
 
 bench/main.stet times five kinds of traffic with the batches in cache, where a packet took 10 to 45 ns. Open flows are found by a hash, so `max_flows` can be large, even if a sender chooses flows that collide (src/flow_index.stet).
 
