@@ -50,7 +50,7 @@ That prints `0: Hello, |w` and `8: orld`. There's a longer demo: `stet build dem
 
 `deliver` can't fail, so catch a failed send inside it. To handle a chain later, store it, which copies no payload.
 
-A whole batch stays in memory while any chain refers to it, so open chains can keep all the batches of the last `max_hold`. An idle joiner takes 12 KB, and up to about 4 KB more for each flow that it has had open at the same time.
+A whole batch stays in memory while any chain refers to it, so open chains can keep all the batches of the last `max_hold`. No setting limits that in bytes. An idle joiner takes 12 KB, and up to about 4 KB more for each flow that it has had open at the same time.
 
 ## When a chain ends
 
@@ -59,7 +59,9 @@ A whole batch stays in memory while any chain refers to it, so open chains can k
 - An urgent or an empty packet comes. It follows the chain at once, alone.
 - It has `max_chain_size` bytes, or the next packet would take it past that. A packet that alone has that many or more follows the chain at once, whole and alone.
 - `max_hold` has passed since its first packet.
-- It's the oldest of `max_flows` open chains, and another flow needs a place.
+- It's the oldest of `max_flows` open chains, and another flow needs a place. A packet that comes out at once needs none.
+
+Order is only kept within a flow. Each piece but a chain's last fills the link, so the original packets' boundaries aren't kept. Every piece of an urgent packet is urgent.
 
 ## A link that's full or paced
 
