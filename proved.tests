@@ -1,4 +1,5 @@
 import random
+import ./tests/batches { batch_of, packet_of }
 
 // Batches of small packets from a few flows, with some bytes overwritten and the end cut off.
 fn damaged_batch(edit rng: random.Rng) -> Batch {
@@ -31,24 +32,15 @@ test "no run of damaged batches crashes or hangs a gateway" (seed: Int, link_siz
 
 // `relay`'s claims only cover the calls that return.
 test "the proved gateway joins across a damaged batch, and cuts for its link" {
-  var first = List<u8>(), second = List<u8>(), expected = List<u8>()
-  write_packet(0, "ab", edit first)
-  write_packet(2, "cd", edit second)
-  write_packet(0, "abc", edit expected)
-  write_packet(3, "d", edit expected)
-  first.push(0xff)
-
+  damaged = batch_of([packet_of(1, 0, "ab")])[..] + [0xff]
+  expected = batch_of([packet_of(1, 0, "abc"), packet_of(1, 3, "d")])
   events: List<Event> = [
-    :received(Frozen.of(first)),
+    :received(Frozen.of(damaged)),
     :timer,
-    :received(Frozen.of(second)),
+    :received(batch_of([packet_of(1, 2, "cd")])),
     :shutdown,
   ]
   steps = events.map(event => Step { event, now: MonotonicTime.distant_past() })
   expect relay(steps[..3], 1, 5us, 65_535, 16 + 3) == []
-  expect relay(steps, 1, 5us, 65_535, 16 + 3) == expected
-}
-
-fn write_packet(position: u32, payload: [u8], edit bytes: List<u8>) {
-  coalesce.Packet { header: coalesce.Header { flow: 1, position }, payload }.write(edit bytes)
+  expect relay(steps, 1, 5us, 65_535, 16 + 3) == expected[..]
 }

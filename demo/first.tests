@@ -1,4 +1,5 @@
 import system { FakeLog, FakeStdout }
+import ../tests/batches { batch_of, packet_of }
 
 const readme: Str = embed "../README.md"
 const source: Str = embed "first.stet"
@@ -19,14 +20,8 @@ fn printed_for(bytes: [u8]) -> Text {
   stdout.out.utf8_lossy()
 }
 
-fn greeting() -> List<u8> {
-  var bytes = List<u8>()
-  Packet { header: Header { flow: 1, position: 0 }, payload: "Hello, " }.write(edit bytes)
-  Packet { header: Header { flow: 1, position: 7 }, payload: "world" }.write(edit bytes)
-  bytes
-}
-
 test "a stray byte is reported, and the packets before it are still sent" {
-  expect printed_for(greeting() + [0])
+  greeting = batch_of([packet_of(1, 0, "Hello, "), packet_of(1, 7, "world")])
+  expect printed_for(greeting[..] + [0])
     == "the packet at byte 44 of the batch is cut short\n0: Hello, |w\n8: orld\n"
 }

@@ -1,5 +1,7 @@
 import random
 import system { FakeLog, FakeStdout }
+import ../tests/batches { batch_by, batch_of, batch_of_messages, ending, packet_of }
+import ../tests/chains { chain_of }
 
 const readme: Str = embed "../README.md"
 const source: Str = embed "paced.stet"
@@ -14,24 +16,22 @@ test "the paced gateway is the one in README.md, and prints what that shows" {
     and readme.contains("```stet\nimport net/coalesce{program}```")
 }
 
-fn printed_by(take gateway: Gateway, batches: [List<u8>]) -> List<Text> {
+fn printed_by(take gateway: Gateway, batches: [Batch]) -> List<Text> {
   var stdout = FakeStdout.new()
-  with Console = edit stdout { gateway.run(batches.map(bytes => Frozen.of(bytes))) }
+  with Console = edit stdout { gateway.run(batches) }
   stdout.out.utf8_lossy().lines().map(line => copy line)
 }
 
-fn three_messages() -> List<u8> {
-  var bytes = List<u8>()
-  for (flow, payload) in [(u32(1), "A long, slow message"), (2, "Hi"), (3, "One too many")] {
-    Packet { header: Header { flow, position: 0, ends_message: true }, payload }.write(edit bytes)
-  }
-
-  bytes
+fn three_messages() -> Batch {
+  payloads = ["A long, slow message", "Hi", "One too many"]
+  batch_by(3, i => ending(packet_of(u32(i + 1), 0, payloads[i])))
 }
+
+fn first_bytes(batch: Batch, size: Size) -> Batch { Frozen.of(copy batch[..size]) }
 
 test "a stray byte is reported, and all the same pieces are sent" {
   gateway = Gateway.new(link_size: 24, capacity: 100)
-  var printed = printed_by(gateway, [three_messages() + [0]])
+  var printed = printed_by(gateway, [Frozen.of(three_messages()[..] + [0])])
   report = printed.find("the packet at byte 82 of the batch is cut short") else panic("no report")
   printed.remove(report)
   expect printed == printed_by(gateway, [three_messages()])
@@ -41,19 +41,18 @@ test "wherever a batch is cut, the gateway says so and sends the rest, and the n
   kept = each(1..82)
   whole = if kept < 36 { 0 } else if kept < 54 { 36 } else { 54 }
   gateway = Gateway.new(link_size: 24, capacity: 1000)
-  var printed = printed_by(gateway, [three_messages()[..kept], three_messages()])
+  var printed = printed_by(gateway, [first_bytes(three_messages(), kept), three_messages()])
   if kept > whole {
     expect printed.remove(0) == "the packet at byte {whole} of the batch is cut short"
   }
 
-  expect printed == printed_by(gateway, [three_messages()[..whole], three_messages()])
+  expect printed == printed_by(gateway, [first_bytes(three_messages(), whole), three_messages()])
 }
 
 test "a chain goes when it's due, though no batch arrives, and not before" {
-  var bytes = List<u8>(), gateway = Gateway.new(link_size: 24, capacity: 100)
+  var gateway = Gateway.new(link_size: 24, capacity: 100)
   gateway.joiner = Joiner.new(max_hold: 4500us)
-  Packet { header: Header { flow: 1, position: 0 }, payload: "So" }.write(edit bytes)
-  expect printed_by(gateway, [bytes]) == ["6 ms: flow 1 at 0: [So]"]
+  expect printed_by(gateway, [batch_of([packet_of(1, 0, "So")])]) == ["6 ms: flow 1 at 0: [So]"]
 }
 
 // What was printed for a flow's pieces, without the times.
@@ -69,14 +68,12 @@ test "all three messages go out whole" {
 }
 
 // The routes differ, so that each packet is a chain, and one call delivers all three.
-fn message_in_three_chains() -> List<u8> {
-  var bytes = List<u8>()
-  for i, payload in ["aaaabbbb", "ccccdddd", "e"] {
+fn message_in_three_chains() -> Batch {
+  payloads = ["aaaabbbb", "ccccdddd", "e"]
+  batch_by(3, i => {
     header = Header { flow: 1, position: u32(8 * i), route: u32(i), ends_message: i == 2 }
-    Packet { header, payload }.write(edit bytes)
-  }
-
-  bytes
+    Packet { header, payload: payloads[i] }
+  })
 }
 
 test "a chain that's refused as full leaves no hole in its message" {
@@ -102,38 +99,24 @@ test "each flow's messages arrive whole and in order, if each packet fits the qu
   var rng = random.new(seed), sent: List<Text> = ["", "", ""], positions = [u32(0); 3]
   (link_size, max_packet) = (rng.between(17, 30), rng.between(1, 12))
   capacity = max_packet + 16 * max_packet.ceil_div(link_size - 16) + rng.below(60)
-  batches = List.filled_by(rng.between(1, 4), _ => {
-    var bytes = List<u8>()
-    for _ in 0..rng.below(10) {
-      flow = rng.below(3)
-      header = Header { flow: u32(flow), position: positions[flow], ends_message: rng.chance(0.3) }
-      payload = List.filled_by(rng.between(1, max_packet), _ => u8(rng.between('a', 'z')))
-      Packet { header, payload }.write(edit bytes)
-      positions[flow] += u32(payload.size)
-      sent[flow].add(payload.utf8_lossy() + if header.ends_message { "." } else { "" })
-    }
-
-    bytes
-  })
+  letters = List.filled_by(1000, _ => u8(rng.between('a', 'z')))
+  batches = List.filled_by(rng.between(1, 4), _ => batch_by(rng.below(10), _ => {
+    flow = rng.below(3)
+    header = Header { flow: u32(flow), position: positions[flow], ends_message: rng.chance(0.3) }
+    payload = letters[rng.below(letters.size - max_packet)..][..rng.between(1, max_packet)]
+    positions[flow] += u32(payload.size)
+    sent[flow].add(payload.utf8_lossy() + if header.ends_message { "." } else { "" })
+    Packet { header, payload }
+  }))
 
   printed = printed_by(Gateway.new(link_size, capacity), batches)
   for flow in 0..3 { expect received_by(flow, printed) == sent[flow] }
 }
 
-fn batch_of_messages(payloads: [Str]) -> List<u8> {
-  var bytes = List<u8>()
-  for flow, payload in payloads {
-    header = Header { flow: u32(flow), position: 0, ends_message: true }
-    Packet { header, payload }.write(edit bytes)
-  }
-
-  bytes
-}
-
 // Flow 2's chain would fit at once, and the second batch shows when it's taken by being cut short.
 test "later chains and batches wait behind a chain that's refused as full" {
   first = batch_of_messages(["aaaabbbb", "ccccdddd", "e"])
-  expect printed_by(Gateway.new(link_size: 20, capacity: 60), [first, [0]]) == [
+  expect printed_by(Gateway.new(link_size: 20, capacity: 60), [first, Frozen.of([0])]) == [
     "1 ms: flow 0 at 0: [aaaa]",
     "2 ms: flow 0 at 4: [bbbb] end",
     "the packet at byte 0 of the batch is cut short",
@@ -152,13 +135,9 @@ test "only a chain that can never fit is dropped, and that's reported" {
 }
 
 fn is_accepted(size: Size, link_size: LinkSize, capacity: Capacity) -> Bool {
-  var bytes = List<u8>()
   var queue = SendQueue.new(link_size, capacity)
-  var joiner = Joiner.new(max_hold: 0s)
-  Packet { header: Header { flow: 1, position: 0 }, payload: List.filled(size, u8(0)) }.write(
-    edit bytes
-  )
-  joiner.push(Frozen.of(bytes), Clock.monotonic(), (edit chain) => queue.add(chain) catch _ {})
+  chain = chain_of(1, List.filled(size, u8(0)))
+  queue.add(chain) catch _ {}
   queue.waiting_bytes() > 0
 }
 

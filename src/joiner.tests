@@ -1,22 +1,5 @@
-import ./packet { Header, Packet }
-
-fn packet(flow: u32, position: u32, payload: [u8]) -> Packet {
-  Packet { header: Header { flow, position }, payload }
-}
-
-fn urgent(plain: Packet) -> Packet {
-  Packet { ..plain, header: Header { ..plain.header, is_urgent: true } }
-}
-
-fn ending(plain: Packet) -> Packet {
-  Packet { ..plain, header: Header { ..plain.header, ends_message: true } }
-}
-
-fn batch_of(packets: [Packet]) -> Batch {
-  var bytes = List<u8>()
-  for next in packets { next.write(edit bytes) }
-  Frozen.of(bytes)
-}
+import ../tests/batches { batch_of, ending, packet_of, urgent }
+import ./packet { Packet }
 
 // Shows a chain's slices, and then ! if it's urgent, and a full stop if it ends a message.
 fn shown(chain: Chain) -> Text {
@@ -48,9 +31,9 @@ fn Joiner.flushed(edit self) -> List<Text> {
 
 test "flows that are mixed together are joined across batches" {
   var joiner = Joiner.new()
-  expect joiner.pushed([packet(1, 0, "ab"), packet(2, 2, "X"), packet(1, 2, "c")]) == []
+  expect joiner.pushed([packet_of(1, 0, "ab"), packet_of(2, 2, "X"), packet_of(1, 2, "c")]) == []
   expect joiner.pushed([]) == []
-  expect joiner.pushed([packet(2, 3, "Y"), packet(1, 3, "d")]) == []
+  expect joiner.pushed([packet_of(2, 3, "Y"), packet_of(1, 3, "d")]) == []
   expect joiner.open_flow_count() == 2
   expect joiner.flushed() == ["ab|c|d", "X|Y"]
   expect joiner.flushed() == []
@@ -58,36 +41,36 @@ test "flows that are mixed together are joined across batches" {
 
 test "a gap, a late packet and a repeat each end a chain, and nothing is reordered" {
   var joiner = Joiner.new()
-  expect joiner.pushed([packet(1, 0, "a"), packet(1, 2, "c")]) == ["a"]
-  expect joiner.pushed([packet(1, 1, "b"), packet(1, 1, "b")]) == ["c", "b"]
+  expect joiner.pushed([packet_of(1, 0, "a"), packet_of(1, 2, "c")]) == ["a"]
+  expect joiner.pushed([packet_of(1, 1, "b"), packet_of(1, 1, "b")]) == ["c", "b"]
   expect joiner.flushed() == ["b"]
 }
 
 test "the end of a message is joined, and ends its chain" {
   var joiner = Joiner.new()
-  expect joiner.pushed([packet(1, 0, "a"), ending(packet(1, 1, "b")), packet(1, 2, "c")])
+  expect joiner.pushed([packet_of(1, 0, "a"), ending(packet_of(1, 1, "b")), packet_of(1, 2, "c")])
     == ["a|b."]
   expect joiner.flushed() == ["c"]
 }
 
 test "an urgent or empty packet comes out at once, after its flow's earlier bytes" {
   var joiner = Joiner.new()
-  expect joiner.pushed([packet(2, 0, "X"), packet(1, 0, "a")]) == []
-  expect joiner.pushed([urgent(packet(1, 1, "b"))]) == ["a", "b!"]
-  expect joiner.pushed([packet(1, 2, "c"), ending(packet(1, 3, ""))]) == ["c", "."]
+  expect joiner.pushed([packet_of(2, 0, "X"), packet_of(1, 0, "a")]) == []
+  expect joiner.pushed([urgent(packet_of(1, 1, "b"))]) == ["a", "b!"]
+  expect joiner.pushed([packet_of(1, 2, "c"), ending(packet_of(1, 3, ""))]) == ["c", "."]
   expect joiner.flushed() == ["X"]
 }
 
 test "one flow too many ends the oldest chain" {
   var joiner = Joiner.new(max_flows: 2)
-  expect joiner.pushed([packet(1, 0, "a"), packet(2, 0, "X"), packet(1, 1, "b")]) == []
-  expect joiner.pushed([packet(3, 0, "7")]) == ["a|b"]
+  expect joiner.pushed([packet_of(1, 0, "a"), packet_of(2, 0, "X"), packet_of(1, 1, "b")]) == []
+  expect joiner.pushed([packet_of(3, 0, "7")]) == ["a|b"]
   expect joiner.flushed() == ["X", "7"]
 }
 
 test "a packet that isn't held takes no other flow's place" {
   var joiner = Joiner.new(max_flows: 1)
-  expect joiner.pushed([packet(1, 0, "a"), ending(packet(2, 0, "X"))]) == ["X."]
+  expect joiner.pushed([packet_of(1, 0, "a"), ending(packet_of(2, 0, "X"))]) == ["X."]
   expect joiner.flushed() == ["a"]
 }
 
@@ -102,9 +85,10 @@ fn Joiner.pushed_with_positions(edit self, packets: [Packet]) -> List<Text> {
 
 test "a chain ends at the largest size, or when the next packet would take it past that" {
   var joiner = Joiner.new(max_chain_size: 8)
-  expect joiner.pushed([packet(1, 0, "abc"), packet(1, 3, "defgh")]) == ["abc|defgh"]
+  expect joiner.pushed([packet_of(1, 0, "abc"), packet_of(1, 3, "defgh")]) == ["abc|defgh"]
   expect joiner.open_flow_count() == 0
-  expect joiner.pushed_with_positions([packet(1, 8, "ij"), packet(1, 10, "klmnopq")]) == ["ij at 8"]
+  expect joiner.pushed_with_positions([packet_of(1, 8, "ij"), packet_of(1, 10, "klmnopq")])
+    == ["ij at 8"]
 
   var last = List<(Text, u32)>()
   joiner.flush((edit chain) => last.push((shown(chain), chain.header.position)))
@@ -113,19 +97,19 @@ test "a chain ends at the largest size, or when the next packet would take it pa
 
 test "a packet of the largest size or more comes out at once, and takes no other flow's place" {
   var joiner = Joiner.new(max_flows: 1, max_chain_size: 4)
-  packets = [packet(2, 0, "x"), packet(1, 0, "abcd"), packet(1, 4, "efghij")]
+  packets = [packet_of(2, 0, "x"), packet_of(1, 0, "abcd"), packet_of(1, 4, "efghij")]
   expect joiner.pushed_with_positions(packets) == ["abcd at 0", "efghij at 4"]
   expect joiner.open_flow_count() == 1
-  expect joiner.pushed([packet(2, 1, "yyyyy")]) == ["x", "yyyyy"]
+  expect joiner.pushed([packet_of(2, 1, "yyyyy")]) == ["x", "yyyyy"]
   expect joiner.open_flow_count() == 0
 }
 
 test "a batch that's cut short gives up its whole packets, and says where the damage starts" {
   var joiner = Joiner.new()
-  whole = batch_of([packet(1, 0, "ab"), packet(1, 2, "cd")])
+  whole = batch_of([packet_of(1, 0, "ab"), packet_of(1, 2, "cd")])
   cut = Frozen.of(copy whole[..each(19..36)])
   expect joiner.push(cut, time_at(0s), (edit _) => {}) fails Truncated { offset: 18 }
-  expect joiner.pushed([ending(packet(1, 2, "e"))]) == ["ab|e."]
+  expect joiner.pushed([ending(packet_of(1, 2, "e"))]) == ["ab|e."]
 }
 
 expect "{Truncated { offset: 18 }}" == "the packet at byte 18 of the batch is cut short"
@@ -133,7 +117,7 @@ expect "{Truncated { offset: 18 }}" == "the packet at byte 18 of the batch is cu
 test "a chain that's kept outlives its batch, and an edit to it doesn't reach the next" {
   var joiner = Joiner.new(), kept = List<Chain>()
   for text in ["one", "two"] {
-    joiner.push(batch_of([ending(packet(1, 0, text))]), time_at(0s), (edit chain) => {
+    joiner.push(batch_of([ending(packet_of(1, 0, text))]), time_at(0s), (edit chain) => {
       chain.header.hop_limit -= 1
       kept.push(chain)
     })
@@ -144,8 +128,12 @@ test "a chain that's kept outlives its batch, and an edit to it doesn't reach th
 
 test "a chain that `deliver` swaps in is neither held nor delivered" {
   var joiner = Joiner.new(max_flows: 1), kept = List<Chain>()
-  batch =
-    batch_of([ending(packet(9, 0, "X")), packet(1, 0, "a"), packet(2, 0, "b"), packet(1, 1, "c")])
+  batch = batch_of([
+    ending(packet_of(9, 0, "X")),
+    packet_of(1, 0, "a"),
+    packet_of(2, 0, "b"),
+    packet_of(1, 1, "c"),
+  ])
   joiner.push(batch, time_at(0s), (edit chain) => {
     kept.push(chain)
     chain = copy kept[0]
@@ -158,8 +146,8 @@ test "a chain that `deliver` swaps in is neither held nor delivered" {
 test "a timer runs from a chain's first packet" {
   var joiner = Joiner.new(max_hold: 100us)
   expect joiner.next_deadline() is none
-  expect joiner.pushed([packet(1, 0, "a")], 0us) == []
-  expect joiner.pushed([packet(1, 1, "b"), packet(2, 0, "X")], 60us) == []
+  expect joiner.pushed([packet_of(1, 0, "a")], 0us) == []
+  expect joiner.pushed([packet_of(1, 1, "b"), packet_of(2, 0, "X")], 60us) == []
   expect joiner.next_deadline() == time_at(100us)
   expect joiner.expired(99us) == []
   expect joiner.expired(100us) == ["a|b"]
@@ -168,19 +156,20 @@ test "a timer runs from a chain's first packet" {
 
 test "a chain that's due takes no more packets" {
   var joiner = Joiner.new(max_hold: 100us)
-  expect joiner.pushed([packet(1, 0, "a")], 0us) == []
-  expect joiner.pushed([packet(1, 1, "b")], 100us) == ["a"]
+  expect joiner.pushed([packet_of(1, 0, "a")], 0us) == []
+  expect joiner.pushed([packet_of(1, 1, "b")], 100us) == ["a"]
 }
 
 test "with no hold, packets are only joined within a batch" {
   var joiner = Joiner.new(max_hold: 0s)
-  expect joiner.pushed([packet(1, 0, "a"), packet(2, 0, "X"), packet(1, 1, "b")]) == ["a|b", "X"]
+  expect joiner.pushed([packet_of(1, 0, "a"), packet_of(2, 0, "X"), packet_of(1, 1, "b")])
+    == ["a|b", "X"]
 }
 
 test "a chain that's due isn't stuck behind one that was given a later time" {
   var joiner = Joiner.new(max_hold: 100us)
-  expect joiner.pushed([packet(1, 0, "a")], 1h) == []
-  expect joiner.pushed([packet(2, 0, "X")], 0us) == []
+  expect joiner.pushed([packet_of(1, 0, "a")], 1h) == []
+  expect joiner.pushed([packet_of(2, 0, "X")], 0us) == []
   expect joiner.next_deadline() == time_at(100us)
   expect joiner.expired(100us) == ["X"]
 }
@@ -188,9 +177,9 @@ test "a chain that's due isn't stuck behind one that was given a later time" {
 // Each chain is given an earlier time than the one before it.
 fn joiner_going_backward() -> Joiner {
   var joiner = Joiner.new(max_flows: 3, max_hold: 100us)
-  expect joiner.pushed([packet(1, 0, "one")], 50us) == []
-  expect joiner.pushed([packet(2, 0, "two")], 45us) == []
-  expect joiner.pushed([packet(3, 0, "three")], 40us) == []
+  expect joiner.pushed([packet_of(1, 0, "one")], 50us) == []
+  expect joiner.pushed([packet_of(2, 0, "two")], 45us) == []
+  expect joiner.pushed([packet_of(3, 0, "three")], 40us) == []
   expect joiner.next_deadline() == time_at(140us)
   joiner
 }
@@ -203,23 +192,23 @@ test "chains that are due come out in the order that they started, whatever thei
 
 test "the chain that gives up its place is the one that started first, whatever its time" {
   var joiner = joiner_going_backward()
-  expect joiner.pushed([packet(4, 0, "four")], 41us) == ["one"]
+  expect joiner.pushed([packet_of(4, 0, "four")], 41us) == ["one"]
   expect joiner.next_deadline() == time_at(140us)
 }
 
 test "the longest hold doesn't overflow into the past" {
   var joiner = Joiner.new(max_hold: Duration.from_seconds(Int.max_value()))
-  expect joiner.pushed([packet(1, 0, "a")], 1h) == []
+  expect joiner.pushed([packet_of(1, 0, "a")], 1h) == []
   expect joiner.expired(1_000_000h) == []
-  expect joiner.pushed([packet(2, 0, "X")], 100_000_000h) == []
+  expect joiner.pushed([packet_of(2, 0, "X")], 100_000_000h) == []
   expect joiner.flushed() == ["a", "X"]
 }
 
 test "hundreds of flows can be open, and come out oldest first" {
   var joiner = Joiner.new(max_flows: Int.max_value())
   names = List.filled_by(300, flow => "{flow}")
-  firsts = List.filled_by(names.size, flow => packet(u32(flow) << 20, 0, names[flow]))
-  seconds = firsts.map(first => packet(first.header.flow, u32(first.payload.size), "+"))
+  firsts = List.filled_by(names.size, flow => packet_of(u32(flow) << 20, 0, names[flow]))
+  seconds = firsts.map(first => packet_of(first.header.flow, u32(first.payload.size), "+"))
   expect joiner.pushed(firsts + seconds.reversed()) == []
   expect joiner.flushed() == names.map(name => "{name}|+")
 }

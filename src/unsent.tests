@@ -1,19 +1,10 @@
-import ./joiner { Joiner }
-import ./packet { Packet }
+import ../tests/chains { chain_of_parts }
 
 // Joins packets of these sizes, in which each byte is its own offset. The positions wrap around.
 fn chain_of(sizes: [Size]) -> Chain {
-  var bytes = List<u8>(), offset = 0
-  for i, size in sizes {
-    header = Header { flow: 1, position: u32.wrap(offset - 3), ends_message: i == sizes.size - 1 }
-    Packet { header, payload: List.filled_by(size, at => u8.wrap(offset + at)) }.write(edit bytes)
-    offset += size
-  }
-
-  var joiner = Joiner.new(), chains = List<Chain>()
-  joiner.push(Frozen.of(bytes), MonotonicTime.distant_past(), (edit chain) => chains.push(chain))
-  expect chains.size == 1
-  chains[0]
+  bytes = List.filled_by(sizes.sum(), offset => u8.wrap(offset))
+  parts = List.filled_by(sizes.size, i => bytes[sizes[..i].sum()..][..sizes[i]])
+  chain_of_parts(Header { flow: 1, position: u32.wrap(-3), ends_message: true }, parts)
 }
 
 fn Piece.shown(self) -> Text { "{@header} {@payload.slices().list()}" }

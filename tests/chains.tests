@@ -1,17 +1,11 @@
 // Makes chains for the send queue's tests, in the only way that a user can.
 
-import coalesce { Batch, Chain, Header, Joiner, Packet }
+import coalesce { Batch, Chain, Header, Joiner }
+import ./batches { batch_of_parts }
 
 // Joins a packet for each of the parts. Only the last can end a message.
 pub fn chain_of_parts(header: Header, parts: [[u8]]) -> Chain {
-  var bytes = List<u8>(), position = header.position
-  for i, payload in parts {
-    ends_message = header.ends_message and i == parts.size - 1
-    Packet { header: Header { ..header, position, ends_message }, payload }.write(edit bytes)
-    position = position +% u32(payload.size)
-  }
-
-  chains = chains_in(Frozen.of(bytes))
+  chains = chains_in(batch_of_parts(header, parts))
   expect chains.size == 1
   chains[0]
 }

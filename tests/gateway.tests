@@ -3,6 +3,7 @@
 
 import coalesce { Batch, Chain, ChainSize, Header, Joiner, LinkSize, Packet, Truncated }
 import random
+import ./batches { batch_of_parts }
 import ./plain { PlainGateway, PlainPacket, encode }
 
 // The shape of some traffic. After each packet, the same flow sends again with `burst_chance`.
@@ -250,17 +251,13 @@ test "a receiver can't tell that the gateway was there" (seed: Int, room: u8) {
 }
 
 test "the longest chain can be cut into the most pieces" {
-  var received = List<u8>(), sent = List<u8>(), counts = List<Int>()
-  for position in 0..65_535 {
-    header = Header { flow: 1, position: u32(position) }
-    Packet { header, payload: [u8(position % 251)] }.write(edit received)
-  }
-
-  var joiner = Joiner.new()
-  joiner.push(Frozen.of(received), Clock.monotonic(), (edit chain) => {
+  payload = List.filled_by(65_535, position => u8(position % 251))
+  received = batch_of_parts(Header { flow: 1, position: 0 }, payload.chunks(1).list())
+  var joiner = Joiner.new(), sent = List<u8>(), counts = List<Int>()
+  joiner.push(received, Clock.monotonic(), (edit chain) => {
     counts.push(chain.packet_count())
     send(chain, 17, edit sent)
   })
 
-  expect counts == [65_535] and sent == received
+  expect counts == [65_535] and sent == received[..]
 }

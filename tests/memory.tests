@@ -4,16 +4,12 @@
 import coalesce { Batch, Chain, Header, Joiner, Packet, SendQueue }
 import sim
 import tasks
+import ./batches { batch_by, batch_of, batch_of_parts, packet_of, urgent }
 import ./chains { chain_of, chains_in }
 
 fn batch_of_two_large_packets() -> Batch {
   payload = List.filled(30_000, u8(0))
-  var bytes = List<u8>()
-  Packet { header: Header { flow: 1, position: 0 }, payload }.write(edit bytes)
-  Packet { header: Header { flow: 1, position: 30_000, ends_message: true }, payload }.write(
-    edit bytes
-  )
-  Frozen.of(bytes)
+  batch_of_parts(Header { flow: 1, position: 0, ends_message: true }, [payload[..], payload[..]])
 }
 
 const little_memory = tasks.Limits { memory: 4 << 20 }
@@ -49,20 +45,13 @@ test "60 MB of batches pass through 4 MB, since each is freed with its last chai
 // One packet for each of the flows, and then a filler that comes out at once. Any of the packets
 // keeps all 60 KB alive.
 fn padded_batch(flows: [u32]) -> Batch {
-  var bytes = List<u8>()
-  for flow in flows {
-    Packet { header: Header { flow, position: 0 }, payload: "a" }.write(edit bytes)
-  }
-
-  filler = Header { flow: 99, position: 0, is_urgent: true }
-  Packet { header: filler, payload: List.filled(60_000, u8(0)) }.write(edit bytes)
-  Frozen.of(bytes)
+  filler = List.filled(60_000, u8(0))
+  batch_of(flows.map(flow => packet_of(flow, 0, "a")) + [urgent(packet_of(99, 0, filler))])
 }
 
 fn push_one(edit joiner: Joiner, header: Header, size: Size = 1) {
-  var bytes = List<u8>()
-  Packet { header, payload: List.filled(size, u8(0)) }.write(edit bytes)
-  joiner.push(Frozen.of(bytes), start, (edit _) => {})
+  payload = List.filled(size, u8(0))
+  joiner.push(batch_of([Packet { header, payload }]), start, (edit _) => {})
 }
 
 const start: MonotonicTime = MonotonicTime.distant_past()
@@ -133,12 +122,7 @@ test "100,000 flows pass through 4 MB, since the table reuses its slots" {
 }
 
 fn one_byte_packets(flow: u32, count: Size) -> Batch {
-  var bytes = List<u8>()
-  for position in 0..count {
-    Packet { header: Header { flow, position: u32(position) }, payload: "a" }.write(edit bytes)
-  }
-
-  Frozen.of(bytes)
+  batch_by(count, position => packet_of(flow, u32(position), "a"))
 }
 
 // Passes a chain through each of a joiner's slots in turn. A repeated packet ends the chain, and

@@ -1,17 +1,13 @@
 // A joiner that feeds a small send queue, as on a slow link.
 
-import coalesce { Batch, Chain, Header, Joiner, Packet, SendQueue }
+import coalesce { Batch, Chain, Header, Joiner, SendQueue }
 import random
+import ./batches { batch_by, batch_of_parts, packet_of }
 import ./chains { chain_of }
 
 fn bulk_flow() -> Batch {
   payload = List.filled(1484, u8(0))
-  var bytes = List<u8>()
-  for i in 0..4400 {
-    Packet { header: Header { flow: 1, position: u32(i * 1484) }, payload }.write(edit bytes)
-  }
-
-  Frozen.of(bytes)
+  batch_by(4400, i => packet_of(1, u32(i * 1484), payload))
 }
 
 // Adds each chain to the queue, and then empties that.
@@ -44,17 +40,13 @@ test "with no largest size, a bulk flow's chains are as large as a packet can be
 }
 
 test "a queue that has room for the largest size is never too small for a chain" (seed: Int) {
-  var rng = random.new(seed), bytes = List<u8>(), position = u32(0)
+  var rng = random.new(seed)
   (max_chain_size, link_size) = (rng.between(1, 200), rng.between(17, 80))
-  for _ in 0..50 {
-    payload = rng.bytes(rng.between(1, max_chain_size))
-    Packet { header: Header { flow: 1, position }, payload }.write(edit bytes)
-    position += u32(payload.size)
-  }
-
+  payloads = List.filled_by(50, _ => rng.bytes(rng.between(1, max_chain_size)))
+  batch = batch_of_parts(Header { flow: 1, position: 0 }, payloads.map(payload => payload[..]))
   pieces = chain_of(1, rng.bytes(max_chain_size)).split(link_size).map(piece => piece.payload.size)
   var link = Link { queue: SendQueue.new(link_size, capacity: pieces.sum(size => 16 + size)) }
   var joiner = Joiner.new(max_hold: 0s, max_chain_size: max_chain_size)
-  joiner.push(Frozen.of(bytes), MonotonicTime.distant_past(), (edit chain) => link.forward(chain))
+  joiner.push(batch, MonotonicTime.distant_past(), (edit chain) => link.forward(chain))
   expect link.refused == 0 and link.packet_counts.sum() == 50
 }

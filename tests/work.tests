@@ -1,9 +1,10 @@
 // Runs the package under a limit on CPU time, to see that a sender can't make its packets costly.
 // A test measures that time in steps, so the machine's speed doesn't matter.
 
-import coalesce { Batch, FlowLimit, Header, HoldTime, Joiner, Packet, SendQueue }
+import coalesce { Batch, FlowLimit, Header, HoldTime, Joiner, SendQueue }
 import random
 import tasks
+import ./batches { batch_by, batch_of_messages, packet_of }
 import ./chains { chain_of, chain_of_parts, urgent_chain }
 
 // Flows whose products with the golden ratio all start with the same bits. Any two of them are a
@@ -23,12 +24,8 @@ fn colliding_flows(count: Size) -> List<u32> {
 fn packet_counts(flows: [u32], rounds: u32) -> List<Size> {
   var joiner = Joiner.new(max_flows: flows.size), counts = List<Size>()
   for position in 0..rounds {
-    var bytes = List<u8>()
-    for flow in flows {
-      Packet { header: Header { flow, position }, payload: "a" }.write(edit bytes)
-    }
-
-    joiner.push(Frozen.of(bytes), MonotonicTime.distant_past(), (edit _) => {})
+    batch = batch_by(flows.size, i => packet_of(flows[i], position, "a"))
+    joiner.push(batch, MonotonicTime.distant_past(), (edit _) => {})
   }
 
   joiner.flush((edit chain) => counts.push(chain.packet_count()))
@@ -50,12 +47,8 @@ const start: MonotonicTime = MonotonicTime.distant_past() + 1000h
 fn chains_started_at(times: [Duration], max_flows: FlowLimit, max_hold: HoldTime) -> Int {
   var joiner = Joiner.new(max_flows, max_hold), delivered = 0
   for i, time in times {
-    var bytes = List<u8>()
-    for flow in [u32(2 * i), u32(2 * i + 1)] {
-      Packet { header: Header { flow, position: 0 }, payload: "a" }.write(edit bytes)
-    }
-
-    joiner.push(Frozen.of(bytes), start + time, (edit _) => { delivered += 1 })
+    batch = batch_by(2, j => packet_of(u32(2 * i + j), 0, "a"))
+    joiner.push(batch, start + time, (edit _) => { delivered += 1 })
     expect joiner.next_deadline() is some(deadline) and deadline > start + time
   }
 
@@ -97,16 +90,6 @@ test "a joiner with many flows is quick however often or far its time goes back"
     == 24_000
 }
 
-fn batch_of_messages(count: Size, payload: [u8]) -> Batch {
-  var bytes = List<u8>()
-  for flow in 0..count {
-    header = Header { flow: u32(flow), position: 0, ends_message: true }
-    Packet { header, payload }.write(edit bytes)
-  }
-
-  Frozen.of(bytes)
-}
-
 // Pushes the two batches in turn, and returns how many chains were delivered.
 fn chains_from_turns(first: Batch, second: Batch, rounds: Size) -> Int {
   var joiner = Joiner.new(), delivered = 0
@@ -122,7 +105,8 @@ fn chains_from_turns(first: Batch, second: Batch, rounds: Size) -> Int {
 test "large packets are quick after smaller ones" {
   var rng = random.new(1)
   (size_before, payload) = each((1484, rng.bytes(60_000)), (256, List.filled(60_000, u8(0))))
-  (small, large) = (batch_of_messages(1, rng.bytes(size_before)), batch_of_messages(64, payload))
+  small = batch_of_messages([rng.bytes(size_before)[..]])
+  large = batch_of_messages(List.filled(64, payload[..]))
   limits = tasks.Limits { cpu: :total(100ms) }
   expect tasks.isolated(limits: limits, () => chains_from_turns(small, large, 2000)) == 2000 * 65
 }
@@ -144,8 +128,8 @@ test "the work follows the number of packets, whatever came before and whatever 
   (size_before, size) = (each(1, 256, 1484, 10_000), each(300, 9000, 65_535))
   (count, leading) = (each(1, 3, 64), each(0, 2))
   payload = filled(size, each(Filling.all), size_before)
-  before = batch_of_messages(1, List.filled(size_before, u8(0)))
-  batch = Frozen.of(batch_of_messages(leading, "a")[..] + batch_of_messages(count, payload)[..])
+  before = batch_of_messages([List.filled(size_before, u8(0))[..]])
+  batch = batch_of_messages(List.filled(leading, "a".bytes) + List.filled(count, payload[..]))
 
   // These are in a test's steps. A packet of an expected size may pay for fetching other headers.
   cost = if size > size_before { 1us } else { 50us }
