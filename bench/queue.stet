@@ -10,7 +10,7 @@ const chain_count = 2_000_000
 type Traffic = ordinary | urgent | held_back
 
 // A chain of packets that each fill the link, so that it has as many pieces.
-fn chain_of(packet_count: Size) -> Chain {
+fn chain_of_full_packets(packet_count: Size) -> Chain {
   payload = List.filled(link_size - coalesce.header_size, u8(0))
   var bytes = List<u8>(), joiner = Joiner.new(max_hold: 0s), chains = List<Chain>()
   for i in 0..packet_count {
@@ -24,7 +24,8 @@ fn chain_of(packet_count: Size) -> Chain {
 }
 
 fn measure(traffic: Traffic, flow_count: Size, pieces_in_chain: Size) {
-  var queue = SendQueue.new(link_size, Int.max_value()), chain = chain_of(pieces_in_chain)
+  var queue = SendQueue.new(link_size, Int.max_value())
+  var chain = chain_of_full_packets(pieces_in_chain)
   var hash = u64(0)
   start = Clock.monotonic()
   for _ in 0..chain_count / flow_count {

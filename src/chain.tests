@@ -9,14 +9,14 @@ fn raw(header: Header, payload_size: PayloadSize) -> RawHeader {
   RawHeader.read(header.encode(payload_size), 0)
 }
 
-fn chain_of(header: Header, bytes: [u8]) -> Chain {
+fn started_with(header: Header, bytes: [u8]) -> Chain {
   var chain = Chain.empty()
   chain.start(raw(header, bytes.size), fragment_of(bytes))
   chain
 }
 
 test "a chain has its first packet's header and its last one's end of message" {
-  var chain = chain_of(first, "abc")
+  var chain = started_with(first, "abc")
   last = Header { ..second, ends_message: true }
   expect chain.accepts(raw(last, 2), 65_535) and not chain.is_complete(65_535)
   chain.append(raw(last, 2), fragment_of("de"))
@@ -36,31 +36,33 @@ test "a packet that differs in any field is refused" {
     Header { ..second, is_urgent: true },
   )
 
-  expect chain_of(first, "abc").accepts(raw(second, 1), 65_535)
-  expect not chain_of(first, "abc").accepts(raw(next, 1), 65_535)
+  expect started_with(first, "abc").accepts(raw(second, 1), 65_535)
+  expect not started_with(first, "abc").accepts(raw(next, 1), 65_535)
 }
 
 test "a packet is refused for any one bit of its header, but for its size and end of message" {
   bit = each(0..14 * 8 - 1)
   var bytes = second.encode(1)
   bytes[bit / 8] ^= u8(0x80 >> (bit % 8))
-  expect not chain_of(first, "abc").accepts(RawHeader.read(bytes, 0), 65_535)
+  expect not started_with(first, "abc").accepts(RawHeader.read(bytes, 0), 65_535)
 }
 
 test "nothing is joined after the end of a message, or to an urgent or empty packet" {
-  expect not chain_of(Header { ..first, ends_message: true }, "abc").accepts(raw(second, 1), 65_535)
-  expect not chain_of(Header { ..first, is_urgent: true }, "abc").accepts(raw(second, 1), 65_535)
-  expect not chain_of(first, "").accepts(raw(first, 1), 65_535)
-  expect not chain_of(first, "abc").accepts(raw(second, 0), 65_535)
+  expect not started_with(Header { ..first, ends_message: true }, "abc")
+    .accepts(raw(second, 1), 65_535)
+  expect not started_with(Header { ..first, is_urgent: true }, "abc")
+    .accepts(raw(second, 1), 65_535)
+  expect not started_with(first, "").accepts(raw(first, 1), 65_535)
+  expect not started_with(first, "abc").accepts(raw(second, 0), 65_535)
 }
 
 test "positions wrap around" {
-  chain = chain_of(Header { ..first, position: 0xffff_fffe }, "abc")
+  chain = started_with(Header { ..first, position: 0xffff_fffe }, "abc")
   expect chain.accepts(raw(Header { ..first, position: 1 }, 1), 65_535)
 }
 
 test "a chain holds no more than a packet can" {
-  var chain = chain_of(first, List.filled(65_534, u8(0)))
+  var chain = started_with(first, List.filled(65_534, u8(0)))
   next = Header { ..first, position: 65_634 }
   expect chain.accepts(raw(next, 1), 65_535) and not chain.accepts(raw(next, 2), 65_535)
   chain.append(raw(next, 1), fragment_of("z"))
@@ -68,9 +70,9 @@ test "a chain holds no more than a packet can" {
 }
 
 test "a chain that's reused starts afresh" {
-  var chain = chain_of(first, "abc")
+  var chain = started_with(first, "abc")
   chain.start(raw(second, 1), fragment_of("z"))
-  expect chain == chain_of(second, "z")
+  expect chain == started_with(second, "z")
 }
 
 // Shows each piece as its position and its slices, with a full stop if it ends a message.
@@ -82,7 +84,7 @@ fn Chain.shown_pieces(self, link_size: LinkSize) -> List<Text> {
 }
 
 test "a chain is cut to the link's size, and only its last piece ends the message" {
-  var chain = chain_of(first, "abc")
+  var chain = started_with(first, "abc")
   chain.append(raw(Header { ..second, ends_message: true }, 3), fragment_of("def"))
   expect chain.shown_pieces(16 + 2) == ["100 ab", "102 c|d", "104 ef."]
   expect chain.shown_pieces(16 + 3) == ["100 abc", "103 def."]
@@ -91,16 +93,16 @@ test "a chain is cut to the link's size, and only its last piece ends the messag
 }
 
 test "the pieces' positions wrap around" {
-  chain = chain_of(Header { ..first, position: 0xffff_ffff }, "abc")
+  chain = started_with(Header { ..first, position: 0xffff_ffff }, "abc")
   expect chain.shown_pieces(17) == ["4294967295 a", "0 b", "1 c"]
 }
 
 test "an empty packet makes one piece" {
-  expect chain_of(Header { ..first, ends_message: true }, "").shown_pieces(17) == ["100 ."]
+  expect started_with(Header { ..first, ends_message: true }, "").shown_pieces(17) == ["100 ."]
 }
 
 test "every piece gets the chain's urgent flag, and an edit to its header" {
-  var chain = chain_of(Header { ..first, is_urgent: true }, "abc")
+  var chain = started_with(Header { ..first, is_urgent: true }, "abc")
   chain.header.hop_limit -= 1
   var sent = List<u8>()
   for piece in chain.split(18) { piece.write(edit sent) }

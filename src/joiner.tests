@@ -9,23 +9,30 @@ fn shown(chain: Chain) -> Text {
   text
 }
 
+fn with_position(chain: Chain) -> Text { "{shown(chain)} at {chain.header.position}" }
+
 fn time_at(elapsed: Duration) -> MonotonicTime { MonotonicTime.distant_past() + elapsed }
 
-fn Joiner.pushed(edit self, packets: [Packet], elapsed: Duration = 0s) -> List<Text> {
+fn Joiner.pushed(
+  edit self,
+  packets: [Packet],
+  elapsed: Duration = 0s,
+  show: fn(Chain) -> Text = shown,
+) -> List<Text> {
   var delivered = List<Text>()
-  @push(batch_of(packets), time_at(elapsed), (edit chain) => delivered.push(shown(chain)))
+  @push(batch_of(packets), time_at(elapsed), (edit chain) => delivered.push(show(chain)))
   delivered
 }
 
-fn Joiner.expired(edit self, elapsed: Duration) -> List<Text> {
+fn Joiner.expired(edit self, elapsed: Duration, show: fn(Chain) -> Text = shown) -> List<Text> {
   var delivered = List<Text>()
-  @expire(time_at(elapsed), (edit chain) => delivered.push(shown(chain)))
+  @expire(time_at(elapsed), (edit chain) => delivered.push(show(chain)))
   delivered
 }
 
-fn Joiner.flushed(edit self) -> List<Text> {
+fn Joiner.flushed(edit self, show: fn(Chain) -> Text = shown) -> List<Text> {
   var delivered = List<Text>()
-  @flush((edit chain) => delivered.push(shown(chain)))
+  @flush((edit chain) => delivered.push(show(chain)))
   delivered
 }
 
@@ -74,31 +81,19 @@ test "a packet that isn't held takes no other flow's place" {
   expect joiner.flushed() == ["a"]
 }
 
-fn Joiner.pushed_with_positions(edit self, packets: [Packet]) -> List<Text> {
-  var delivered = List<Text>()
-  @push(batch_of(packets), time_at(0s), (edit chain) => {
-    delivered.push("{shown(chain)} at {chain.header.position}")
-  })
-
-  delivered
-}
-
 test "a chain ends at the largest size, or when the next packet would take it past that" {
   var joiner = Joiner.new(max_chain_size: 8)
   expect joiner.pushed([packet_of(1, 0, "abc"), packet_of(1, 3, "defgh")]) == ["abc|defgh"]
   expect joiner.open_flow_count() == 0
-  expect joiner.pushed_with_positions([packet_of(1, 8, "ij"), packet_of(1, 10, "klmnopq")])
-    == ["ij at 8"]
-
-  var last = List<(Text, u32)>()
-  joiner.flush((edit chain) => last.push((shown(chain), chain.header.position)))
-  expect last == [("klmnopq", 10)]
+  packets = [packet_of(1, 8, "ij"), packet_of(1, 10, "klmnopq")]
+  expect joiner.pushed(packets, show: with_position) == ["ij at 8"]
+  expect joiner.flushed(with_position) == ["klmnopq at 10"]
 }
 
 test "a packet of the largest size or more comes out at once, and takes no other flow's place" {
   var joiner = Joiner.new(max_flows: 1, max_chain_size: 4)
   packets = [packet_of(2, 0, "x"), packet_of(1, 0, "abcd"), packet_of(1, 4, "efghij")]
-  expect joiner.pushed_with_positions(packets) == ["abcd at 0", "efghij at 4"]
+  expect joiner.pushed(packets, show: with_position) == ["abcd at 0", "efghij at 4"]
   expect joiner.open_flow_count() == 1
   expect joiner.pushed([packet_of(2, 1, "yyyyy")]) == ["x", "yyyyy"]
   expect joiner.open_flow_count() == 0

@@ -1,7 +1,7 @@
 import ../tests/chains { chain_of_parts }
 
 // Joins packets of these sizes, in which each byte is its own offset. The positions wrap around.
-fn chain_of(sizes: [Size]) -> Chain {
+fn numbered_chain(sizes: [Size]) -> Chain {
   bytes = List.filled_by(sizes.sum(), offset => u8.wrap(offset))
   parts = List.filled_by(sizes.size, i => bytes[sizes[..i].sum()..][..sizes[i]])
   chain_of_parts(Header { flow: 1, position: u32.wrap(-3), ends_message: true }, parts)
@@ -23,16 +23,16 @@ fn expect_pieces_of_split(chain: Chain, link_size: LinkSize) {
 }
 
 test "a stored chain has the pieces that cutting gives, wherever the cuts fall" {
-  chain = chain_of([each(1..=4), each(1..=4), each(1..=4)])
+  chain = numbered_chain([each(1..=4), each(1..=4), each(1..=4)])
   expect_pieces_of_split(chain, each(17, 18, 19, 20, 22, 28, Int.max_value()))
 }
 
 test "an empty chain has one piece, on any link" {
-  expect_pieces_of_split(chain_of([0]), each(17, 18, Int.max_value()))
+  expect_pieces_of_split(numbered_chain([0]), each(17, 18, Int.max_value()))
 }
 
 test "a full chain's size counts the header of each piece" {
-  full = chain_of([65_535])
+  full = numbered_chain([65_535])
   expect wire_size(full, 17) == 1_114_095
   expect wire_size(full, 1500) == 66_255
   expect wire_size(full, 65_550) == 65_567 and wire_size(full, 65_551) == 65_551

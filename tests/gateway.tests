@@ -145,6 +145,8 @@ fn compare_with_plain(
     now = start + time
     (already_sent, already_joined) = (model.sent.size, model.joined.size)
     match source.rng.below(10) {
+      // Jitter is there to mix up the deadlines of dozens of open chains. A flush in every ten
+      // steps would empty the joiner before it had that many, so most of those expire instead.
       0 if source.traffic.max_jitter == 0 or source.rng.chance(0.1) => {
         joiner.flush((edit chain) => link.forward(edit chain))
         model.flush()

@@ -1,11 +1,15 @@
 // Runs the package under a limit on CPU time, to see that a sender can't make its packets costly.
 // A test measures that time in steps, so the machine's speed doesn't matter.
 
-import coalesce { Batch, FlowLimit, Header, HoldTime, Joiner, SendQueue }
+import coalesce { Batch, Chain, FlowLimit, Header, HoldTime, Joiner, SendQueue }
 import random
 import tasks
 import ./batches { batch_by, batch_of_messages, packet_of }
 import ./chains { chain_of, chain_of_parts, urgent_chain }
+
+const little_time = tasks.Limits { cpu: :total(1s) }
+
+const start: MonotonicTime = MonotonicTime.distant_past() + 1000h
 
 // Flows whose products with the golden ratio all start with the same bits. Any two of them are a
 // sum of large Fibonacci numbers apart, so a sender needs no search to find them.
@@ -34,13 +38,9 @@ fn packet_counts(flows: [u32], rounds: u32) -> List<Size> {
 
 test "flows that were chosen to collide are joined quickly" {
   flows = colliding_flows(16_000)
-  counts = tasks.isolated(limits: tasks.Limits { cpu: :total(1s) }, () => packet_counts(flows, 4))
+  counts = tasks.isolated(limits: little_time, () => packet_counts(flows, 4))
   expect counts == List.filled(flows.size, 4)
 }
-
-const little_time = tasks.Limits { cpu: :total(1s) }
-
-const start: MonotonicTime = MonotonicTime.distant_past() + 1000h
 
 // Pushes a batch with two new flows at each of the times, and asks for the next deadline after
 // each. Returns how many chains have been delivered or are open.
@@ -149,12 +149,15 @@ fn drain(edit queue: SendQueue) -> Int {
   count
 }
 
-// Queues a chain of two pieces for each of the flows, at every priority in turn.
-fn pieces_sent_for(flows: [u32]) -> Int {
-  var queue = SendQueue.new(20, Int.max_value()), chain = chain_of(0, "aaaabbbb")
-  for i, flow in flows {
-    (chain.header.flow, chain.header.priority) = (flow, coalesce.Priority(i % 64))
-    queue.add(chain)
+// Queues the first chain for every flow, then the second, and so on, and sends them all. The flows
+// take the lowest `priority_count` priorities in turn.
+fn pieces_sent_for(flows: [u32], take chains: List<Chain>, priority_count: Size = 1) -> Int {
+  var queue = SendQueue.new(20, Int.max_value())
+  for edit chain in chains {
+    for i, flow in flows {
+      (chain.header.flow, chain.header.priority) = (flow, coalesce.Priority(i % priority_count))
+      queue.add(chain)
+    }
   }
 
   drain(edit queue)
@@ -168,7 +171,10 @@ test "a send queue is quick with many flows or chains, however the flows were ch
     List.filled(60_000, u32(1)),
   )
 
-  expect tasks.isolated(limits: little_time, () => pieces_sent_for(flows)) == 2 * flows.size
+  chain = chain_of(0, "aaaabbbb")
+  count =
+    tasks.isolated(limits: little_time, () => pieces_sent_for(flows, [chain], priority_count: 64))
+  expect count == 2 * flows.size
 }
 
 test "a send queue doesn't go back over the packets that it has sent" {
@@ -182,28 +188,10 @@ test "a send queue doesn't go back over the packets that it has sent" {
   expect count == 65_535
 }
 
-// Gives each of the flows an urgent chain of two pieces, perhaps after an ordinary piece each.
-fn pieces_sent_with_urgent(flows: [u32], is_held_back: Bool) -> Int {
-  var queue = SendQueue.new(20, Int.max_value())
-  var ordinary = chain_of(0, "a"), urgent = urgent_chain(0, "AAAABBBB")
-  if is_held_back {
-    for flow in flows {
-      ordinary.header.flow = flow
-      queue.add(ordinary)
-    }
-  }
-
-  for flow in flows {
-    urgent.header.flow = flow
-    queue.add(urgent)
-  }
-
-  drain(edit queue)
-}
-
 test "a send queue is quick with many urgent chains, whether or not they're held back" {
   flows = each(List.filled_by(40_000, i => u32(i)), List.filled(40_000, u32(1)))
   is_held_back = each(false, true)
-  count = tasks.isolated(limits: little_time, () => pieces_sent_with_urgent(flows, is_held_back))
+  chains = List.filled(Int(is_held_back), chain_of(0, "a")) + [urgent_chain(0, "AAAABBBB")]
+  count = tasks.isolated(limits: little_time, () => pieces_sent_for(flows, chains))
   expect count == (2 + Int(is_held_back)) * flows.size
 }
