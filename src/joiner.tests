@@ -207,3 +207,57 @@ test "hundreds of flows can be open, and come out oldest first" {
   expect joiner.pushed(firsts + seconds.reversed()) == []
   expect joiner.flushed() == names.map(name => "{name}|+")
 }
+
+test "with a largest size of 1, nothing is joined or held" {
+  var joiner = Joiner.new(max_chain_size: 1)
+  packets = [packet_of(1, 0, "a"), packet_of(1, 1, "b")]
+  expect joiner.pushed(packets, show: with_position) == ["a at 0", "b at 1"]
+  expect joiner.open_flow_count() == 0 and joiner.next_deadline() is none
+}
+
+test "the end of a message comes out alone if it would take its chain past the largest size" {
+  var joiner = Joiner.new(max_chain_size: 4)
+  packets = [packet_of(1, 0, "abc"), ending(packet_of(1, 3, "de"))]
+  expect joiner.pushed(packets, show: with_position) == ["abc at 0", "de. at 3"]
+  expect joiner.open_flow_count() == 0
+}
+
+test "a packet that would take a chain past the largest size starts its own timer" {
+  var joiner = Joiner.new(max_hold: 100us, max_chain_size: 4)
+  expect joiner.pushed([packet_of(1, 0, "abc")], 0us) == []
+  expect joiner.pushed([packet_of(1, 3, "de")], 60us) == ["abc"]
+  expect joiner.next_deadline() == time_at(160us)
+  expect joiner.expired(159us) == []
+  expect joiner.expired(160us, with_position) == ["de at 3"]
+}
+
+test "a packet that's given an earlier time doesn't bring its chain's deadline forward" {
+  var joiner = Joiner.new(max_hold: 100us)
+  expect joiner.pushed([packet_of(1, 0, "a")], 50us) == []
+  expect joiner.pushed([packet_of(1, 1, "b")], 10us) == []
+  expect joiner.next_deadline() == time_at(150us)
+  expect joiner.expired(149us) == []
+  expect joiner.expired(150us) == ["a|b"]
+}
+
+test "with no hold, a batch that's cut short is delivered before the call fails" {
+  var joiner = Joiner.new(max_hold: 0s), delivered = List<Text>()
+  whole = batch_of([packet_of(1, 0, "ab"), packet_of(1, 2, "cd")])
+  cut = Frozen.of(whole[..] + List.filled(15, u8(0)))
+  expect joiner.push(
+    cut,
+    time_at(0s),
+    (edit chain) => delivered.push(shown(chain)),
+  ) fails Truncated { offset: 36 }
+  expect delivered == ["ab|cd"] and joiner.open_flow_count() == 0
+}
+
+test "flows that send in turn are only joined if they can all be open" {
+  firsts = [packet_of(1, 0, "a"), packet_of(2, 0, "x"), packet_of(3, 0, "m")]
+  seconds = [packet_of(1, 1, "b"), packet_of(2, 1, "y"), packet_of(3, 1, "n")]
+  var too_small = Joiner.new(max_flows: 2), joiner = Joiner.new(max_flows: 3)
+  expect too_small.pushed(firsts[..] + seconds) == ["a", "x", "m", "b"]
+  expect too_small.flushed() == ["y", "n"]
+  expect joiner.pushed(firsts[..] + seconds) == []
+  expect joiner.flushed() == ["a|b", "x|y", "m|n"]
+}

@@ -263,3 +263,18 @@ test "a flow's own urgent piece ends its turn" {
   var queue = queue_of(own + [chain_of(2, "xxxx")])
   expect sent(edit queue).0 == "p U xxxx q"
 }
+
+test "an empty piece's header counts toward its flow's turn" {
+  var queue = queue_of(List.filled(3, chain_of(1, "")) + [chain_of(2, "xxxx")], capacity: 1000)
+  expect sent(edit queue, ample, details_of) == ("1@0: 1@0: 2@0:xxxx 1@0:", 68)
+}
+
+test "one flow can fill the capacity, so that even the highest priority is refused" {
+  var queue = queue_of([chain_of(1, "aaaabbbbcccc")], capacity: 60)
+  x = chain_of(2, "x", priority: 63)
+  expect queue.add(x) fails :full
+  expect sent(edit queue, 20).0 == "aaaa"
+  queue.add(x)
+  expect queue.waiting_bytes() == 57
+  expect sent(edit queue).0 == "x bbbb cccc"
+}
