@@ -210,7 +210,7 @@ pub type QueueEvent = add(Chain) | send(Int, Size)
 // A piece as the link got it.
 pub data Sent { header: Header, bytes: List<u8> }
 
-spec fn cuts_in(sent: [Sent]) -> [Cut] {
+spec fn sent_cuts(sent: [Sent]) -> [Cut] {
   sent.map(piece => Cut { header: piece.header, bytes: piece.bytes })
 }
 
@@ -222,13 +222,13 @@ pub fn pace(
   capacity: Capacity,
 ) -> (List<Chain>, List<Sent>) {
   claim every flow: u32 {
-    in_flow(cuts_in(result.1), flow)
+    in_flow(sent_cuts(result.1), flow)
       == in_flow(result.0.flat_map(chain => chain.cuts(link_size)), flow)
   }
 
   var queue = SendQueue.new(link_size, capacity), accepted = List<Chain>(), sent = List<Sent>()
   for event in events {
-    invariant cuts_in(sent) == queue.taken() and queue.has_sizes(link_size, capacity)
+    invariant sent_cuts(sent) == queue.taken() and queue.has_sizes(link_size, capacity)
     invariant every flow: u32 {
       queue.accepted(flow) == in_flow(accepted.flat_map(chain => chain.cuts(link_size)), flow)
     }
@@ -248,11 +248,11 @@ pub fn pace(
 
 // The queue's claims about `taken()` are about the pieces that `offer` really took.
 fn take_some(edit queue: SendQueue, room: Int, wanted: Size, edit sent: List<Sent>) -> Int {
-  proved require cuts_in(sent) == queue.taken()
+  proved require sent_cuts(sent) == queue.taken()
 
   claim never panics
   claim terminates
-  claim cuts_in(sent) == queue.taken()
+  claim sent_cuts(sent) == queue.taken()
   claim every flow: u32 { queue.accepted(flow) == (old queue).accepted(flow) }
 
   // The call only ends at a declined piece, an empty queue or a piece that doesn't fit.
@@ -263,7 +263,7 @@ fn take_some(edit queue: SendQueue, room: Int, wanted: Size, edit sent: List<Sen
   proof unfold SendQueue.send
   before = sent.size
   queue.send(room, piece => {
-    invariant cuts_in(sent) == queue.taken()
+    invariant sent_cuts(sent) == queue.taken()
 
     if sent.size - before == wanted { return false }
     sent.push(copy_of(piece))
@@ -272,13 +272,13 @@ fn take_some(edit queue: SendQueue, room: Int, wanted: Size, edit sent: List<Sen
 }
 
 fn take_all(edit queue: SendQueue, room: Int, edit sent: List<Sent>) {
-  proved require cuts_in(sent) == queue.taken(), queue.waiting_bytes() <= room
+  proved require sent_cuts(sent) == queue.taken(), queue.waiting_bytes() <= room
 
-  claim every flow: u32 { in_flow(cuts_in(sent), flow) == (old queue).accepted(flow) }
+  claim every flow: u32 { in_flow(sent_cuts(sent), flow) == (old queue).accepted(flow) }
 
   proof unfold SendQueue.send
   _ = queue.send(room, piece => {
-    invariant cuts_in(sent) == queue.taken()
+    invariant sent_cuts(sent) == queue.taken()
 
     sent.push(copy_of(piece))
     true

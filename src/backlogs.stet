@@ -31,7 +31,7 @@ internal type Backlogs {
     not backlog.list().is_empty() and every chain in backlog.list() { chain.header.flow == flow }
   }
 
-spec fn cuts_in(chains: [Unsent]) -> [Cut] {
+spec fn unsent_cuts(chains: [Unsent]) -> [Cut] {
   opaque
 
   claim result.is_empty() == chains.is_empty()
@@ -44,7 +44,7 @@ spec fn size_of(chains: [Unsent]) -> Int {
 
   claim result >= 0 and (result == 0) == chains.is_empty()
 
-  total_size(cuts_in(chains))
+  total_size(unsent_cuts(chains))
 }
 
 // A flow's pieces, in the order that they'll go.
@@ -53,7 +53,7 @@ internal spec fn Backlogs.cuts(self, flow: u32) -> [Cut] {
 
   claim every cut in result { cut.header.flow == flow }
 
-  if @by_flow.get(flow) is some(backlog) { cuts_in(backlog.list()) } else { [] }
+  if @by_flow.get(flow) is some(backlog) { unsent_cuts(backlog.list()) } else { [] }
 }
 
 internal spec fn Backlogs.ready_count(self, flow: u32) -> Int {
@@ -164,7 +164,7 @@ fn Backlog.push(edit self, take chain: Unsent) {
   claim identical(@list(), (old self).list() + [old chain])
   claim @ready_count
     == old @ready_count
-      + Int(old chain.header.is_urgent and are_all_urgent(cuts_in((old self).list())))
+      + Int(old chain.header.is_urgent and are_all_urgent(unsent_cuts((old self).list())))
 
   proof pieces_are_as_urgent_as_chains(@list())
   is_ready = chain.header.is_urgent and @ready_count == @chains.size()
@@ -182,8 +182,8 @@ fn Backlog.advance(edit self) {
     @ready_count == old @ready_count - Int(before[0].cuts().size == 1)
   }
 
-  claim cuts_in(@list()) == cuts_in(before)[1..]
-  claim size_of(@list()) == size_of(before) - cuts_in(before)[0].size()
+  claim unsent_cuts(@list()) == unsent_cuts(before)[1..]
+  claim size_of(@list()) == size_of(before) - unsent_cuts(before)[0].size()
   claim every flow: u32 {
     if before.all(chain => chain.header.flow == flow) {
       @list().all(chain => chain.header.flow == flow)
@@ -194,7 +194,7 @@ fn Backlog.advance(edit self) {
   edit chain = @chains.first() else panic("a backlog has a chain")
   if chain.is_at_last_piece() { @pop() } else { chain.advance() }
   proof if not @list().is_empty() { first_chain_comes_first(@list()) }
-  prove cuts_in(@list()) == cuts_in(before)[1..]
+  prove unsent_cuts(@list()) == unsent_cuts(before)[1..]
 }
 
 fn Backlog.pop(edit self) {
@@ -222,16 +222,16 @@ fn Backlog.pop(edit self) {
 proof fn first_chain_comes_first(chains: [Unsent]) {
   require not chains.is_empty()
 
-  claim cuts_in(chains) == chains[0].cuts() + cuts_in(chains[1..])
+  claim unsent_cuts(chains) == chains[0].cuts() + unsent_cuts(chains[1..])
 }
 
 proof fn last_chain_comes_last(chains: [Unsent], last: Unsent) {
-  claim cuts_in(chains + [last]) == cuts_in(chains) + last.cuts()
+  claim unsent_cuts(chains + [last]) == unsent_cuts(chains) + last.cuts()
   claim size_of(chains + [last]) == size_of(chains) + total_size(last.cuts())
 }
 
 proof fn pieces_are_as_urgent_as_chains(chains: [Unsent]) {
-  claim are_all_urgent(cuts_in(chains)) == chains.all(chain => chain.header.is_urgent)
+  claim are_all_urgent(unsent_cuts(chains)) == chains.all(chain => chain.header.is_urgent)
 
   if not chains.is_empty() {
     first_chain_comes_first(chains)

@@ -4,7 +4,7 @@
 // Each slot is a node of a binary tree, whose root is slot 0. A node knows the earliest deadline at
 // or below it, so a change only affects the nodes on the way up to the root.
 
-import ./links { Link }
+import ./slot_lists { SlotIndex }
 
 // What a slot has until it's given a deadline.
 internal const no_deadline: MonotonicTime = MonotonicTime.distant_future()
@@ -22,27 +22,27 @@ spec fn is_up_to_date(nodes: [Node], at: Int) -> Bool {
     )
 }
 
-fn earliest_from(nodes: [Node], at: Link) -> MonotonicTime {
+fn earliest_from(nodes: [Node], at: SlotIndex) -> MonotonicTime {
   nodes.get(at)?.earliest else no_deadline
 }
 
 internal fn DeadlineTree.new() -> DeadlineTree {
-  claim every at: Link { result.get(at) == no_deadline }
+  claim every at: SlotIndex { result.get(at) == no_deadline }
 
   DeadlineTree {}
 }
 
-internal fn DeadlineTree.get(self, at: Link) -> MonotonicTime {
+internal fn DeadlineTree.get(self, at: SlotIndex) -> MonotonicTime {
   @nodes.get(at)?.deadline else no_deadline
 }
 
-internal fn DeadlineTree.set(edit self, slot: Link, deadline: MonotonicTime) {
+internal fn DeadlineTree.set(edit self, slot: SlotIndex, deadline: MonotonicTime) {
   proved require 0 <= slot < 1 << 48
 
   claim never panics
   claim terminates
   claim @get(slot) == deadline
-  claim every other: Link { other == slot or @get(other) == (old self).get(other) }
+  claim every other: SlotIndex { other == slot or @get(other) == (old self).get(other) }
 
   @nodes.grow_to(slot + 1, Node {})
   @nodes[slot].deadline = deadline
@@ -59,26 +59,26 @@ internal fn DeadlineTree.set(edit self, slot: Link, deadline: MonotonicTime) {
 }
 
 internal fn DeadlineTree.earliest(self) -> MonotonicTime {
-  claim every at: Link { result <= @get(at) } by { root_is_earliest(self, at) }
-  claim result == no_deadline or any at: Link { @get(at) == result }
+  claim every at: SlotIndex { result <= @get(at) } by { root_is_earliest(self, at) }
+  claim result == no_deadline or any at: SlotIndex { @get(at) == result }
 
   proof earliest_is_a_deadline(self, 0)
   earliest_from(@nodes, 0)
 }
 
 // The slots whose deadlines are `now` or earlier.
-internal fn DeadlineTree.due(self, now: MonotonicTime) -> List<Link> {
+internal fn DeadlineTree.due(self, now: MonotonicTime) -> List<SlotIndex> {
   proved require now < no_deadline
 
   claim never panics
   claim terminates
   claim every at in result { @get(at) <= now }
-  claim every at: Link {
+  claim every at: SlotIndex {
     if @get(at) <= now { result.has(at) }
   }
 
   // The root, and the other nodes that have something due at or below them, level by level.
-  var found: List<Link> = [0], done = 0
+  var found: List<SlotIndex> = [0], done = 0
   while found.get(done) is some(parent) {
     invariant every i, at in found { i <= at and (at == 0 or at < @nodes.size) }
     invariant every j in 0..found.size {
@@ -95,7 +95,7 @@ internal fn DeadlineTree.due(self, now: MonotonicTime) -> List<Link> {
     done += 1
   }
 
-  prove every at: Link {
+  prove every at: SlotIndex {
     if earliest_from(@nodes, at) <= now { found.has(at) }
   } by {
     search_misses_nothing(self, found, now, at)
@@ -111,7 +111,7 @@ spec fn DeadlineTree.has_due_children_in(self, found: [Int], at: Int, now: Monot
     and (earliest_from(@nodes, 2 * at + 2) > now or found.has(2 * at + 2))
 }
 
-proof fn root_is_earliest(tree: DeadlineTree, at: Link) {
+proof fn root_is_earliest(tree: DeadlineTree, at: SlotIndex) {
   decreases at
 
   claim earliest_from(tree.nodes, 0) <= earliest_from(tree.nodes, at) <= tree.get(at)
@@ -119,12 +119,12 @@ proof fn root_is_earliest(tree: DeadlineTree, at: Link) {
   if 0 < at < tree.nodes.size { root_is_earliest(tree, (at - 1) / 2) }
 }
 
-proof fn earliest_is_a_deadline(tree: DeadlineTree, from: Link) {
+proof fn earliest_is_a_deadline(tree: DeadlineTree, from: SlotIndex) {
   spec earliest = earliest_from(tree.nodes, from)
 
   decreases tree.nodes.size - from
 
-  claim earliest == no_deadline or any at: Link { tree.get(at) == earliest }
+  claim earliest == no_deadline or any at: SlotIndex { tree.get(at) == earliest }
 
   if 0 <= from < tree.nodes.size and tree.get(from) != earliest {
     earliest_is_a_deadline(tree, 2 * from + 1)
@@ -132,7 +132,12 @@ proof fn earliest_is_a_deadline(tree: DeadlineTree, from: Link) {
   }
 }
 
-proof fn search_misses_nothing(tree: DeadlineTree, found: [Int], now: MonotonicTime, at: Link) {
+proof fn search_misses_nothing(
+  tree: DeadlineTree,
+  found: [Int],
+  now: MonotonicTime,
+  at: SlotIndex,
+) {
   require now < no_deadline, found.has(0)
   require every parent in found { tree.has_due_children_in(found, parent, now) }
   decreases at

@@ -4,7 +4,7 @@
 // flows, and can make them all share a cell. So a flow whose cell is taken goes in a Map, whose
 // hash they can't predict, and nothing is ever searched one by one.
 
-import ./links { Link, nowhere }
+import ./slot_lists { SlotIndex, nowhere }
 
 // Most cells are empty with 64 flows open, since the processor can't predict a collision.
 const cell_bits = 9
@@ -14,14 +14,14 @@ type CellIndex = Int where 0 <= it < cell_count
 
 type Cell {
   flow: u32 = 0,
-  at: Link = nowhere,
+  at: SlotIndex = nowhere,
   // How many of this cell's flows are in `overflow`.
   overflow_count: Size = 0,
 }
 
 fn Cell.has(self, flow: u32) -> Bool { @flow == flow and @at != nowhere }
 
-internal type FlowIndex { cells: List<Cell>, overflow: Map<u32, Link> }
+internal type FlowIndex { cells: List<Cell>, overflow: Map<u32, SlotIndex> }
   where cells.size == cell_count
   claim every place, cell in @cells {
     cell.overflow_count == @overflow.keys().count(flow => cell_of(flow) == place)
@@ -38,7 +38,7 @@ internal fn FlowIndex.new() -> FlowIndex {
   FlowIndex { cells: List.filled(cell_count, Cell {}), overflow: Map() }
 }
 
-internal inline fn FlowIndex.get(self, flow: u32) -> Link? {
+internal inline fn FlowIndex.get(self, flow: u32) -> SlotIndex? {
   claim never panics
   claim terminates
 
@@ -48,7 +48,7 @@ internal inline fn FlowIndex.get(self, flow: u32) -> Link? {
   @overflow.get(flow)
 }
 
-internal inline fn FlowIndex.add(edit self, flow: u32, at: Link) {
+internal inline fn FlowIndex.add(edit self, flow: u32, at: SlotIndex) {
   proved require @get(flow) is none, at != nowhere
 
   claim never panics

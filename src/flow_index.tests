@@ -2,7 +2,7 @@ test "flows that share a cell are found as a Map would find them" (turns: List<u
   flows = [u32(0), 1597, 4181, 10_946]
   expect flows.all(flow => cell_of(flow) == cell_of(0))
 
-  var index = FlowIndex.new(), model = Map<u32, Link>()
+  var index = FlowIndex.new(), model = Map<u32, SlotIndex>()
   for at, turn in turns {
     toggled = flows[turn % 4]
     if model.swap_remove(toggled) is none {

@@ -5,7 +5,7 @@ part joiner_proofs
 import ./chain { Chain, ChainSize, is_complete_alone, seen_in_chains }
 import ./deliveries { Deliveries }
 import ./ledger { Ledger, chains_of, due_chains, not_due }
-import ./links { Link }
+import ./slot_lists { SlotIndex }
 import ./open_chains { OpenChains }
 import ./packet { PayloadSize, RawHeader, max_payload_size }
 import ./payload { Batch, Fragment }
@@ -33,8 +33,8 @@ pub type Joiner {
   open: OpenChains = OpenChains.new(),
   // For a packet that comes out at once, which takes no other flow's place.
   lone: Chain = Chain.empty(),
-  // The largest payload in the last batch, which helps to find the next one's headers.
-  full_size: PayloadSize = 0,
+  // The size of the last batch's longest payload, which helps to find the next one's headers.
+  longest_payload: PayloadSize = 0,
   deliveries: Deliveries = Deliveries.new(),
 }
   claim @open.is_well_formed()
@@ -125,11 +125,11 @@ pub fn Joiner.push(edit self, batch: Batch, now: MonotonicTime, deliver: fn(edit
   @expire(now, deliver)
 
   deadline = now + @max_hold
-  prefetch_headers(batch[..], @full_size)
+  prefetch_headers(batch[..], @longest_payload)
   var reader = Reader.new(batch)
   spec before = @ledger()
   @add_all(edit reader, deadline, deliver)
-  @full_size = reader.largest
+  @longest_payload = reader.longest_payload
   proof if deadline > now {
     open_chains.held_chains_are_sound(@open)
     ledger.no_timer_is_due(before, @ledger(), now, deadline)
@@ -206,7 +206,7 @@ inline fn Joiner.add(
   take fragment: Fragment,
   deadline: MonotonicTime,
   deliver: fn(edit Chain),
-) -> Link? {
+) -> SlotIndex? {
   require fragment.size == header.payload_size()
 
   // A packet that can be joined to an open chain is.
@@ -279,7 +279,7 @@ inline fn Joiner.add(
 }
 
 // Packets tend to come in bursts, and the rest of one needs no lookup.
-inline fn Joiner.add_burst(edit self, at: Link, edit reader: Reader, deliver: fn(edit Chain)) {
+inline fn Joiner.add_burst(edit self, at: SlotIndex, edit reader: Reader, deliver: fn(edit Chain)) {
   proved require @open.is_open(at)
 
   // A chain only ends here if nothing more could be joined to it.
@@ -311,7 +311,7 @@ inline fn Joiner.add_burst(edit self, at: Link, edit reader: Reader, deliver: fn
   if @open.is_complete(at, @max_chain_size) { @close(at, deliver) }
 }
 
-inline fn Joiner.close(edit self, at: Link, deliver: fn(edit Chain)) {
+inline fn Joiner.close(edit self, at: SlotIndex, deliver: fn(edit Chain)) {
   proved require @open.is_open(at)
 
   claim identical(@ledger(), (old self).ledger().closed((old @open).place(at)))

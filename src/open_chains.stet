@@ -12,7 +12,7 @@ import ./deadline_tree { DeadlineTree, no_deadline }
 import ./deliveries { Deliveries }
 import ./flow_index { FlowIndex }
 import ./ledger { Held, are_same_once_expired, due_chains, not_due }
-import ./links { Link, link_to, nowhere, place_of }
+import ./slot_lists { SlotIndex, slot_at, nowhere, place_of }
 import ./packet { RawHeader, max_payload_size }
 import ./payload { Fragment }
 import ./receiver { seen_in_packet }
@@ -25,10 +25,10 @@ type Slot {
   deadline: MonotonicTime = MonotonicTime.distant_past(),
   // A newer chain has a higher number.
   number: Int = 0,
-  older: Link = nowhere,
-  newer: Link = nowhere,
+  older: SlotIndex = nowhere,
+  newer: SlotIndex = nowhere,
   // The next free slot, if this one isn't open.
-  next_free: Link = nowhere,
+  next_free: SlotIndex = nowhere,
 }
 
 fn Slot.is_open(self) -> Bool { @chain.packet_count() > 0 }
@@ -37,15 +37,15 @@ internal type OpenChains {
   slots: List<Slot> = [],
   by_flow: FlowIndex = FlowIndex.new(),
   internal readonly count: Int = 0,
-  internal readonly oldest: Link = nowhere,
-  newest: Link = nowhere,
-  first_free: Link = nowhere,
+  internal readonly oldest: SlotIndex = nowhere,
+  newest: SlotIndex = nowhere,
+  first_free: SlotIndex = nowhere,
   next_number: Int = 0,
   // Has the deadline of each chain that's due before the next older one.
   run_starts: DeadlineTree = DeadlineTree.new(),
-  // The slots that each list of links should visit.
-  by_age: ProofOnly<List<Link>> = proof_only([]),
-  free: ProofOnly<List<Link>> = proof_only([]),
+  // The slots that each linked list should visit.
+  by_age: ProofOnly<List<SlotIndex>> = proof_only([]),
+  free: ProofOnly<List<SlotIndex>> = proof_only([]),
 }
 
 internal fn OpenChains.new() -> OpenChains {
@@ -83,12 +83,12 @@ internal spec fn OpenChains.chain_at(self, at: Int) -> Chain {
   @held()[@place(at)].chain
 }
 
-inline fn OpenChains.slot(self, at: Link) -> edit Slot {
-  @slots.get(at) else panic("a link that's followed leads to a slot")
+inline fn OpenChains.slot(self, at: SlotIndex) -> edit Slot {
+  @slots.get(at) else panic("an index that's used is that of a slot")
 }
 
 // Where the flow's chain is, if it has one.
-internal inline fn OpenChains.find(self, flow: u32) -> Link? {
+internal inline fn OpenChains.find(self, flow: u32) -> SlotIndex? {
   proved require @is_well_formed()
   claim never panics
   claim terminates
@@ -107,7 +107,7 @@ internal inline fn OpenChains.add(
   first: RawHeader,
   take fragment: Fragment,
   deadline: MonotonicTime,
-) -> Link {
+) -> SlotIndex {
   require fragment.size == first.payload_size()
   proved require @is_well_formed()
   proved require every held in @held() { held.chain.flow() != first.flow() }
@@ -133,10 +133,10 @@ internal inline fn OpenChains.add(
   prove not @flows().has(first.flow()) by { held_is_open_slots(self) }
   @join_index(at, first.flow())
   @join_age_list(at, deadline)
-  spec linked = self
+  spec attached = self
   @slot(at).chain.start(first, fragment)
   proof {
-    links_ignore_chain(linked, self, at)
+    lists_ignore_chain(attached, self, at)
     well_formed_after_add(before, self, at)
   }
 
@@ -146,7 +146,7 @@ internal inline fn OpenChains.add(
 // Adds a packet that a slot's chain accepts.
 internal inline fn OpenChains.append(
   edit self,
-  at: Link,
+  at: SlotIndex,
   next: RawHeader,
   take fragment: Fragment,
 ) {
@@ -170,7 +170,7 @@ internal inline fn OpenChains.append(
 
 internal inline fn OpenChains.accepts(
   self,
-  at: Link,
+  at: SlotIndex,
   next: RawHeader,
   max_size: ChainSize,
 ) -> Bool {
@@ -180,7 +180,7 @@ internal inline fn OpenChains.accepts(
 // Adds the reader's packets to a slot's chain, for as long as it accepts them.
 internal inline fn OpenChains.append_burst(
   edit self,
-  at: Link,
+  at: SlotIndex,
   edit reader: Reader,
   max_size: ChainSize,
 ) {
@@ -211,7 +211,7 @@ internal spec fn OpenChains.changes_one_chain_of(self, before: OpenChains, at: I
     and @held()[place].chain.flow() == before.held()[place].chain.flow()
 }
 
-internal inline fn OpenChains.is_complete(self, at: Link, max_size: ChainSize) -> Bool {
+internal inline fn OpenChains.is_complete(self, at: SlotIndex, max_size: ChainSize) -> Bool {
   proved require @is_well_formed(), @is_open(at)
 
   claim never panics
@@ -223,8 +223,8 @@ internal inline fn OpenChains.is_complete(self, at: Link, max_size: ChainSize) -
 // Lends a slot's chain to `deliver`, and frees the slot.
 internal fn OpenChains.close(
   edit self,
-  at: Link,
-  edit delivered: Deliveries,
+  at: SlotIndex,
+  edit deliveries: Deliveries,
   deliver: fn(edit Chain),
 ) {
   spec place = (old self).place(at)
@@ -234,20 +234,20 @@ internal fn OpenChains.close(
   claim @is_well_formed() and @count == old @count - 1
   claim identical(@held(), (old self).held().without(place))
   claim @by_age == (old @by_age).without(place)
-  claim identical(delivered.chains, old delivered.chains + [(old self).held()[place].chain])
+  claim identical(deliveries.chains, old deliveries.chains + [(old self).held()[place].chain])
   claim @age_list().keeps_runs_of((old self).age_list(), place)
 
-  @unlink(at)
-  spec unlinked = self
-  delivered.lend(edit @slot(at).chain, deliver)
-  proof well_formed_after_close(old self, unlinked, self, at)
+  @detach(at)
+  spec detached = self
+  deliveries.lend(edit @slot(at).chain, deliver)
+  proof well_formed_after_close(old self, detached, self, at)
 }
 
 // Closes the chains that are due, oldest first.
 internal fn OpenChains.close_due(
   edit self,
   now: MonotonicTime,
-  edit delivered: Deliveries,
+  edit deliveries: Deliveries,
   deliver: fn(edit Chain),
 ) {
   spec all = (old self).held()
@@ -256,30 +256,30 @@ internal fn OpenChains.close_due(
 
   claim @is_well_formed() and @count <= old @count
   claim identical(@held(), not_due(all, now))
-  claim identical(delivered.chains, old delivered.chains + due_chains(all, now))
+  claim identical(deliveries.chains, old deliveries.chains + due_chains(all, now))
 
   proof age_list_leads_to(self, 0)
-  @close_while_due(@oldest, now, edit delivered, deliver)
+  @close_while_due(@oldest, now, edit deliveries, deliver)
   proof age_list_leads_to(self, 0)
   if @count > 0 and @run_starts.earliest() <= now {
     starts = @due_run_starts(now)
     spec numbers = @age_list().numbers
     for done, start in starts {
       invariant @is_well_formed() and @count <= old @count and @age_list().numbers == numbers
-      invariant are_same_once_expired(@held(), delivered.chains, all, old delivered.chains, now)
+      invariant are_same_once_expired(@held(), deliveries.chains, all, old deliveries.chains, now)
 
       // The oldest chain isn't due, so the oldest one that is starts a run.
       invariant @held().is_empty() or @held()[0].deadline > now
 
       // The runs that have been passed have nothing due.
-      invariant every at: Link {
+      invariant every at: SlotIndex {
         if @run_starts.get(at) <= now { starts[done..].has(at) }
       }
 
       // It has gone already, if all of the run before it was due.
       if @run_starts.get(start) <= now {
         proof oldest_due_run_is_first(self, start, now)
-        @close_while_due(start, now, edit delivered, deliver)
+        @close_while_due(start, now, edit deliveries, deliver)
       }
     }
   }
@@ -291,14 +291,14 @@ internal fn OpenChains.close_due(
 }
 
 // The first chain of each later run that has one due, oldest first.
-fn OpenChains.due_run_starts(self, now: MonotonicTime) -> List<Link> {
+fn OpenChains.due_run_starts(self, now: MonotonicTime) -> List<SlotIndex> {
   spec numbers = @age_list().numbers
 
   proved require @is_well_formed(), now < no_deadline
 
   claim never panics
   claim terminates
-  claim every at: Link {
+  claim every at: SlotIndex {
     if @run_starts.get(at) <= now { result.has(at) }
   }
 
@@ -317,22 +317,22 @@ fn OpenChains.due_run_starts(self, now: MonotonicTime) -> List<Link> {
 // Closes a chain and those after it, up to the first that isn't due.
 internal fn OpenChains.close_while_due(
   edit self,
-  first: Link,
+  first: SlotIndex,
   now: MonotonicTime,
-  edit delivered: Deliveries,
+  edit deliveries: Deliveries,
   deliver: fn(edit Chain),
 ) {
   spec all = (old self).held()
   spec place = (old self).place(first)
 
-  proved require @is_well_formed(), first == link_to(@by_age, @place(first))
+  proved require @is_well_formed(), first == slot_at(@by_age, @place(first))
   proved require every i in 0..@place(first) { @held()[i].deadline > now }
 
   claim @is_well_formed() and @count <= old @count
   claim @age_list().numbers == (old self).age_list().numbers
   claim @held().is_empty() or @held()[0].deadline > now
-  claim are_same_once_expired(@held(), delivered.chains, all, old delivered.chains, now)
-  claim every other: Link {
+  claim are_same_once_expired(@held(), deliveries.chains, all, old deliveries.chains, now)
+  claim every other: SlotIndex {
     if @run_starts.get(other) <= now < no_deadline {
       other != first and (old @run_starts).get(other) <= now
     }
@@ -340,14 +340,14 @@ internal fn OpenChains.close_while_due(
 
   var at = first
   while @slots.get(at) is some(Slot { deadline, newer, .. }) and deadline <= now {
-    invariant place <= @by_age.size and at == link_to(@by_age, place)
+    invariant place <= @by_age.size and at == slot_at(@by_age, place)
 
     // No older chain is due, so they're delivered oldest first.
     invariant every i in 0..place { @held()[i].deadline > now }
 
     // Closing a chain only does part of what expiring would.
-    invariant are_same_once_expired(@held(), delivered.chains, all, old delivered.chains, now)
-    invariant every other: Link {
+    invariant are_same_once_expired(@held(), deliveries.chains, all, old deliveries.chains, now)
+    invariant every other: SlotIndex {
       if other != at and @run_starts.get(other) <= now < no_deadline {
         other != first and (old @run_starts).get(other) <= now
       }
@@ -360,7 +360,7 @@ internal fn OpenChains.close_while_due(
       ledger.oldest_due_comes_first(@held(), place, now)
     }
 
-    @close(at, edit delivered, deliver)
+    @close(at, edit deliveries, deliver)
     at = newer
   }
 
@@ -392,12 +392,12 @@ internal fn OpenChains.next_deadline(self) -> MonotonicTime? {
   min(oldest.deadline, @run_starts.earliest())
 }
 
-inline fn OpenChains.unlink(edit self, at: Link) {
+inline fn OpenChains.detach(edit self, at: SlotIndex) {
   proved require @is_well_formed(), @is_open(at)
 
   claim never panics
   claim terminates
-  claim 0 <= at < @slots.size and @is_unlinked_from(old self, at)
+  claim 0 <= at < @slots.size and @is_detached_from(old self, at)
   claim identical(@slots[at].chain, (old @slots)[at].chain)
   claim @by_age == (old @by_age).without((old self).place(at)) and @count == old @count - 1
   claim @age_list().keeps_runs_of((old self).age_list(), (old self).place(at))
@@ -407,7 +407,7 @@ inline fn OpenChains.unlink(edit self, at: Link) {
   @leave_index(at)
 }
 
-inline fn OpenChains.join_age_list(edit self, at: Link, deadline: MonotonicTime) {
+inline fn OpenChains.join_age_list(edit self, at: SlotIndex, deadline: MonotonicTime) {
   proved require @age_list().is_valid(), 0 <= at < @slots.size, not @by_age.has(at)
   proved require @count <= @slots.size, @next_number < Int.max_value()
 
@@ -434,7 +434,7 @@ inline fn OpenChains.join_age_list(edit self, at: Link, deadline: MonotonicTime)
   proof age_list_after_adding((old self).age_list(), @age_list(), at, deadline)
 }
 
-inline fn OpenChains.leave_age_list(edit self, at: Link) {
+inline fn OpenChains.leave_age_list(edit self, at: SlotIndex) {
   proved require @age_list().is_valid(), @by_age.has(at)
 
   claim never panics
@@ -464,7 +464,7 @@ inline fn OpenChains.leave_age_list(edit self, at: Link) {
 }
 
 // Takes the first free slot, and makes it the one that's found for a flow.
-inline fn OpenChains.join_index(edit self, at: Link, flow: u32) {
+inline fn OpenChains.join_index(edit self, at: SlotIndex, flow: u32) {
   spec flows = (old self).flows()
 
   proved require @hash_table().is_valid_for(flows), at == @first_free, at != nowhere
@@ -481,7 +481,7 @@ inline fn OpenChains.join_index(edit self, at: Link, flow: u32) {
 }
 
 // Moves a slot from the index to the front of the free list.
-inline fn OpenChains.leave_index(edit self, at: Link) {
+inline fn OpenChains.leave_index(edit self, at: SlotIndex) {
   spec flows = (old self).flows()
 
   proved require @hash_table().is_valid_for(flows), 0 <= at < flows.size and flows[at] is not none
@@ -508,7 +508,7 @@ fn OpenChains.renumber(edit self) {
   proof age_list_leads_to(self, 0)
   var at = @oldest
   for number in 0..@count {
-    invariant at == link_to(@by_age, number) and @is_renumbered_from(old self, number)
+    invariant at == slot_at(@by_age, number) and @is_renumbered_from(old self, number)
 
     proof age_list_leads_to(old self, number)
     @slot(at).number = number

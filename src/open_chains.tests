@@ -10,7 +10,7 @@ test "due chains still come out oldest first when their numbers run out" {
   var open = OpenChains { next_number: Int.max_value() - each(0..=6) }
   for flow, micros in [9, 4, 9, 3, 9, 2] { open.start_chain(u32(flow), start + micros * 1us) }
 
-  var delivered = Deliveries.new(), flows = List<u32>()
-  open.close_due(start + 5us, edit delivered, (edit chain) => flows.push(chain.header.flow))
+  var deliveries = Deliveries.new(), flows = List<u32>()
+  open.close_due(start + 5us, edit deliveries, (edit chain) => flows.push(chain.header.flow))
   expect flows == [1, 3, 5]
 }

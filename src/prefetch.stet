@@ -25,7 +25,7 @@ const search_lines = 5
 const min_rounds = 10
 
 // The processor keeps up with smaller packets by itself, and larger ones take too long to search.
-type FullSize = Int where 256 <= it <= 10_000
+type ExpectedSize = Int where 256 <= it <= 10_000
 
 type Scout {
   // The next header to read or, if the scout is lost, where to search for one.
@@ -33,16 +33,16 @@ type Scout {
   is_lost: Bool,
 }
 
-// `largest` is a guess at the largest payload in the batch.
-internal inline fn prefetch_headers(bytes: [u8], largest: PayloadSize) {
-  full_size = FullSize.of(largest) else return
-  if bytes.size >= scout_count * full_size { run_scouts(bytes, full_size) }
+// `longest_payload` is from the last batch, and this one's full packets are expected to match it.
+internal inline fn prefetch_headers(bytes: [u8], longest_payload: PayloadSize) {
+  expected_size = ExpectedSize.of(longest_payload) else return
+  if bytes.size >= scout_count * expected_size { run_scouts(bytes, expected_size) }
 }
 
-simd fn run_scouts(bytes: [u8], full_size: FullSize) {
+simd fn run_scouts(bytes: [u8], expected_size: ExpectedSize) {
   claim never panics
 
-  if not has_expected_packet(bytes, 0, full_size) { return }
+  if not has_expected_packet(bytes, 0, expected_size) { return }
   share = bytes.size / scout_count
   var scouts = [Scout.at_header(bytes, 0); scout_count]
   for i in 1..scout_count { scouts[i] = Scout { at: share * i, is_lost: true } }
@@ -54,13 +54,13 @@ simd fn run_scouts(bytes: [u8], full_size: FullSize) {
 
   for round in 0..share / header_size {
     if round >= min_rounds and scouts[0].at >= share { break }
-    if not has_expected_packet(bytes, scouts[0].at, full_size) { break }
-    for edit scout in scouts { scout = scout.advanced(bytes, full_size) }
+    if not has_expected_packet(bytes, scouts[0].at, expected_size) { break }
+    for edit scout in scouts { scout = scout.advanced(bytes, expected_size) }
   }
 }
 
-inline fn has_expected_packet(bytes: [u8], at: Size, full_size: FullSize) -> Bool {
-  at <= bytes.size - header_size and bytes.load_be16(at + size_offset) <= full_size
+inline fn has_expected_packet(bytes: [u8], at: Size, expected_size: ExpectedSize) -> Bool {
+  at <= bytes.size - header_size and bytes.load_be16(at + size_offset) <= expected_size
 }
 
 inline fn Scout.lost_at(bytes: [u8], at: Size) -> Scout {
@@ -76,23 +76,23 @@ inline fn Scout.at_header(bytes: [u8], at: Size) -> Scout {
 }
 
 // Reads what the scout asked for in the last round, and asks for what it needs next.
-inline fn Scout.advanced(self, bytes: [u8], full_size: FullSize) -> Scout {
+inline fn Scout.advanced(self, bytes: [u8], expected_size: ExpectedSize) -> Scout {
   if not @is_lost {
     if @at > bytes.size - header_size { return self }
     size = bytes.load_be16(@at + size_offset)
-    if size > full_size { return Scout.lost_at(bytes, @at) }
+    if size > expected_size { return Scout.lost_at(bytes, @at) }
     return Scout.at_header(bytes, @at + header_size + size)
   }
 
   window = search_lines * line_size
   if @at >= bytes.size - window { return self }
-  (high, low) = (u8(full_size >> 8), u8.wrap(full_size))
+  (high, low) = (u8(expected_size >> 8), u8.wrap(expected_size))
   for line in 0..search_lines {
     start = @at + line * line_size
     found = masks.bitmask_x64(k => (bytes[start + k] == high) & (bytes[start + k + 1] == low))
     if found != 0 {
       payload_start = start + masks.first_set_bit(found) + header_size - size_offset
-      return Scout.at_header(bytes, payload_start + full_size)
+      return Scout.at_header(bytes, payload_start + expected_size)
     }
   }
 

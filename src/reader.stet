@@ -8,8 +8,8 @@ internal type Reader {
   internal readonly batch: read Batch,
   // Where the next packet starts.
   internal readonly offset: Size = 0,
-  // The largest payload so far.
-  internal readonly largest: PayloadSize = 0,
+  // The size of the longest payload so far.
+  internal readonly longest_payload: PayloadSize = 0,
 }
   claim end_of_packets(@batch[..], @offset) == end_of_packets(@batch[..], 0)
 
@@ -45,6 +45,6 @@ internal inline fn Reader.advance(edit self, header: RawHeader) -> Fragment {
 
   (start, size) = (@offset + header_size, header.payload_size())
   @offset = start + size
-  @largest = max(@largest, size)
+  @longest_payload = max(@longest_payload, size)
   Fragment { batch: @batch, start, size }
 }

@@ -65,8 +65,8 @@ spec fn AgeList.is_valid(self) -> Bool {
   opaque
 
   @count == @order.size
-    and links.is_list(@oldest, @newer, @order)
-    and links.is_backward_list(@newest, @older, @order)
+    and slot_lists.is_list(@oldest, @newer, @order)
+    and slot_lists.is_backward_list(@newest, @older, @order)
     and @is_numbered()
     and @has_run_starts()
 }
@@ -83,7 +83,7 @@ spec fn AgeList.is_numbered(self) -> Bool {
 spec fn AgeList.has_run_starts(self) -> Bool {
   opaque
 
-  (every at: Link {
+  (every at: SlotIndex {
     if @run_starts.get(at) != no_deadline {
       @order.has(at) and @deadlines.get(at) == @run_starts.get(at)
     }
@@ -96,22 +96,22 @@ spec fn AgeList.has_run_starts(self) -> Bool {
 // The chain at a place has left the list. No number has changed, and only the next chain can have
 // come to start a run.
 spec fn AgeList.keeps_runs_of(self, before: AgeList, place: Int) -> Bool {
-  @numbers == before.numbers and every at: Link {
-    at == link_to(before.order, place + 1)
+  @numbers == before.numbers and every at: SlotIndex {
+    at == slot_at(before.order, place + 1)
       or @run_starts.get(at)
-        == if at == link_to(before.order, place) { no_deadline } else { before.run_starts.get(at) }
+        == if at == slot_at(before.order, place) { no_deadline } else { before.run_starts.get(at) }
   }
 }
 
 spec fn AgeList.run_start_at(self, place: Int) -> MonotonicTime {
-  at = link_to(@order, place)
+  at = slot_at(@order, place)
   if 0 <= at < 1 << 56 { @run_starts.get(at) } else { no_deadline }
 }
 
-spec fn AgeList.number_of(self, place: Int) -> Int { @numbers.get(link_to(@order, place)) else 0 }
+spec fn AgeList.number_of(self, place: Int) -> Int { @numbers.get(slot_at(@order, place)) else 0 }
 
 spec fn AgeList.deadline_of(self, place: Int) -> MonotonicTime {
-  @deadlines.get(links.link_to(@order, place)) else MonotonicTime.distant_future()
+  @deadlines.get(slot_lists.slot_at(@order, place)) else MonotonicTime.distant_future()
 }
 
 spec data HashTable { by_flow: FlowIndex, free: List<Int>, first_free: Int, next: List<Int> }
@@ -131,7 +131,7 @@ spec fn HashTable.is_valid_for(self, flows: [u32?]) -> Bool {
 
   flows.size == @next.size
     and @finds_just(flows)
-    and links.is_list(@first_free, @next, @free)
+    and slot_lists.is_list(@first_free, @next, @free)
     and every at, flow in flows { @free.has(at) == (flow is none) }
 }
 
@@ -155,7 +155,7 @@ spec fn OpenChains.is_renumbered_from(self, before: OpenChains, end: Int) -> Boo
 }
 
 // The tables only differ in one slot's chain.
-spec fn OpenChains.has_links_of(self, other: OpenChains, at: Int) -> Bool {
+spec fn OpenChains.differs_only_in_chain(self, other: OpenChains, at: Int) -> Bool {
   0 <= at < other.slots.size
     and @slots.size == other.slots.size
     and identical(self, OpenChains { ..other, slots: @slots })
@@ -163,8 +163,8 @@ spec fn OpenChains.has_links_of(self, other: OpenChains, at: Int) -> Bool {
     and every i, slot in @slots { i == at or identical(slot, other.slots[i]) }
 }
 
-// The links treat a slot as free, but its chain hasn't been cleared yet.
-spec fn OpenChains.is_unlinked_from(self, before: OpenChains, at: Int) -> Bool {
+// The lists treat a slot as free, but its chain hasn't been cleared yet.
+spec fn OpenChains.is_detached_from(self, before: OpenChains, at: Int) -> Bool {
   opaque
 
   0 <= at < before.slots.size
@@ -213,16 +213,16 @@ proof fn index_has_flow(open: OpenChains, flow: u32) {
 }
 
 proof fn age_list_leads_to(open: OpenChains, place: Int) {
-  spec at = link_to(open.by_age, place)
+  spec at = slot_at(open.by_age, place)
 
   require open.is_well_formed(), 0 <= place <= open.by_age.size
 
-  claim open.oldest == link_to(open.by_age, 0) and open.count == open.by_age.size
+  claim open.oldest == slot_at(open.by_age, 0) and open.count == open.by_age.size
   claim (open.slots.get(at) is none) == (place == open.by_age.size)
   claim if open.slots.get(at) is some(slot) {
     open.place(at) == place
       and slot.deadline == open.held()[place].deadline
-      and slot.newer == link_to(open.by_age, place + 1)
+      and slot.newer == slot_at(open.by_age, place + 1)
   }
 }
 
@@ -246,7 +246,7 @@ internal proof fn oldest_is_first(open: OpenChains) {
 proof fn run_starts_are_open(open: OpenChains) {
   require open.is_well_formed()
 
-  claim every at: Link {
+  claim every at: SlotIndex {
     if open.run_starts.get(at) != no_deadline {
       0 <= at < open.slots.size
         and open.is_open(at)
@@ -297,7 +297,7 @@ proof fn none_is_due_before(open: OpenChains, end: Int, now: MonotonicTime) {
 }
 
 // Of the due chains that start a run, the one with the lowest number is the oldest due chain.
-proof fn oldest_due_run_is_first(open: OpenChains, start: Link, now: MonotonicTime) {
+proof fn oldest_due_run_is_first(open: OpenChains, start: SlotIndex, now: MonotonicTime) {
   spec numbers = open.age_list().numbers
 
   require open.is_well_formed(), open.run_starts.get(start) <= now, now < no_deadline
@@ -307,7 +307,7 @@ proof fn oldest_due_run_is_first(open: OpenChains, start: Link, now: MonotonicTi
     if open.run_starts.get(at) <= now { numbers[start] <= numbers[at] }
   }
 
-  claim start == link_to(open.by_age, open.place(start))
+  claim start == slot_at(open.by_age, open.place(start))
   claim every i in 0..open.place(start) { open.held()[i].deadline > now }
 
   run_starts_are_open(open)
@@ -334,20 +334,20 @@ proof fn well_formed_after_renumbering(before: OpenChains, renumbered: OpenChain
   prove after.age_list().has_run_starts()
 }
 
-proof fn links_ignore_chain(before: OpenChains, after: OpenChains, at: Int) {
-  require after.has_links_of(before, at)
+proof fn lists_ignore_chain(before: OpenChains, after: OpenChains, at: Int) {
+  require after.differs_only_in_chain(before, at)
 
   claim after.age_list() == before.age_list() and after.hash_table() == before.hash_table()
   claim after.flows() == before.flows().with_item_at(at, after.slots[at].flow())
 }
 
 proof fn chain_can_grow(before: OpenChains, after: OpenChains, at: Int) {
-  require before.is_well_formed(), before.is_open(at), after.has_links_of(before, at)
+  require before.is_well_formed(), before.is_open(at), after.differs_only_in_chain(before, at)
   require after.slots[at].flow() == before.slots[at].flow(), after.slots[at].chain.is_unedited()
 
   claim after.is_well_formed() and after.changes_one_chain_of(before, at)
 
-  links_ignore_chain(before, after, at)
+  lists_ignore_chain(before, after, at)
   prove after.flows() == before.flows()
 }
 
@@ -387,20 +387,20 @@ proof fn well_formed_after_add(before: OpenChains, after: OpenChains, at: Int) {
 
 proof fn well_formed_after_close(
   before: OpenChains,
-  unlinked: OpenChains,
+  detached: OpenChains,
   after: OpenChains,
   at: Int,
 ) {
-  require before.is_well_formed(), before.is_open(at), unlinked.is_unlinked_from(before, at)
-  require unlinked.by_age == before.by_age.without(before.place(at))
-  require after.has_links_of(unlinked, at), not after.slots[at].is_open()
+  require before.is_well_formed(), before.is_open(at), detached.is_detached_from(before, at)
+  require detached.by_age == before.by_age.without(before.place(at))
+  require after.differs_only_in_chain(detached, at), not after.slots[at].is_open()
 
   claim after.is_well_formed()
   claim identical(after.held(), before.held().without(before.place(at)))
 
   open_slot_is_held(before, at)
-  links_ignore_chain(unlinked, after, at)
-  prove unlinked.flows() == before.flows()
+  lists_ignore_chain(detached, after, at)
+  prove detached.flows() == before.flows()
   flow_can_close(before.by_age, before.flows(), before.place(at))
   prove every i in 0..after.slots.size {
     i == at or identical(held_in(after.slots, i), held_in(before.slots, i))
@@ -408,15 +408,15 @@ proof fn well_formed_after_close(
 }
 
 proof fn age_list_after_removal(before: AgeList, after: AgeList, place: Int) {
-  spec older = links.link_to(before.order, place - 1)
-  spec newer = links.link_to(before.order, place + 1)
+  spec older = slot_lists.slot_at(before.order, place - 1)
+  spec newer = slot_lists.slot_at(before.order, place + 1)
 
   require before.is_valid(), 0 <= place < before.order.size
   require after.order == before.order.without(place), after.count == before.count - 1
   require after.oldest == if place == 0 { newer } else { before.oldest }
   require after.newest == if place == after.count { older } else { before.newest }
-  require after.newer == links.relinked(before.newer, older, newer)
-  require after.older == links.relinked(before.older, newer, older)
+  require after.newer == slot_lists.redirected(before.newer, older, newer)
+  require after.older == slot_lists.redirected(before.older, newer, older)
   require after.deadlines == before.deadlines, after.next_number == before.next_number
   require after.keeps_runs_of(before, place)
   require if before.run_start_at(place) != no_deadline
@@ -431,8 +431,8 @@ proof fn age_list_after_removal(before: AgeList, after: AgeList, place: Int) {
 
   claim after.is_valid()
 
-  links.list_after_removal(before.oldest, before.newer, before.order, place)
-  links.backward_list_after_removal(before.newest, before.older, before.order, place)
+  slot_lists.list_after_removal(before.oldest, before.newer, before.order, place)
+  slot_lists.backward_list_after_removal(before.newest, before.older, before.order, place)
   prove every i in 0..after.order.size {
     from = if i < place { i } else { i + 1 }
     after.number_of(i) == before.number_of(from)
@@ -447,7 +447,7 @@ proof fn age_list_after_removal(before: AgeList, after: AgeList, place: Int) {
 proof fn age_list_after_adding(
   before: AgeList,
   after: AgeList,
-  slot: Link,
+  slot: SlotIndex,
   deadline: MonotonicTime,
 ) {
   spec last = before.order.size - 1
@@ -458,7 +458,7 @@ proof fn age_list_after_adding(
   require after.deadlines == before.deadlines.with_item_at(slot, deadline)
   require after.numbers == before.numbers.with_item_at(slot, before.next_number)
   require after.next_number == before.next_number + 1
-  require every at: Link {
+  require every at: SlotIndex {
     after.run_starts.get(at)
       == if at == slot and starts_run { deadline } else { before.run_starts.get(at) }
   }
@@ -493,7 +493,7 @@ proof fn new_slot_is_free(before: HashTable, after: HashTable, flows: [u32?]) {
 }
 
 proof fn flow_can_close(order: [Int], flows: [u32?], place: Int) {
-  require lists_each_flow_once(order, flows), links.has_no_repeats(order)
+  require lists_each_flow_once(order, flows), slot_lists.has_no_repeats(order)
   require 0 <= place < order.size, 0 <= order[place] < flows.size
 
   claim lists_each_flow_once(order.without(place), flows.with_item_at(order[place], none))
