@@ -93,9 +93,15 @@ internal inline fn Chain.start(edit self, first: RawHeader, take fragment: Fragm
 }
 
 // Adds a packet. It's the only way to join two, so each caller has to prove the rule in `accepts`.
-internal inline fn Chain.append(edit self, next: RawHeader, take fragment: Fragment) {
-  require fragment.size == next.payload_size(), @size + fragment.size <= max_payload_size
-  proved require @is_unedited(), @accepts(next, max_payload_size)
+// That's where the joiner's largest size is kept, which comes here as `max_size`.
+internal inline fn Chain.append(
+  edit self,
+  next: RawHeader,
+  take fragment: Fragment,
+  max_size: ChainSize,
+) {
+  require fragment.size == next.payload_size(), @size + fragment.size <= max_size
+  proved require @is_unedited(), @accepts(next, max_size)
 
   claim @payload().bytes() == (old self).payload().bytes() + (old fragment).bytes()
   claim @is_unedited()
@@ -135,7 +141,7 @@ internal inline fn Chain.append_burst(edit self, edit reader: Reader, max_size: 
 
     decreases reader.batch.size - reader.offset
 
-    @append(next, reader.advance(next))
+    @append(next, reader.advance(next), max_size)
   }
 }
 
@@ -162,7 +168,8 @@ internal inline fn Chain.accepts(self, next: RawHeader, max_size: ChainSize) -> 
     and @size + next.payload_size() <= max_size
 }
 
-// Only a chain like this is held for more packets.
+// Only a chain like this is held for more packets. It's what `is_complete` is checked against, so
+// it shares no code with that.
 internal spec fn Chain.may_wait(self, max_size: Int) -> Bool {
   not @header.is_urgent and not @header.ends_message and 0 < @size < max_size
 }
@@ -181,7 +188,7 @@ internal proof fn bytes_may_wait(chains: [Chain], max_size: Int, flow: u32) {
 internal fn Chain.is_complete(self, max_size: ChainSize) -> Bool {
   claim if @is_unedited() { result == not @may_wait(max_size) }
 
-  @last.ends_message() or @size >= max_size or travels_alone(@last)
+  leaves_nothing_to_join(@last, @size, max_size)
 }
 
 // Whether a chain that started with this packet would be complete.
@@ -191,7 +198,12 @@ internal fn is_complete_alone(first: RawHeader, max_size: ChainSize) -> Bool {
   claim result
     == (header.is_urgent or header.ends_message or not 0 < first.payload_size() < max_size)
 
-  first.ends_message() or first.payload_size() >= max_size or travels_alone(first)
+  leaves_nothing_to_join(first, first.payload_size(), max_size)
+}
+
+// Whether a chain is complete, given its last packet and the size of its whole payload.
+inline fn leaves_nothing_to_join(last: RawHeader, size: PayloadSize, max_size: ChainSize) -> Bool {
+  last.ends_message() or size >= max_size or travels_alone(last)
 }
 
 // An urgent packet mustn't wait or make other bytes urgent. An empty one is only sent for its

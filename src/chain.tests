@@ -19,7 +19,7 @@ test "a chain has its first packet's header and its last one's end of message" {
   var chain = started_with(first, "abc")
   last = Header { ..second, ends_message: true }
   expect chain.accepts(raw(last, 2), 65_535) and not chain.is_complete(65_535)
-  chain.append(raw(last, 2), fragment_of("de"))
+  chain.append(raw(last, 2), fragment_of("de"), 65_535)
   expect chain.header == Header { ..first, ends_message: true }
   expect chain.size == 5 and chain.packet_count() == 2 and chain.is_complete(65_535)
   expect chain.payload().slices().map(slice => slice.utf8_lossy()) == ["abc", "de"]
@@ -65,7 +65,7 @@ test "a chain holds no more than a packet can" {
   var chain = started_with(first, List.filled(65_534, u8(0)))
   next = Header { ..first, position: 65_634 }
   expect chain.accepts(raw(next, 1), 65_535) and not chain.accepts(raw(next, 2), 65_535)
-  chain.append(raw(next, 1), fragment_of("z"))
+  chain.append(raw(next, 1), fragment_of("z"), 65_535)
   expect chain.is_complete(65_535)
 }
 
@@ -85,7 +85,7 @@ fn Chain.shown_pieces(self, link_size: LinkSize) -> List<Text> {
 
 test "a chain is cut to the link's size, and only its last piece ends the message" {
   var chain = started_with(first, "abc")
-  chain.append(raw(Header { ..second, ends_message: true }, 3), fragment_of("def"))
+  chain.append(raw(Header { ..second, ends_message: true }, 3), fragment_of("def"), 65_535)
   expect chain.shown_pieces(16 + 2) == ["100 ab", "102 c|d", "104 ef."]
   expect chain.shown_pieces(16 + 3) == ["100 abc", "103 def."]
   expect chain.shown_pieces(16 + 5) == ["100 abc|de", "105 f."]

@@ -242,7 +242,7 @@ inline fn Joiner.add(
   proof open_chains.held_chains_are_sound(@open)
   if @open.find(header.flow()) is some(at) {
     if @open.accepts(at, header, @max_chain_size) {
-      @open.append(at, header, fragment)
+      @open.append(at, header, fragment, @max_chain_size)
       proof {
         open_chains.held_chains_are_sound(@open)
         ledger.held_chain_comes_last((old self).ledger(), @ledger(), @open.place(at))

@@ -13,7 +13,7 @@ import ./deliveries { Deliveries }
 import ./flow_index { FlowIndex }
 import ./ledger { Held, are_same_once_expired, due_chains, not_due }
 import ./slot_lists { SlotIndex, slot_at, nowhere, place_of }
-import ./packet { RawHeader, max_payload_size }
+import ./packet { RawHeader }
 import ./payload { Fragment }
 import ./receiver { seen_in_packet }
 import ./reader { Reader }
@@ -143,14 +143,15 @@ internal inline fn OpenChains.add(
   at
 }
 
-// Adds a packet that a slot's chain accepts.
+// Adds a packet that a slot's chain accepts, under the joiner's largest size.
 internal inline fn OpenChains.append(
   edit self,
   at: SlotIndex,
   next: RawHeader,
   take fragment: Fragment,
+  max_size: ChainSize,
 ) {
-  require fragment.size == next.payload_size(), @accepts(at, next, max_payload_size)
+  require fragment.size == next.payload_size(), @accepts(at, next, max_size)
   proved require @is_well_formed(), @is_open(at)
 
   claim never panics
@@ -164,7 +165,7 @@ internal inline fn OpenChains.append(
   }
 
   proof open_slot_is_held(self, at)
-  @slot(at).chain.append(next, fragment)
+  @slot(at).chain.append(next, fragment, max_size)
   proof chain_can_grow(old self, self, at)
 }
 
