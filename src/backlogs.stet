@@ -17,8 +17,22 @@ type Backlog {
 
 spec fn Backlog.list(self) -> [Unsent] { @chains.list() }
 
-// What a flow has next: an ordinary piece with a priority, some ready urgent chains, or neither.
-internal data Next { priority: Priority?, ready_count: Size }
+// Where a flow has to stand next, once a chain has been added for it or a piece has been taken.
+internal type Standing =
+  // In the line for its next piece, which is ordinary and has this priority.
+  | in_line(Priority)
+  // Ahead of the lines, once for each of its ready urgent chains, of which it now has this many.
+  | ahead(Size)
+  // It has nothing left, or the chain that was added has to wait behind its others.
+  | nowhere_new
+
+internal fn Standing.line(self) -> Priority? {
+  if self is :in_line(priority) { priority } else { none }
+}
+
+internal fn Standing.ready_count(self) -> Size {
+  if self is :ahead(count) { count } else { 0 }
+}
 
 // A flow is only here while it has a chain. Senders choose the flows, but can't predict a Map's
 // hash.
@@ -84,13 +98,15 @@ internal fn Backlogs.new() -> Backlogs {
 
 internal fn Backlogs.flow_count(self) -> Size { @by_flow.size }
 
-// Puts a chain after its flow's others, and returns whether it's the only one or is ready.
-internal fn Backlogs.add(edit self, take chain: Unsent) -> Bool {
+// Puts a chain after its flow's others.
+internal fn Backlogs.add(edit self, take chain: Unsent) -> Standing {
   spec added = old chain
   spec earlier = (old self).cuts(added.header.flow)
   spec is_ready = added.header.is_urgent and are_all_urgent(earlier)
 
-  claim result == (earlier.is_empty() or is_ready)
+  claim result.line() == if earlier.is_empty() { line_for(added.cuts().first()) } else { none }
+  claim (result is :ahead(_)) == is_ready
+  claim if is_ready { result.ready_count() == @ready_count(added.header.flow) }
   claim @flow_count() == (old self).flow_count() + Int(earlier.is_empty())
   claim every any_flow: u32 {
     @ready_count(any_flow)
@@ -106,10 +122,9 @@ internal fn Backlogs.add(edit self, take chain: Unsent) -> Bool {
   flow = chain.header.flow
   edit backlog = @by_flow.get_or_insert(flow, Backlog {})
   proof last_chain_comes_last(backlog.list(), chain)
-  backlog.push(chain)
-  is_alone_or_ready = backlog.chains.size() == 1 or backlog.chains.size() == backlog.ready_count
+  standing = backlog.push(chain)
   @peak = max(@peak, @by_flow.size)
-  is_alone_or_ready
+  standing
 }
 
 // The chain that has a waiting flow's next piece.
@@ -123,13 +138,13 @@ internal fn Backlogs.first(self, flow: u32) -> read Unsent {
   @by_flow.get(flow)?.chains.first() else panic("a flow that's waiting has a chain")
 }
 
-// Moves past a waiting flow's next piece, and returns what the flow has after it.
-internal fn Backlogs.advance(edit self, flow: u32) -> Next {
+// Moves past a waiting flow's next piece.
+internal fn Backlogs.advance(edit self, flow: u32) -> Standing {
   proved require not @cuts(flow).is_empty()
 
   claim never panics
-  claim result.priority == line_for(@cuts(flow).first())
-  claim result.ready_count == @ready_count(flow)
+  claim result.line() == line_for(@cuts(flow).first())
+  claim result.ready_count() == @ready_count(flow)
   claim if (old self).ready_count(flow) > 0 {
     @ready_count(flow)
       == (old self).ready_count(flow) - Int((old self).first(flow).cuts().size == 1)
@@ -147,8 +162,7 @@ internal fn Backlogs.advance(edit self, flow: u32) -> Next {
   edit backlog = @by_flow.get(flow) else panic("a flow that's waiting has a backlog")
   backlog.advance()
   if backlog.chains.first()?.header is some(header) {
-    priority = if header.is_urgent { none } else { some(header.priority) }
-    return Next { priority, ready_count: backlog.ready_count }
+    return if header.is_urgent { :ahead(backlog.ready_count) } else { :in_line(header.priority) }
   }
 
   @by_flow.swap_remove(flow)
@@ -157,19 +171,34 @@ internal fn Backlogs.advance(edit self, flow: u32) -> Next {
     @peak = @by_flow.size
   }
 
-  Next { priority: none, ready_count: 0 }
+  :nowhere_new
 }
 
-fn Backlog.push(edit self, take chain: Unsent) {
+fn Backlog.push(edit self, take chain: Unsent) -> Standing {
+  spec added = old chain.header
+  spec is_ready = added.is_urgent and are_all_urgent(unsent_cuts((old self).list()))
+
   claim identical(@list(), (old self).list() + [old chain])
-  claim @ready_count
-    == old @ready_count
-      + Int(old chain.header.is_urgent and are_all_urgent(unsent_cuts((old self).list())))
+  claim @ready_count == old @ready_count + Int(is_ready)
+  claim result
+    == if is_ready {
+      :ahead(@ready_count)
+    } else if (old self).list().is_empty() {
+      :in_line(added.priority)
+    } else {
+      :nowhere_new
+    }
 
   proof pieces_are_as_urgent_as_chains(@list())
-  is_ready = chain.header.is_urgent and @ready_count == @chains.size()
+  header = chain.header
+  earlier_count = @chains.size()
   @chains.push(chain)
-  if is_ready { @ready_count = @chains.size() }
+  if header.is_urgent and @ready_count == earlier_count {
+    @ready_count = @chains.size()
+    return :ahead(@ready_count)
+  }
+
+  if earlier_count == 0 { :in_line(header.priority) } else { :nowhere_new }
 }
 
 fn Backlog.advance(edit self) {

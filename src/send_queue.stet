@@ -142,14 +142,10 @@ pub fn SendQueue.add(edit self, chain: Chain) fails Refusal {
   if size > @capacity { fail :exceeds_capacity }
   if size > @capacity - @bytes { fail :full }
 
-  header = chain.header
-  needs_place = @backlogs.add(Unsent.of(chain, @link_size))
-  if needs_place {
-    if header.is_urgent {
-      @urgent.push(header.flow)
-    } else {
-      @lines.join(header.flow, header.priority)
-    }
+  match @backlogs.add(Unsent.of(chain, @link_size)) {
+    :in_line(priority) => @lines.join(chain.header.flow, priority)
+    :ahead(_) => @urgent.push(chain.header.flow)  // Its other ready chains have their places.
+    :nowhere_new => {}
   }
 
   @bytes += size
@@ -205,12 +201,12 @@ fn SendQueue.take_ordinary(edit self, flow: u32, size: Size) {
   claim every any_flow: u32 { @accepted(any_flow) == (old self).accepted(any_flow) }
 
   @sent = proof_only(@sent + [@backlogs.cuts(flow)[0]])
-  next = @backlogs.advance(flow)
-  @lines.count_piece(size, next.priority)
+  standing = @backlogs.advance(flow)
+  @lines.count_piece(size, standing.line())
   @bytes -= size
 
   // No other urgent chain is ready, so those that this piece held back are now the oldest.
-  for done in 0..next.ready_count {
+  for done in 0..standing.ready_count() {
     invariant every any_flow: u32 {
       @urgent.list().count_of(any_flow) == if any_flow == flow { done } else { 0 }
     }
@@ -243,7 +239,7 @@ fn SendQueue.take_urgent(edit self, flow: u32, size: Size) {
 
   @sent = proof_only(@sent + [@backlogs.cuts(flow)[0]])
   if @backlogs.first(flow).is_at_last_piece() { _ = @urgent.pop() }
-  if @backlogs.advance(flow).priority is some(priority) { @lines.join(flow, priority) }
+  if @backlogs.advance(flow) is :in_line(priority) { @lines.join(flow, priority) }
   @bytes -= size
 }
 
