@@ -5,7 +5,7 @@
 // goes back, the list starts a new run of chains that are in order. A tree has the first chain of
 // each such run, so due chains are only looked for there and at the front of the list.
 
-part well_formed
+part open_chains/by_flow, open_chains/free_list, open_chains/well_formed
 
 import ./chain { Chain, ChainSize }
 import ./deadline_tree { DeadlineTree, no_deadline }
@@ -87,20 +87,6 @@ inline fn OpenChains.slot(self, at: SlotIndex) -> edit Slot {
   @slots.get(at) else panic("an index that's used is that of a slot")
 }
 
-// Where the flow's chain is, if it has one.
-internal inline fn OpenChains.find(self, flow: u32) -> SlotIndex? {
-  proved require @is_well_formed()
-  claim never panics
-  claim terminates
-  claim if result is some(at) { @is_open(at) and @chain_at(at).flow() == flow }
-  claim if result is none {
-    every held in @held() { held.chain.flow() != flow }
-  }
-
-  proof index_has_flow(self, flow)
-  @by_flow.get(flow)
-}
-
 // Starts a chain for a flow that has none, and returns where it is.
 internal inline fn OpenChains.add(
   edit self,
@@ -132,6 +118,7 @@ internal inline fn OpenChains.add(
   proof first_free_is_free(self)
   prove not @flows().has(first.flow()) by { held_is_open_slots(self) }
   @join_index(at, first.flow())
+  @leave_free_list(at)
   @join_age_list(at, deadline)
   spec attached = self
   @slot(at).chain.start(first, fragment)
@@ -406,6 +393,7 @@ inline fn OpenChains.detach(edit self, at: SlotIndex) {
   proof open_slot_is_held(self, at)
   @leave_age_list(at)
   @leave_index(at)
+  @join_free_list(at)
 }
 
 inline fn OpenChains.join_age_list(edit self, at: SlotIndex, deadline: MonotonicTime) {
@@ -416,7 +404,7 @@ inline fn OpenChains.join_age_list(edit self, at: SlotIndex, deadline: Monotonic
   claim terminates
   claim @age_list().is_valid() and @by_age == old @by_age + [at]
   claim @age_list().deadlines == (old self).age_list().deadlines.with_item_at(at, deadline)
-  claim @hash_table() == (old self).hash_table() and @has_chains_of(old self)
+  claim @free_list() == (old self).free_list() and @has_chains_of(old self)
 
   older = replace(edit @newest, at)
   if edit @slots.get(older) is some(slot) {
@@ -443,7 +431,7 @@ inline fn OpenChains.leave_age_list(edit self, at: SlotIndex) {
   claim @age_list().is_valid() and @by_age == (old @by_age).without(place_of(old @by_age, at))
   claim @age_list().keeps_runs_of((old self).age_list(), place_of(old @by_age, at))
   claim @age_list().deadlines == (old self).age_list().deadlines
-  claim @hash_table() == (old self).hash_table() and @has_chains_of(old self)
+  claim @free_list() == (old self).free_list() and @has_chains_of(old self)
 
   Slot { older, newer, .. } = @slot(at)
   if edit @slots.get(older) is some(slot) { slot.newer = newer } else { @oldest = newer }
@@ -462,39 +450,6 @@ inline fn OpenChains.leave_age_list(edit self, at: SlotIndex) {
   @count -= 1
   @by_age = proof_only(@by_age.without(place_of(@by_age, at)))
   proof age_list_after_removal((old self).age_list(), @age_list(), place_of(old @by_age, at))
-}
-
-// Takes the first free slot, and makes it the one that's found for a flow.
-inline fn OpenChains.join_index(edit self, at: SlotIndex, flow: u32) {
-  spec flows = (old self).flows()
-
-  proved require @hash_table().is_valid_for(flows), at == @first_free, at != nowhere
-  proved require not flows.has(flow)
-
-  claim never panics
-  claim terminates
-  claim @hash_table().is_valid_for(flows.with_item_at(at, flow))
-  claim @age_list() == (old self).age_list() and @has_chains_of(old self)
-
-  @by_flow.add(flow, at)
-  @first_free = @slot(at).next_free
-  @free = proof_only(@free[1..])
-}
-
-// Moves a slot from the index to the front of the free list.
-inline fn OpenChains.leave_index(edit self, at: SlotIndex) {
-  spec flows = (old self).flows()
-
-  proved require @hash_table().is_valid_for(flows), 0 <= at < flows.size and flows[at] is not none
-
-  claim never panics
-  claim terminates
-  claim @hash_table().is_valid_for(flows.with_item_at(at, none))
-  claim @age_list() == (old self).age_list() and @has_chains_of(old self)
-
-  @by_flow.remove(@slot(at).chain.flow())
-  @slot(at).next_free = replace(edit @first_free, at)
-  @free = proof_only([at] + @free)
 }
 
 // Numbers the chains from 0 again. That's only needed after 2^63 of them.
@@ -519,23 +474,4 @@ fn OpenChains.renumber(edit self) {
   spec renumbered = self
   @next_number = @count
   proof well_formed_after_renumbering(old self, renumbered)
-}
-
-// Adds a free slot, when all the others are open.
-fn OpenChains.grow(edit self) {
-  proved require @is_well_formed(), @first_free == nowhere
-
-  claim never panics
-  claim terminates
-  claim @is_well_formed() and @first_free != nowhere
-  claim identical(@held(), (old self).held()) and @count == old @count
-
-  @first_free = @slots.size
-  @free = proof_only([@first_free])
-  @slots.push(Slot {})
-  prove @flows() == (old self).flows() + [none]
-  proof {
-    age_list_ignores_new_slot((old self).age_list(), @age_list())
-    new_slot_is_free((old self).hash_table(), @hash_table(), (old self).flows())
-  }
 }

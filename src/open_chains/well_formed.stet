@@ -1,5 +1,5 @@
-// What the table's methods rely on, and keep true. The list by age and the hash table are described
-// apart, so that a change to one plainly leaves the other alone.
+// What the table's methods rely on, and keep true. Each job describes its own fields apart, so that
+// a change to one plainly leaves the others alone.
 
 part of open_chains
 
@@ -7,7 +7,8 @@ internal spec fn OpenChains.is_well_formed(self) -> Bool {
   opaque
 
   @age_list().is_valid()
-    and @hash_table().is_valid_for(@flows())
+    and finds_just(@by_flow, @flows())
+    and @free_list().is_valid_for(@flows())
     and lists_each_flow_once(@by_age, @flows())
     and @count == @flows().count(flow => flow is not none)
     and every slot in @slots {
@@ -114,36 +115,6 @@ spec fn AgeList.deadline_of(self, place: Int) -> MonotonicTime {
   @deadlines.get(slot_lists.slot_at(@order, place)) else MonotonicTime.distant_future()
 }
 
-spec data HashTable { by_flow: FlowIndex, free: List<Int>, first_free: Int, next: List<Int> }
-
-spec fn OpenChains.hash_table(self) -> HashTable {
-  HashTable {
-    by_flow: @by_flow,
-    free: @free,
-    first_free: @first_free,
-    next: @slots.map(slot => slot.next_free),
-  }
-}
-
-// The index finds just the slots that have a flow, and the others are in the free list.
-spec fn HashTable.is_valid_for(self, flows: [u32?]) -> Bool {
-  opaque
-
-  flows.size == @next.size
-    and @finds_just(flows)
-    and slot_lists.is_list(@first_free, @next, @free)
-    and every at, flow in flows { @free.has(at) == (flow is none) }
-}
-
-spec fn HashTable.finds_just(self, flows: [u32?]) -> Bool {
-  (every flow: u32 {
-    if @by_flow.get(flow) is some(at) { 0 <= at < flows.size and flows[at] == flow }
-  })
-    and every at in 0..flows.size {
-      if flows[at] is some(flow) { @by_flow.get(flow) == at }
-    }
-}
-
 // The tables only differ in their numbers, and the first `end` chains have their places as those.
 spec fn OpenChains.is_renumbered_from(self, before: OpenChains, end: Int) -> Bool {
   @slots.size == before.slots.size
@@ -171,7 +142,8 @@ spec fn OpenChains.is_detached_from(self, before: OpenChains, at: Int) -> Bool {
     and @has_chains_of(before)
     and @age_list().is_valid()
     and @age_list().deadlines == before.age_list().deadlines
-    and @hash_table().is_valid_for(before.flows().with_item_at(at, none))
+    and finds_just(@by_flow, before.flows().with_item_at(at, none))
+    and @free_list().is_valid_for(before.flows().with_item_at(at, none))
 }
 
 proof fn open_slot_is_held(open: OpenChains, at: Int) {
@@ -198,18 +170,6 @@ proof fn held_is_open_slots(open: OpenChains) {
       and open.slots[at].is_open()
       and identical(held, held_in(open.slots, at))
   }
-}
-
-proof fn index_has_flow(open: OpenChains, flow: u32) {
-  require open.is_well_formed()
-
-  claim if open.by_flow.get(flow) is some(at) {
-    open.is_open(at) and open.chain_at(at).flow() == flow
-  } else {
-    every held in open.held() { held.chain.flow() != flow }
-  }
-
-  held_is_open_slots(open)
 }
 
 proof fn age_list_leads_to(open: OpenChains, place: Int) {
@@ -327,7 +287,7 @@ proof fn well_formed_after_renumbering(before: OpenChains, renumbered: OpenChain
   claim after.is_well_formed() and identical(after.held(), before.held())
   claim before.count <= before.slots.size
 
-  prove after.flows() == before.flows() and after.hash_table() == before.hash_table()
+  prove after.flows() == before.flows() and after.free_list() == before.free_list()
   prove after.age_list()
     == AgeList { ..before.age_list(), numbers: after.age_list().numbers, next_number: before.count }
   prove after.age_list().is_numbered()
@@ -337,7 +297,7 @@ proof fn well_formed_after_renumbering(before: OpenChains, renumbered: OpenChain
 proof fn lists_ignore_chain(before: OpenChains, after: OpenChains, at: Int) {
   require after.differs_only_in_chain(before, at)
 
-  claim after.age_list() == before.age_list() and after.hash_table() == before.hash_table()
+  claim after.age_list() == before.age_list() and after.free_list() == before.free_list()
   claim after.flows() == before.flows().with_item_at(at, after.slots[at].flow())
 }
 
@@ -351,16 +311,6 @@ proof fn chain_can_grow(before: OpenChains, after: OpenChains, at: Int) {
   prove after.flows() == before.flows()
 }
 
-proof fn first_free_is_free(open: OpenChains) {
-  spec at = open.first_free
-
-  require open.is_well_formed(), at != nowhere
-
-  claim 0 <= at < open.slots.size and open.flows()[at] is none and not open.by_age.has(at)
-  claim open.age_list().is_valid() and open.hash_table().is_valid_for(open.flows())
-  claim open.count <= open.slots.size
-}
-
 proof fn well_formed_after_add(before: OpenChains, after: OpenChains, at: Int) {
   spec added = after.slots[at]
   spec flow = added.chain.flow()
@@ -372,7 +322,7 @@ proof fn well_formed_after_add(before: OpenChains, after: OpenChains, at: Int) {
   require every i, slot in after.slots { i == at or identical(slot.chain, before.slots[i].chain) }
   require after.age_list().is_valid(), after.by_age == before.by_age + [at]
   require after.age_list().deadlines == before.age_list().deadlines.with_item_at(at, added.deadline)
-  require after.hash_table().is_valid_for(flows)
+  require finds_just(after.by_flow, flows), after.free_list().is_valid_for(flows)
 
   claim after.is_well_formed() and after.place(at) == before.by_age.size
   claim identical(after.held(), before.held() + [held_in(after.slots, at)])
@@ -481,15 +431,6 @@ proof fn age_list_ignores_new_slot(before: AgeList, after: AgeList) {
   require before.deadlines.is_prefix_of(after.deadlines)
 
   claim after.is_valid()
-}
-
-proof fn new_slot_is_free(before: HashTable, after: HashTable, flows: [u32?]) {
-  spec at = flows.size
-
-  require before.is_valid_for(flows), before.first_free == nowhere
-  require after == HashTable { ..before, first_free: at, free: [at], next: before.next + [nowhere] }
-
-  claim after.is_valid_for(flows + [none])
 }
 
 proof fn flow_can_close(order: [Int], flows: [u32?], place: Int) {
