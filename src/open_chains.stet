@@ -5,7 +5,8 @@
 // goes back, the list starts a new run of chains that are in order. A tree has the first chain of
 // each such run, so due chains are only looked for there and at the front of the list.
 
-part open_chains/by_flow, open_chains/free_list, open_chains/well_formed
+part open_chains/age_list, open_chains/by_flow, open_chains/free_list, open_chains/runs
+part open_chains/well_formed
 
 import ./chain { Chain, ChainSize }
 import ./deadline_tree { DeadlineTree, no_deadline }
@@ -119,7 +120,8 @@ internal inline fn OpenChains.add(
   prove not @flows().has(first.flow()) by { held_is_open_slots(self) }
   @join_index(at, first.flow())
   @leave_free_list(at)
-  @join_age_list(at, deadline)
+  @join_runs(at, deadline)
+  @join_age_list(at)
   spec attached = self
   @slot(at).chain.start(first, fragment)
   proof {
@@ -223,7 +225,7 @@ internal fn OpenChains.close(
   claim identical(@held(), (old self).held().without(place))
   claim @by_age == (old @by_age).without(place)
   claim identical(deliveries.chains, old deliveries.chains + [(old self).held()[place].chain])
-  claim @age_list().keeps_runs_of((old self).age_list(), place)
+  claim @runs().has_lost_one_of((old self).runs(), old @by_age, place)
 
   @detach(at)
   spec detached = self
@@ -251,9 +253,9 @@ internal fn OpenChains.close_due(
   proof age_list_leads_to(self, 0)
   if @count > 0 and @run_starts.earliest() <= now {
     starts = @due_run_starts(now)
-    spec numbers = @age_list().numbers
+    spec numbers = @runs().numbers
     for done, start in starts {
-      invariant @is_well_formed() and @count <= old @count and @age_list().numbers == numbers
+      invariant @is_well_formed() and @count <= old @count and @runs().numbers == numbers
       invariant are_same_once_expired(@held(), deliveries.chains, all, old deliveries.chains, now)
 
       // The oldest chain isn't due, so the oldest one that is starts a run.
@@ -280,7 +282,7 @@ internal fn OpenChains.close_due(
 
 // The first chain of each later run that has one due, oldest first.
 fn OpenChains.due_run_starts(self, now: MonotonicTime) -> List<SlotIndex> {
-  spec numbers = @age_list().numbers
+  spec numbers = @runs().numbers
 
   proved require @is_well_formed(), now < no_deadline
 
@@ -317,7 +319,7 @@ internal fn OpenChains.close_while_due(
   proved require every i in 0..@place(first) { @held()[i].deadline > now }
 
   claim @is_well_formed() and @count <= old @count
-  claim @age_list().numbers == (old self).age_list().numbers
+  claim @runs().numbers == (old self).runs().numbers
   claim @held().is_empty() or @held()[0].deadline > now
   claim are_same_once_expired(@held(), deliveries.chains, all, old deliveries.chains, now)
   claim every other: SlotIndex {
@@ -388,90 +390,11 @@ inline fn OpenChains.detach(edit self, at: SlotIndex) {
   claim 0 <= at < @slots.size and @is_detached_from(old self, at)
   claim identical(@slots[at].chain, (old @slots)[at].chain)
   claim @by_age == (old @by_age).without((old self).place(at)) and @count == old @count - 1
-  claim @age_list().keeps_runs_of((old self).age_list(), (old self).place(at))
+  claim @runs().has_lost_one_of((old self).runs(), old @by_age, (old self).place(at))
 
   proof open_slot_is_held(self, at)
-  @leave_age_list(at)
   @leave_index(at)
   @join_free_list(at)
-}
-
-inline fn OpenChains.join_age_list(edit self, at: SlotIndex, deadline: MonotonicTime) {
-  proved require @age_list().is_valid(), 0 <= at < @slots.size, not @by_age.has(at)
-  proved require @count <= @slots.size, @next_number < Int.max_value()
-
-  claim never panics
-  claim terminates
-  claim @age_list().is_valid() and @by_age == old @by_age + [at]
-  claim @age_list().deadlines == (old self).age_list().deadlines.with_item_at(at, deadline)
-  claim @free_list() == (old self).free_list() and @has_chains_of(old self)
-
-  older = replace(edit @newest, at)
-  if edit @slots.get(older) is some(slot) {
-    slot.newer = at
-    if slot.deadline > deadline { @run_starts.set(at, deadline) }
-  } else {
-    @oldest = at
-  }
-
-  @count += 1
-  @by_age = proof_only(@by_age + [at])
-
-  edit slot = @slot(at)
-  (slot.deadline, slot.number, slot.older, slot.newer) = (deadline, @next_number, older, nowhere)
-  @next_number += 1
-  proof age_list_after_adding((old self).age_list(), @age_list(), at, deadline)
-}
-
-inline fn OpenChains.leave_age_list(edit self, at: SlotIndex) {
-  proved require @age_list().is_valid(), @by_age.has(at)
-
-  claim never panics
-  claim terminates
-  claim @age_list().is_valid() and @by_age == (old @by_age).without(place_of(old @by_age, at))
-  claim @age_list().keeps_runs_of((old self).age_list(), place_of(old @by_age, at))
-  claim @age_list().deadlines == (old self).age_list().deadlines
-  claim @free_list() == (old self).free_list() and @has_chains_of(old self)
-
-  Slot { older, newer, .. } = @slot(at)
-  if edit @slots.get(older) is some(slot) { slot.newer = newer } else { @oldest = newer }
-  if edit @slots.get(newer) is some(slot) { slot.older = older } else { @newest = older }
-
-  // The next chain starts the run now, unless it's in order with the one before.
-  if @run_starts.get(at) != no_deadline {
-    @run_starts.set(at, no_deadline)
-    if @slots.get(older) is some(before)
-        and @slots.get(newer) is some(after)
-        and before.deadline > after.deadline {
-      @run_starts.set(newer, after.deadline)
-    }
-  }
-
-  @count -= 1
-  @by_age = proof_only(@by_age.without(place_of(@by_age, at)))
-  proof age_list_after_removal((old self).age_list(), @age_list(), place_of(old @by_age, at))
-}
-
-// Numbers the chains from 0 again. That's only needed after 2^63 of them.
-fn OpenChains.renumber(edit self) {
-  proved require @is_well_formed()
-
-  claim never panics
-  claim terminates
-  claim @is_well_formed() and @next_number < Int.max_value()
-  claim identical(@held(), (old self).held()) and @count == old @count
-
-  proof age_list_leads_to(self, 0)
-  var at = @oldest
-  for number in 0..@count {
-    invariant at == slot_at(@by_age, number) and @is_renumbered_from(old self, number)
-
-    proof age_list_leads_to(old self, number)
-    @slot(at).number = number
-    at = @slot(at).newer
-  }
-
-  spec renumbered = self
-  @next_number = @count
-  proof well_formed_after_renumbering(old self, renumbered)
+  @leave_runs(at)
+  @leave_age_list(at)
 }

@@ -42,7 +42,8 @@ inline fn OpenChains.join_free_list(edit self, at: SlotIndex) {
   claim never panics
   claim terminates
   claim @free_list().is_valid_for(flows.with_item_at(at, none))
-  claim @age_list() == (old self).age_list() and @has_chains_of(old self)
+  claim @age_list() == (old self).age_list() and @runs() == (old self).runs()
+  claim @has_chains_of(old self)
 
   @slot(at).next_free = replace(edit @first_free, at)
   @free = proof_only([at] + @free)
@@ -63,6 +64,7 @@ fn OpenChains.grow(edit self) {
   prove @flows() == (old self).flows() + [none]
   proof {
     age_list_ignores_new_slot((old self).age_list(), @age_list())
+    runs_ignore_new_slot((old self).runs(), @runs(), @by_age)
     new_slot_is_free((old self).free_list(), @free_list(), (old self).flows())
   }
 }
@@ -74,7 +76,7 @@ proof fn first_free_is_free(open: OpenChains) {
 
   claim 0 <= at < open.slots.size and open.flows()[at] is none and not open.by_age.has(at)
   claim open.age_list().is_valid() and open.free_list().is_valid_for(open.flows())
-  claim finds_just(open.by_flow, open.flows())
+  claim finds_just(open.by_flow, open.flows()) and open.runs().is_valid_for(open.by_age)
   claim open.count <= open.slots.size
 }
 
