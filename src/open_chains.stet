@@ -1,12 +1,18 @@
-// The chains that are waiting for more packets. An index finds a flow's chain, and a linked list
-// keeps them in order of age, so that nothing has to search through all of them.
+// The table of chains that are waiting for more packets. This file has its slots, and starts, grows
+// and closes the chain in one. The other jobs each have a part in open_chains/, with its own
+// lemmas:
 //
-// While the caller's time goes forward, that's also the order of their deadlines. Each time that it
-// goes back, the list starts a new run of chains that are in order. A tree has the first chain of
-// each such run, so due chains are only looked for there and at the front of the list.
+//   by_flow      finds a flow's slot
+//   free_list    hands out slots, and takes them back
+//   age_list     keeps the chains in order of age
+//   runs         knows where their deadlines are out of that order
+//   expiry       finds the chains that are due, from those two
+//   well_formed  says how the parts agree with each other, for the proofs
+//
+// A slot has the fields of every job, so that one lookup finds all that a chain needs.
 
-part open_chains/age_list, open_chains/by_flow, open_chains/free_list, open_chains/runs
-part open_chains/well_formed
+part open_chains/age_list, open_chains/by_flow, open_chains/expiry, open_chains/free_list
+part open_chains/runs, open_chains/well_formed
 
 import ./chain { Chain, ChainSize }
 import ./deadline_tree { DeadlineTree, no_deadline }
@@ -37,16 +43,17 @@ fn Slot.is_open(self) -> Bool { @chain.packet_count() > 0 }
 internal type OpenChains {
   slots: List<Slot> = [],
   by_flow: FlowIndex = FlowIndex.new(),
+  // The list by age. For the proofs, `by_age` has the slots that it should visit.
   internal readonly count: Int = 0,
   internal readonly oldest: SlotIndex = nowhere,
   newest: SlotIndex = nowhere,
-  first_free: SlotIndex = nowhere,
-  next_number: Int = 0,
-  // Has the deadline of each chain that's due before the next older one.
-  run_starts: DeadlineTree = DeadlineTree.new(),
-  // The slots that each linked list should visit.
   by_age: ProofOnly<List<SlotIndex>> = proof_only([]),
+  // The free list, and the slots that it should visit.
+  first_free: SlotIndex = nowhere,
   free: ProofOnly<List<SlotIndex>> = proof_only([]),
+  // The runs. The tree has the deadline of each chain that's due before the next older one.
+  next_number: Int = 0,
+  run_starts: DeadlineTree = DeadlineTree.new(),
 }
 
 internal fn OpenChains.new() -> OpenChains {
@@ -233,155 +240,7 @@ internal fn OpenChains.close(
   proof well_formed_after_close(old self, detached, self, at)
 }
 
-// Closes the chains that are due, oldest first.
-internal fn OpenChains.close_due(
-  edit self,
-  now: MonotonicTime,
-  edit deliveries: Deliveries,
-  deliver: fn(edit Chain),
-) {
-  spec all = (old self).held()
-
-  proved require @is_well_formed()
-
-  claim @is_well_formed() and @count <= old @count
-  claim identical(@held(), not_due(all, now))
-  claim identical(deliveries.chains, old deliveries.chains + due_chains(all, now))
-
-  proof age_list_leads_to(self, 0)
-  @close_while_due(@oldest, now, edit deliveries, deliver)
-  proof age_list_leads_to(self, 0)
-  if @count > 0 and @run_starts.earliest() <= now {
-    starts = @due_run_starts(now)
-    spec numbers = @runs().numbers
-    for done, start in starts {
-      invariant @is_well_formed() and @count <= old @count and @runs().numbers == numbers
-      invariant are_same_once_expired(@held(), deliveries.chains, all, old deliveries.chains, now)
-
-      // The oldest chain isn't due, so the oldest one that is starts a run.
-      invariant @held().is_empty() or @held()[0].deadline > now
-
-      // The runs that have been passed have nothing due.
-      invariant every at: SlotIndex {
-        if @run_starts.get(at) <= now { starts[done..].has(at) }
-      }
-
-      // It has gone already, if all of the run before it was due.
-      if @run_starts.get(start) <= now {
-        proof oldest_due_run_is_first(self, start, now)
-        @close_while_due(start, now, edit deliveries, deliver)
-      }
-    }
-  }
-
-  proof {
-    none_is_due_before(self, @by_age.size, now)
-    ledger.none_is_due(@held(), now)
-  }
-}
-
-// The first chain of each later run that has one due, oldest first.
-fn OpenChains.due_run_starts(self, now: MonotonicTime) -> List<SlotIndex> {
-  spec numbers = @runs().numbers
-
-  proved require @is_well_formed(), now < no_deadline
-
-  claim never panics
-  claim terminates
-  claim every at: SlotIndex {
-    if @run_starts.get(at) <= now { result.has(at) }
-  }
-
-  claim every j, at in result {
-    0 <= at < numbers.size and every i in 0..j {
-      numbers.get(result[i]) is some(number) and number <= numbers[at]
-    }
-  }
-
-  proof run_starts_are_open(self)
-  var numbered = @run_starts.due(now).map(at => (@slot(at).number, at))
-  numbered.sort()
-  numbered.map(((_, at)) => at)
-}
-
-// Closes a chain and those after it, up to the first that isn't due.
-internal fn OpenChains.close_while_due(
-  edit self,
-  first: SlotIndex,
-  now: MonotonicTime,
-  edit deliveries: Deliveries,
-  deliver: fn(edit Chain),
-) {
-  spec all = (old self).held()
-  spec place = (old self).place(first)
-
-  proved require @is_well_formed(), first == slot_at(@by_age, @place(first))
-  proved require every i in 0..@place(first) { @held()[i].deadline > now }
-
-  claim @is_well_formed() and @count <= old @count
-  claim @runs().numbers == (old self).runs().numbers
-  claim @held().is_empty() or @held()[0].deadline > now
-  claim are_same_once_expired(@held(), deliveries.chains, all, old deliveries.chains, now)
-  claim every other: SlotIndex {
-    if @run_starts.get(other) <= now < no_deadline {
-      other != first and (old @run_starts).get(other) <= now
-    }
-  }
-
-  var at = first
-  while @slots.get(at) is some(Slot { deadline, newer, .. }) and deadline <= now {
-    invariant place <= @by_age.size and at == slot_at(@by_age, place)
-
-    // No older chain is due, so they're delivered oldest first.
-    invariant every i in 0..place { @held()[i].deadline > now }
-
-    // Closing a chain only does part of what expiring would.
-    invariant are_same_once_expired(@held(), deliveries.chains, all, old deliveries.chains, now)
-    invariant every other: SlotIndex {
-      if other != at and @run_starts.get(other) <= now < no_deadline {
-        other != first and (old @run_starts).get(other) <= now
-      }
-    }
-
-    decreases @count
-
-    proof {
-      age_list_leads_to(self, place)
-      ledger.oldest_due_comes_first(@held(), place, now)
-    }
-
-    @close(at, edit deliveries, deliver)
-    at = newer
-  }
-
-  proof {
-    age_list_leads_to(self, place)
-    run_starts_are_open(self)
-  }
-}
-
-internal fn OpenChains.next_deadline(self) -> MonotonicTime? {
-  proved require @is_well_formed()
-
-  claim never panics
-  claim terminates
-  claim (result is none) == @held().is_empty()
-  claim if result is some(next) { @deadlines().has(next) }
-
-  claim if result is some(next) {
-    every held in @held() { next <= held.deadline }
-  }
-
-  proof {
-    age_list_leads_to(self, 0)
-    run_starts_are_open(self)
-    earliest_starts_a_run(self, @by_age.size)
-  }
-
-  oldest = try @slots.get(@oldest)
-  min(oldest.deadline, @run_starts.earliest())
-}
-
+// Takes a slot out of everything that leads to its chain, and makes it the next to be reused.
 inline fn OpenChains.detach(edit self, at: SlotIndex) {
   proved require @is_well_formed(), @is_open(at)
 

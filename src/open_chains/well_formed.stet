@@ -93,58 +93,6 @@ internal proof fn held_chains_are_sound(open: OpenChains) {
   prove every place, held in open.held() { open.flows()[open.by_age[place]] == held.chain.flow() }
 }
 
-// Among the first `end` chains, none is due before the oldest and all those that start a run.
-proof fn earliest_starts_a_run(open: OpenChains, end: Int) {
-  require open.is_well_formed(), 0 <= end <= open.by_age.size
-  decreases end
-
-  claim every i in 0..end {
-    min(open.held()[0].deadline, open.run_starts.earliest()) <= open.held()[i].deadline
-  }
-
-  if end > 1 {
-    earliest_starts_a_run(open, end - 1)
-    chain_follows_or_starts_run(open, end - 1)
-  }
-}
-
-proof fn none_is_due_before(open: OpenChains, end: Int, now: MonotonicTime) {
-  require open.is_well_formed(), 0 <= end <= open.by_age.size
-  require open.held().is_empty() or open.held()[0].deadline > now
-  require every i in 0..end { open.run_starts.get(open.by_age[i]) > now }
-  decreases end
-
-  claim every i in 0..end { open.held()[i].deadline > now }
-
-  if end > 1 {
-    none_is_due_before(open, end - 1, now)
-    chain_follows_or_starts_run(open, end - 1)
-  }
-}
-
-// Of the due chains that start a run, the one with the lowest number is the oldest due chain.
-proof fn oldest_due_run_is_first(open: OpenChains, start: SlotIndex, now: MonotonicTime) {
-  spec numbers = open.runs().numbers
-
-  require open.is_well_formed(), open.run_starts.get(start) <= now, now < no_deadline
-  require open.held().is_empty() or open.held()[0].deadline > now
-  require 0 <= start < numbers.size
-  require every at in 0..numbers.size {
-    if open.run_starts.get(at) <= now { numbers[start] <= numbers[at] }
-  }
-
-  claim start == slot_at(open.by_age, open.place(start))
-  claim every i in 0..open.place(start) { open.held()[i].deadline > now }
-
-  run_starts_are_open(open)
-  prove open.runs().numbers_follow(open.by_age)
-  prove every i in 0..open.place(start) {
-    open.runs().number_at(open.by_age, i) < open.runs().number_at(open.by_age, open.place(start))
-  }
-
-  none_is_due_before(open, open.place(start), now)
-}
-
 proof fn lists_ignore_chain(before: OpenChains, after: OpenChains, at: Int) {
   require after.differs_only_in_chain(before, at)
 
