@@ -76,7 +76,7 @@ spec fn Runs.has_lost_one_of(self, before: Runs, order: [Int], place: Int) -> Bo
 
 // Gives a deadline and a number to a slot that's about to be the newest.
 inline fn OpenChains.join_runs(edit self, at: SlotIndex, deadline: MonotonicTime) {
-  proved require @age_list().is_valid(), @runs().is_valid_for(@by_age)
+  proved require @age_list().is_valid(), @runs().is_valid_for(@by_age), @count <= @slots.size
   proved require 0 <= at < @slots.size, not @by_age.has(at), @next_number < Int.max_value()
 
   claim never panics
