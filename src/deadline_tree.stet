@@ -4,7 +4,7 @@
 // Each slot is a node of a binary tree, whose root is slot 0. A node knows the earliest deadline at
 // or below it, so a change only affects the nodes on the way up to the root.
 
-import ./slot_lists { SlotIndex }
+import ./slot_lists { SlotIndex, max_slot_count }
 
 // What a slot has until it's given a deadline.
 internal const no_deadline: MonotonicTime = MonotonicTime.distant_future()
@@ -37,7 +37,8 @@ internal fn DeadlineTree.get(self, at: SlotIndex) -> MonotonicTime {
 }
 
 internal fn DeadlineTree.set(edit self, slot: SlotIndex, deadline: MonotonicTime) {
-  proved require 0 <= slot < 1 << 48
+  // The list of nodes has to have room for one at this index.
+  proved require 0 <= slot < max_slot_count
 
   claim never panics
   claim terminates

@@ -5,13 +5,13 @@ part joiner_proofs
 import ./chain { Chain, ChainSize, is_complete_alone, seen_in_chains }
 import ./deliveries { Deliveries }
 import ./ledger { Ledger, chains_of, due_chains, not_due }
-import ./slot_lists { SlotIndex }
 import ./open_chains { OpenChains }
 import ./packet { PayloadSize, RawHeader, max_payload_size }
 import ./payload { Batch, Fragment }
 import ./prefetch { prefetch_headers }
 import ./reader { Reader }
 import ./receiver { Seen, end_of_packets, is_whole, seen_in_batch, seen_in_packet }
+import ./slot_lists { SlotIndex }
 
 pub type FlowLimit = Int where it >= 1
 

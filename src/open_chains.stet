@@ -19,11 +19,11 @@ import ./deadline_tree { DeadlineTree, no_deadline }
 import ./deliveries { Deliveries }
 import ./flow_index { FlowIndex }
 import ./ledger { Held, are_same_once_expired, due_chains, not_due }
-import ./slot_lists { SlotIndex, slot_at, nowhere, place_of }
 import ./packet { RawHeader }
 import ./payload { Fragment }
 import ./receiver { seen_in_packet }
 import ./reader { Reader }
+import ./slot_lists { SlotIndex, max_slot_count, nowhere, place_of, slot_at }
 
 // A chain stays in one slot until it ends. The slot is then reused, along with the chain's list if
 // that's short, so that ordinary traffic doesn't allocate.

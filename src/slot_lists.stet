@@ -7,6 +7,9 @@ internal type SlotIndex = Int
 
 internal const nowhere = -1
 
+// The most items that a List has room for. The table keeps its slots in one, so it never has more.
+internal const max_slot_count = 1 << 48
+
 internal spec fn slot_at(order: [Int], place: Int) -> Int {
   if 0 <= place < order.size { order[place] } else { nowhere }
 }

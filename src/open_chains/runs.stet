@@ -59,9 +59,11 @@ spec fn Runs.deadline_at(self, order: [Int], place: Int) -> MonotonicTime {
   @deadlines.get(slot_at(order, place)) else MonotonicTime.distant_future()
 }
 
+// A spec's numbers have no limit, but the tree is real code, and can only be asked about one that
+// fits an Int. The range leaves out no slot.
 spec fn Runs.start_at(self, order: [Int], place: Int) -> MonotonicTime {
   at = slot_at(order, place)
-  if 0 <= at < 1 << 56 { @starts.get(at) } else { no_deadline }
+  if 0 <= at < max_slot_count { @starts.get(at) } else { no_deadline }
 }
 
 // The chain at a place has left. No number has changed, and only the next chain can have come to
