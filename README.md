@@ -1,10 +1,12 @@
 # coalesce
 
-A Stet package for software gateways. It joins consecutive packets of a flow into one large packet, called a chain, so that you handle one header in place of many. Then it cuts the chain to the next link's size. Each piece is a fresh header and slices of the bytes that came in, so no payload is copied. If the link is full or paced, a send queue holds the pieces until it has room. The package does no input or output, and reads no clock.
+This is a Stet package for software gateways, which spend more time on each packet's header than on its contents. It joins consecutive packets of a flow into one large packet, called a *chain*, so that you handle one header in place of many. Then it cuts the chain into *pieces* that fit the next link. Each piece is a fresh header and slices of the bytes that came in, so no payload is copied. If the link is full or paced, a send queue holds the pieces until it has room.
 
-## Using it
+The package does no input or output, and reads no clock. You give it the time, and *batches* of packets in [its own format](#the-format). It's [proved](#whats-proved) that each flow's bytes come out once and in order, and some other rules are [only tested](#whats-only-tested).
 
-Add it to a program with `stet add PATH net/coalesce`, where PATH is this folder. This gateway is demo/first.stet:
+## A first gateway
+
+In your project, run `stet add PATH net/coalesce`, where PATH is this folder. Save this program as src/main.stet, and run it with `stet run src/main.stet`. It joins two packets, and cuts them for a link that has room for a header and 8 bytes of payload.
 
 ```stet
 import net/coalesce { Batch, Chain, Header, Joiner, Packet }
@@ -34,15 +36,25 @@ fn main() fails nothing {
 }
 ```
 
-That prints `0: Hello, |w` and `8: orld`. There's a longer demo: `stet build demo/main.stet -o tmp/demo && tmp/demo`.
+That prints two pieces, each with its position. The first is a slice from each packet.
+
+```
+0: Hello, |w
+8: orld
+```
+
+To try it in this folder, run `stet run demo/first.stet`. There's also demo/main.stet, which shows a gap, an urgent packet and a timer.
+
+## Joining and cutting
 
 | Call | What it does |
 |-|-|
-| `Joiner.new(max_flows: 8, max_hold: 100us, max_chain_size: 65_535)` | Makes a joiner. With a hold of `0s`, it only joins within a batch. The largest size is from 1 to 65,535 bytes of payload. |
+| `Joiner.new(max_flows: 8, max_hold: 100us, max_chain_size: 65_535)` | Makes a joiner, with these defaults. It keeps at most `max_flows` chains open, each for up to `max_hold`. With a hold of `0s`, it only joins within a batch. `max_chain_size`, the *largest size*, is from 1 to 65,535 bytes of payload. |
 | `joiner.push(batch, now, deliver)` | Takes in a batch, and calls `deliver` with each chain that ends. If the last packet is cut short, it takes the others, and then fails with `Truncated { offset }`. |
 | `joiner.next_deadline()` | Says when to call `expire`, if no batch comes first. |
 | `joiner.expire(now, deliver)` | Delivers the chains that are due. |
 | `joiner.flush(deliver)` | Delivers every open chain. Call it before you drop the joiner. |
+| `joiner.open_flow_count()` | Says how many chains are open. |
 | `chain.header`, `chain.size`, `chain.packet_count()`, `chain.payload()` | Read a chain. You can edit its header. |
 | `chain.split(link_size)` | Gives the pieces in order. The size counts the header, so it's at least 17. |
 | `piece.header_bytes()`, `piece.payload.slices()` | Give what to send. |
@@ -50,10 +62,11 @@ That prints `0: Hello, |w` and `8: orld`. There's a longer demo: `stet build dem
 
 `deliver` can't fail, so catch a failed send inside it. To handle a chain later, store it, which copies no payload.
 
-A whole batch stays in memory while any chain refers to it, so open chains can keep all the batches of the last `max_hold`. No setting limits that in bytes. An idle joiner takes 12 KB, and up to about 4 KB more for each flow that it has had open at the same time.
+Order is only kept within a flow. Each piece but a chain's last fills the link, so the original packets' boundaries aren't kept. Every piece of an urgent packet is urgent.
 
-## When a chain ends
+### When a chain ends
 
+A chain is *open* while it waits for more packets. It ends, and is delivered, when one of these happens:
 - Its flow's next packet isn't at the next position, or has another route, hop limit or priority. Late and repeated packets are passed on as they came.
 - A packet ends a message. That packet is the chain's last.
 - An urgent or an empty packet comes. It follows the chain at once, alone.
@@ -61,11 +74,62 @@ A whole batch stays in memory while any chain refers to it, so open chains can k
 - `max_hold` has passed since its first packet.
 - It's the oldest of `max_flows` open chains, and another flow needs a place. A packet that comes out at once needs none.
 
-Order is only kept within a flow. Each piece but a chain's last fills the link, so the original packets' boundaries aren't kept. Every piece of an urgent packet is urgent.
+### When you set a joiner up
+
+- **If more than `max_flows` flows send in turn, a packet each, nothing is joined at all.** Each packet ends the oldest chain before that chain's own flow sends again. With the default of 8, eight such flows are joined and nine aren't. So allow for all the flows that send at the same time.
+- **Call `expire` at `next_deadline`.** The package reads no clock, so if no batch comes, nothing else makes a chain come out on time.
+
+## The format
+
+A batch is packets end to end. Each has a header of 16 bytes, whose numbers are big-endian, and then its payload.
+
+| Offset | Size | Field |
+|-|-|-|
+| 0 | 4 | flow |
+| 4 | 4 | position of the payload's first byte in its flow, which wraps around |
+| 8 | 4 | route |
+| 12 | 1 | hop limit |
+| 13 | 1 | priority (the top six bits), urgent (0x02) and end of message (0x01) |
+| 14 | 2 | the payload's size |
 
 ## A link that's full or paced
 
-A `SendQueue` holds the chains for one link. It sends urgent pieces first, and lets flows take turns with the rest. All of its sizes count each piece's 16-byte header. This gateway's link sends 20 bytes a millisecond (demo/paced.stet):
+A `SendQueue` holds the chains for one link. It sends urgent pieces first, and lets flows take turns with the rest. All of its sizes count each piece's 16-byte header.
+
+| Call | What it does |
+|-|-|
+| `SendQueue.new(link_size, capacity)` | Makes a queue in which at most `capacity` bytes wait. |
+| `queue.add(chain)` | Adds the pieces that `chain.split(link_size)` would give now, so edit the header first. If they don't all fit, it changes nothing, and fails with a `Refusal`: `:exceeds_capacity` if the chain never could fit, or else `:full`. You still have the chain. |
+| `queue.send(room, offer)` | Calls `offer` with each piece, and returns the bytes taken. `offer` returns true to take the piece, or false to leave it waiting. The call ends at a declined piece, an empty queue, or a next piece that doesn't fit what's left of `room`. No piece is shortened, or skipped for a smaller one. |
+| `queue.waiting_bytes()`, `queue.waiting_flow_count()` | Say how much is waiting. |
+| `queue.next_size()` | Gives the room that the next piece needs, or none if nothing waits. |
+
+Like `deliver`, `offer` can't fail, so catch a failed send inside it, and return false.
+
+### Which piece is next
+
+- A flow's pieces go in the order that they were added, whatever their priorities or flags.
+- A chain is urgent if `chain.header.is_urgent` is set when it's added. The end of a message doesn't make it so. An urgent chain is *held back* while an earlier ordinary piece of its own flow waits, and is *ready* otherwise.
+- Ready urgent chains go ahead of every ordinary piece. They go in the order that they were added, each with all of its pieces, whatever their flows and priorities. If the next such piece doesn't fit or is declined, the call ends.
+- Each priority has a line of flows. A flow whose next piece is ordinary stands in the line for that piece's priority, and joins at the back. If no urgent chain is ready, the front flow of the highest-numbered line that has any sends next.
+- Its turn ends as soon as it has sent at least one link size in that turn, has nothing left, or its next piece is urgent or has another priority. If its next piece is ordinary, it joins the back of the proper line.
+- Urgent pieces count toward no turn. Ordinary pieces behind them gain nothing, since their flow joins the back of their line when the urgent piece before them is taken.
+- A turn that's interrupted, by a call's end, a higher priority or another flow's urgent piece, later goes on from where it stopped.
+
+### When you set a queue up
+
+- **Give the joiner a `max_chain_size` that fits the queue,** or a bulk flow's chains may all be refused. A chain needs its own size and 16 bytes more for each piece. So the most that fits is `capacity / link_size * (link_size - 16) + max(capacity % link_size - 16, 0)`, where the division rounds down, or 65,535 if that's less. A capacity of 65,536 allows 64,832 on a link of 1,500, and one under 17 allows no payload. The default of 65,535 needs a capacity of 66,255 on that link, and 1,114,095 on a link of 17. A single packet is never made smaller, so one that's larger than the most that fits is still refused.
+- **Dropping a chain that's refused as full leaves a hole in its flow.** Keep it, and hold back all later chains too, or smaller ones could get in ahead of it for good.
+- **One flow can fill the whole capacity.** Other flows' chains are then refused, whatever their priority, since a priority only orders the pieces that are already waiting.
+- **Turns are fair to flows, and not to senders.** A sender with many flows gets most of the turns. If you don't trust your senders, limit how many flows each may have.
+- **High priorities can starve low ones.** A line sends nothing while a higher one has a flow, and its chains take up capacity all that time. If you don't trust the senders' priorities, set them before you add.
+- **Urgent traffic can starve every priority.** No line sends while an urgent chain is ready. If you don't trust your senders, set `chain.header.is_urgent = false` before you add.
+- **An urgent chain doesn't pass its own flow's earlier pieces.** They take their usual turns, however long that is, and it goes right after the last of them. Other flows' urgent chains don't wait for it. Give a cancel or an alarm a flow of its own if it mustn't wait.
+- **Urgent chains get no extra capacity.** They count in the waiting bytes and flows, and a full queue refuses them like any other.
+
+### A paced gateway
+
+This gateway's link sends 20 bytes a millisecond. It works out a largest size that fits its queue, and keeps a chain that's refused as full. It only drops a single packet that's too large for the whole queue. To try it in this folder, run `stet run demo/paced.stet`.
 
 ```stet
 import net/coalesce {
@@ -173,68 +237,47 @@ That prints:
 8 ms: flow 3 at 8: [many] end
 ```
 
-| Call | What it does |
-|-|-|
-| `SendQueue.new(link_size, capacity)` | Makes a queue in which at most `capacity` bytes wait. |
-| `queue.add(chain)` | Adds the pieces that `chain.split(link_size)` would give now, so edit the header first. If they don't all fit, it changes nothing, and fails with a `Refusal`: `:exceeds_capacity` if the chain never could fit, or else `:full`. You still have the chain. |
-| `queue.send(room, offer)` | Calls `offer` with each piece, and returns the bytes taken. `offer` returns true to take the piece, or false to leave it waiting. The call ends at a declined piece, an empty queue, or a next piece that doesn't fit what's left of `room`. No piece is shortened, or skipped for a smaller one. |
-| `queue.waiting_bytes()`, `queue.waiting_flow_count()` | Say how much is waiting. |
-| `queue.next_size()` | Gives the room that the next piece needs, or none if nothing waits. |
+## Memory
 
-Like `deliver`, `offer` can't fail, so catch a failed send inside it, and return false. Dropping a chain that's refused as full leaves a hole in its flow. Keep it, and hold back all later chains too, as this gateway does, or smaller ones could get in ahead of it for good. The gateway only drops a single packet that's too large for the whole queue.
-
-Which piece is next:
-- A flow's pieces go in the order that they were added, whatever their priorities or flags.
-- A chain is urgent if `chain.header.is_urgent` is set when it's added. The end of a message doesn't make it so. An urgent chain is *held back* while an earlier ordinary piece of its own flow waits, and is *ready* otherwise.
-- Ready urgent chains go ahead of every ordinary piece. They go in the order that they were added, each with all of its pieces, whatever their flows and priorities. If the next such piece doesn't fit or is declined, the call ends.
-- Each priority has a line of flows. A flow whose next piece is ordinary stands in the line for that piece's priority, and joins at the back. If no urgent chain is ready, the front flow of the highest-numbered line that has any sends next.
-- Its turn ends as soon as it has sent at least one link size in that turn, has nothing left, or its next piece is urgent or has another priority. If its next piece is ordinary, it joins the back of the proper line.
-- Urgent pieces count toward no turn. Ordinary pieces behind them gain nothing, since their flow joins the back of their line when the urgent piece before them is taken.
-- A turn that's interrupted, by a call's end, a higher priority or another flow's urgent piece, later goes on from where it stopped.
-
-When you set a queue up:
-- **Give the joiner a `max_chain_size` that fits the queue,** or a bulk flow's chains may all be refused. A chain needs its own size and 16 bytes more for each piece. So the most that fits is `capacity / link_size * (link_size - 16) + max(capacity % link_size - 16, 0)`, where the division rounds down, or 65,535 if that's less. A capacity of 65,536 allows 64,832 on a link of 1,500, and one under 17 allows no payload. The default of 65,535 needs a capacity of 66,255 on that link, and 1,114,095 on a link of 17. A single packet is never made smaller, so one that's larger than the most that fits is still refused.
-- **High priorities can starve low ones.** A line sends nothing while a higher one has a flow, and its chains take up capacity all that time. If you don't trust the senders' priorities, set them before you add.
-- **Urgent traffic can starve every priority.** No line sends while an urgent chain is ready. If you don't trust your senders, set `chain.header.is_urgent = false` before you add.
-- **An urgent chain doesn't pass its own flow's earlier pieces.** They take their usual turns, however long that is, and it goes right after the last of them. Other flows' urgent chains don't wait for it. Give a cancel or an alarm a flow of its own if it mustn't wait.
-- **Urgent chains get no extra capacity.** They count in the waiting bytes and flows, and a full queue refuses them like any other.
-- **The capacity doesn't bound the batches that are kept in memory.** One waiting byte keeps its whole batch, and a chain keeps all of its batches until its last piece is taken.
-- The queue's own memory follows what's waiting now. It's 4 KB when it's new, and about 400 bytes for each waiting flow, 100 for each further chain and 24 for each further packet in a chain. Spare room in its tables can make that a few times as much.
-
-## The format
-
-A batch is packets end to end. Each has a header of 16 bytes, whose numbers are big-endian, and then its payload.
-
-| Offset | Size | Field |
-|-|-|-|
-| 0 | 4 | flow |
-| 4 | 4 | position of the payload's first byte in its flow, which wraps around |
-| 8 | 4 | route |
-| 12 | 1 | hop limit |
-| 13 | 1 | priority (the top six bits), urgent (0x02) and end of message (0x01) |
-| 14 | 2 | the payload's size |
+- **No setting limits the batches that are kept in memory,** not even a queue's capacity. A whole batch stays while any chain refers to one byte of it. So open chains can keep all the batches of the last `max_hold`, and a chain in a queue keeps all of its batches until its last piece is taken.
+- An idle joiner takes 12 KB, and up to about 4 KB more for each flow that it has had open at the same time.
+- A queue's own memory follows what's waiting now. It's 4 KB when it's new, and about 400 bytes for each waiting flow, 100 for each further chain and 24 for each further packet in a chain. Spare room in its tables can make that a few times as much.
 
 ## Speed
 
-`stet build bench/busy.stet -o tmp/busy && tmp/busy` runs a busy gateway's traffic: 100 million packets from 300 MB of batches, with 8 and 64 open flows and three sizes of link. On one core of a shared Xeon, a packet took 50 to 80 ns to join and cut, depending on the link and on the machine's other load. The whole program peaked at 293 MB, and all but about 1 MB of that was its batches.
+Joining and cutting take about 100 ns a packet or less, and so does queueing a piece of a long chain. These times are from one core of a shared Xeon, and vary with its other load. To time your own machine, build a benchmark and run it, as in `stet build bench/busy.stet -o tmp/busy && tmp/busy`.
 
-Over half of that time is spent waiting for headers to come from memory. The joiner fetches them from ten places in a batch at once (src/prefetch.stet). That needs a batch as large as ten of the last batch's largest payloads, and works best when many packets have that size. Otherwise a packet that isn't in the cache takes 100 to 200 ns, so push long batches if you can.
+| Work | Time | Benchmark |
+|-|-|-|
+| Joining and cutting busy traffic that isn't in the cache | 70 to 105 ns a packet | bench/busy.stet |
+| Joining and cutting batches that are in the cache | 20 to 65 ns a packet | bench/main.stet |
+| Starting a new flow with every packet, with 65,536 open | 160 to 300 ns a packet | bench/clock.stet |
+| The same, when each batch's time is anywhere within half a second | about 700 ns a packet | bench/clock.stet |
+| Adding and sending, with up to 1,000 waiting flows | 50 to 230 ns a piece | bench/queue.stet |
+| The same, with a million waiting flows | 150 ns to 1 µs a piece | bench/queue.stet |
 
-The fetching stops at the first packet that's larger than any in the last batch, so such a packet takes about 200 ns at most, whatever it holds. Packets that aren't larger can each start a round of fetching that finds nothing, as when a few of them lead a batch of much larger ones. That's the limit: about 100 ns a packet in the cache, and about 1 µs out of it. bench/sizes.stet times both kinds.
+Push long batches if you can. Much of a joiner's time is spent waiting for headers to come from memory, so it fetches them from ten places in a batch at once. That needs a batch as large as ten of the last batch's longest payloads, and works best when many packets have that size. Otherwise a packet that isn't in the cache takes 100 to 200 ns.
 
-bench/main.stet times five kinds of traffic with the batches in cache, where a packet took 10 to 45 ns. Open flows are found by a hash, so `max_flows` can be large, even if a sender chooses flows that collide (src/flow_index.stet).
+Awkward traffic can only slow the package so far:
+- A packet that's longer than any in the last batch stops the fetching, and takes about 200 ns at most, whatever it holds. Each of the others can start a round of fetching that finds nothing, which takes up to about 100 ns in the cache and 1 µs out of it (bench/sizes.stet).
+- Open flows are found by a hash, so `max_flows` can be large, even if a sender chooses flows that collide.
+- `now` may go backward, however often or far. A call's work then grows with the logarithm of the open flows at most, for each chain that it starts or ends.
+- A queue takes the same steps for a piece, urgent or not, however many flows or chains wait.
 
-`now` may go backward, however often or far. A call's work then grows with the logarithm of the open flows at most, for each chain that it starts or ends. That's on average, since the tables are moved now and then as they grow. bench/clock.stet starts a new flow with every packet, with 65,536 allowed. A packet took 200 to 300 ns, whether the time went forward, slipped now and then or stepped back half a second. It took about 750 ns when each batch's time was anywhere within half a second.
-
-bench/queue.stet times the send queue. With up to 1,000 waiting flows, adding and sending took 70 to 110 ns a piece in chains of eight pieces, and 130 to 230 ns in chains of one. With a million flows, which don't fit in the cache, it took 400 and 800 ns. Urgent pieces took about as long, or less. A piece takes the same steps however many flows or chains wait. That's on average, since a table's entries are moved now and then as it grows or shrinks, and the urgent chains that a piece held back are all made ready when it's taken, at about 16 ns each.
+The last two hold on average. A table's entries are moved now and then as it grows or shrinks. The urgent chains that a piece held back are all made ready when it's taken, at about 16 ns each.
 
 ## What's proved
 
-From end to end, for any batches at any times, and any limits (`relay` in proved.stet, a gateway that edits no headers and has no send queue):
+`stet prove --thorough` proves the rules in this section. [The next section](#whats-only-tested) says where those proofs stop.
+
+### From end to end
+
+These hold for any batches at any times, and for any limits, in a gateway that edits no headers and has no send queue (`relay` in proved.stet).
 - A receiver gets each flow's bytes once, in the order that they arrived, with their positions and their header fields. Each message ends at the same byte as it did, and empty packets keep their places. After `flush`, nothing is missing. If a batch is cut short, this covers the packets before the cut.
 - An urgent packet, an empty one or the end of a message is delivered before its `push` returns, after its flow's earlier bytes.
 
-Joining:
+### Joining
+
 - A packet is only added to a chain if its position is the next and its other fields agree, and never after the end of a message.
 - A chain of more than one packet never exceeds `max_chain_size`. A chain or a packet that has that many bytes or more is delivered before its `push` returns.
 - A packet is joined to its flow's open chain whenever it can be. It only ends another flow's chain if it needs a place and `max_flows` are open, and then it ends the oldest.
@@ -244,13 +287,16 @@ Joining:
 - `push` fails just when a batch is cut short, and `Truncated` has the offset where its whole packets end.
 - No batch can make the package read out of bounds, panic or loop forever.
 
-Cutting:
+### Cutting
+
 - The payloads of a chain's pieces, end to end, are exactly the chain's payload. Each piece fits the link and starts where the one before it ended, and all but the last fill the link.
 - A chain's end-of-message flag is on its last piece, and on no other.
 - Cutting a chain and reading its pieces' headers and slices allocate nothing.
 - A packet reads back as it was written, and its header's fields are at the offsets above.
 
-The send queue, for any chains, urgent or not, and any link size and capacity:
+### The send queue
+
+These hold for any chains, urgent or not, and for any link size and capacity.
 - However the link stalls, it gets each accepted chain's pieces once, just as `split` gives them, and in order within their flow. A call with room for the whole capacity, whose pieces are all taken, leaves none behind (`pace` in proved.stet).
 - The waiting bytes are the size of the pieces that haven't been taken, and never exceed the capacity. `add` accepts a chain just when it fits. Otherwise it changes nothing, and gives the right reason.
 - `send` takes no more than its room, and reports what it took. It only ends at a declined piece, an empty queue or a piece that doesn't fit.
@@ -260,22 +306,21 @@ The send queue, for any chains, urgent or not, and any link size and capacity:
 - Taking an ordinary piece adds its size to the turn's count. The turn ends just when that count reaches the link size, the flow has nothing left, or its next piece is urgent or has another priority.
 - No chain or room can make the queue panic, or `send` loop forever.
 
-Where the proofs stop:
-- Three rules are proved for each packet or piece, but not for what happens between one and the next. So over whole calls, it's only tested that:
-  - `push` ends no chain too early.
-  - Ready urgent chains go in the order that they were added, each with all of its pieces.
-  - An interrupted turn keeps its count, so that a flow of short pieces can't keep a slow link to itself.
-- The proofs cover the `deliver` and `offer` functions in this project. That nothing panics or hangs, and that `send` only ends when it should, is proved for one of each (`handle` and `take_some` in proved.stet). To cover your own, put a claim on the function that passes it.
-- The proofs suppose that memory doesn't run out, and say nothing about speed.
-- The package reads no clock, so a chain only comes out on time if you call `expire` at `next_deadline`.
-
 ## What's only tested
 
-- That `push` ends no chain too early. Random traffic is compared with a plain gateway (tests/gateway.tests). It has truncated batches, gaps of any size, headers that differ in any one bit, largest sizes that are small, and times that go backward or are in no order.
-- That a joiner's work doesn't follow its open flows when the time goes back, or the size and contents of its payloads (tests/work.tests).
-- The formula for the largest size that a queue allows, and the two gateways above. They're run on batches that are cut short, and the paced one on random traffic (demo/).
-- That none of a payload's slices is empty.
-- That joining copies no payload, that the table reuses its slots, and that batches and long chains' lists are freed however the chains end. These are tested under a memory limit (tests/memory.tests).
-- That flows which were chosen to collide are still found quickly, and that a send queue's work for a piece doesn't grow with what's waiting (tests/work.tests). Both rely on Stet's Map.
-- That a send queue copies no payload, lets go of a chain's batches with its last piece, and gives back its own memory as it empties (tests/memory.tests).
-- `waiting_flow_count()`, and the whole order of a send queue's pieces, including the order of urgent chains and the length of turns. Random traffic on a link that stalls, with no urgent chains, a few or many, is compared with a plain queue (tests/stalls.tests).
+The proofs suppose that memory doesn't run out, and say nothing about speed. They cover the `deliver` and `offer` functions in this project. That nothing panics or hangs, and that `send` only ends when it should, is proved for one of each (`handle` and `take_some` in proved.stet). To cover your own, put a claim on the function that passes it.
+
+Three rules are proved for each packet or piece, but not for what happens between one and the next. So over whole calls, they're only tested:
+- `push` ends no chain too early.
+- Ready urgent chains go in the order that they were added, each with all of its pieces.
+- An interrupted turn keeps its count, so that a flow of short pieces can't keep a slow link to itself.
+
+For the first, random traffic is compared with a plain gateway (tests/gateway.tests). It has truncated batches, gaps of any size, headers that differ in any one bit, largest sizes that are small, and times that go backward or are in no order. For the other two, random traffic on a link that stalls, with no urgent chains, a few or many, is compared with a plain queue (tests/stalls.tests). That also tests `waiting_flow_count()` and the whole order of a queue's pieces, which aren't proved.
+
+These are tested, and not proved at all:
+- None of a payload's slices is empty.
+- Neither joining nor a send queue copies a payload. A joiner reuses its slots, and frees batches and long chains' lists however the chains end. A queue lets go of a chain's batches with its last piece, and gives back its own memory as it empties. These run under a memory limit (tests/memory.tests).
+- A joiner's work doesn't follow its open flows when the time goes back, or the size and contents of its payloads. Flows that were chosen to collide are still found quickly, and a queue's work for a piece doesn't grow with what's waiting. The last two rely on Stet's Map (tests/work.tests).
+- The formula for the largest size is right, and the two gateways above work as shown. They're also run on batches that are cut short, and the paced one on random traffic (demo/).
+
+`stet test` runs all of the tests.

@@ -8,6 +8,7 @@ test "the first gateway is the one in README.md, and prints what that says" {
   var stdout = FakeStdout.new()
   with Console = edit stdout, Log = FakeLog.new() { main() }
   expect stdout.out.utf8_lossy() == "0: Hello, |w\n8: orld\n"
+  expect readme.contains("```\n{stdout.out.utf8_lossy()}```")
 
   (_, after_import) = source.cut_text("import coalesce")
   expect after_import is some(program)
