@@ -188,8 +188,10 @@ inline fn Joiner.add_all(
     // What mustn't wait is delivered before the next packet is taken in.
     invariant if (old self).holds_only_what_may_wait() { @holds_only_what_may_wait() }
 
-    // No packet moves a deadline, or changes what was delivered before it.
+    // No packet moves a deadline.
     invariant @ledger().adds_timers_to((old self).ledger(), deadline)
+
+    // Nor does one change what was delivered before it.
     invariant @ledger().has_delivered((old self).delivered())
     decreases reader.batch.size - reader.offset
 

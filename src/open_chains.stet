@@ -123,7 +123,6 @@ internal inline fn OpenChains.add(
   if @first_free == nowhere { @grow() }
   at = @first_free
   spec before = self
-  proof first_free_is_free(self)
   prove not @flows().has(first.flow()) by { held_is_open_slots(self) }
   @join_index(at, first.flow())
   @leave_free_list(at)
@@ -251,7 +250,6 @@ inline fn OpenChains.detach(edit self, at: SlotIndex) {
   claim @by_age == (old @by_age).without((old self).place(at)) and @count == old @count - 1
   claim @runs().has_lost_one_of((old self).runs(), old @by_age, (old self).place(at))
 
-  proof open_slot_is_held(self, at)
   @leave_index(at)
   @join_free_list(at)
   @leave_runs(at)

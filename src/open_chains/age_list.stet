@@ -103,6 +103,8 @@ proof fn age_list_after_removal(before: AgeList, after: AgeList, place: Int) {
   claim after.is_valid()
 
   slot_lists.list_after_removal(before.oldest, before.newer, before.order, place)
+
+  // The list has to hold together from its newest end too.
   slot_lists.backward_list_after_removal(before.newest, before.older, before.order, place)
 }
 

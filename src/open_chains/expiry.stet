@@ -200,9 +200,6 @@ proof fn oldest_due_run_is_first(open: OpenChains, start: SlotIndex, now: Monoto
 
   run_starts_are_open(open)
   prove open.runs().numbers_follow(open.by_age)
-  prove every i in 0..open.place(start) {
-    open.runs().number_at(open.by_age, i) < open.runs().number_at(open.by_age, open.place(start))
-  }
 
   none_is_due_before(open, open.place(start), now)
 }

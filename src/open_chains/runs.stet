@@ -133,7 +133,6 @@ fn OpenChains.renumber(edit self) {
   claim @is_well_formed() and @next_number < Int.max_value()
   claim identical(@held(), (old self).held()) and @count == old @count
 
-  proof age_list_leads_to(self, 0)
   var at = @oldest
   for number in 0..@count {
     invariant at == slot_at(@by_age, number) and @is_renumbered_from(old self, number)
@@ -203,14 +202,13 @@ proof fn runs_after_adding(
   claim after.is_valid_for(order + [slot])
 
   longer = order + [slot]
+
+  // The older chains are as they were, so only the new one has to be looked at.
   prove every i in 0..order.size {
     after.number_at(longer, i) == before.number_at(order, i)
       and after.deadline_at(longer, i) == before.deadline_at(order, i)
       and after.start_at(longer, i) == before.start_at(order, i)
   }
-
-  prove after.numbers_follow(longer)
-  prove after.has_starts_of(longer)
 }
 
 proof fn runs_after_removal(before: Runs, after: Runs, order: [Int], place: Int) {
@@ -237,7 +235,6 @@ proof fn runs_after_removal(before: Runs, after: Runs, order: [Int], place: Int)
       and (i == place or after.start_at(rest, i) == before.start_at(order, from))
   }
 
-  prove after.numbers_follow(rest)
   prove after.has_starts_of(rest)
 }
 
